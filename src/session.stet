@@ -1,0 +1,135 @@
+// One guest's use of one device: its state, its byte counters and why each change happened.
+//
+// The caller says what time it is. A limit that falls on one tick takes effect only once the time
+// has moved past that tick, while traffic takes effect at once. So all of a tick's traffic is
+// counted before its limits are, and running out of quota wins a tie.
+
+pub table State   | label: Str        | is_online: Bool | has_ended: Bool {
+  unauthenticated | "unauthenticated" | false           | false
+  active          | "active"          | true            | false
+  idle            | "idle"            | true            | false
+  expired         | "expired"         | false           | true
+  exhausted       | "quota-exhausted" | false           | true
+}
+
+// What the gateway grants at a sign-in.
+pub data Terms {
+  quota: Size,
+  // A device that sends nothing goes idle after the first of these, and expires after the second.
+  idle_after: Duration,
+  idle_limit: Duration,
+  time_limit: Duration? = none,
+}
+
+// Why something ended a session before it reached a limit.
+pub type Ending = signed_out | other_guest | operator
+
+pub type Reason =
+  | connected
+  | signed_in(quota: Int)
+  | went_quiet(Duration)
+  | sent_again
+  | idle_limit(Duration)
+  | time_limit(Duration)
+  | quota_used(quota: Int)
+  | ended(Ending)
+
+// `state` is what the session was after this change.
+pub data Change { at: Moment, state: State, reason: Reason }
+
+// A counter can't hold that many bytes.
+pub data TooManyBytes {}
+
+pub type Session {
+  // The oldest comes first, and the last has the present state.
+  pub readonly history: List<Change>,
+  pub readonly sent: Size = 0,
+  pub readonly received: Size = 0,
+  // The session is cut off when `used()` reaches this. The counters never start again, so a sign-in
+  // sets it that far above them.
+  pub readonly quota: Int = 0,
+  pub readonly timers: Timers? = none,
+} where history.size > 0
+
+// The times that the latest sign-in's limits are measured from.
+pub data Timers { terms: Terms, signed_in_at: Moment, last_sent_at: Moment }
+
+// Returns the last tick on which the session can be online, unless the device sends something, and
+// the limit that ends it then.
+pub fn Timers.cutoff(self) -> (Moment, Reason) {
+  idle_cutoff = @last_sent_at + @terms.idle_limit
+  if @terms.time_limit is some(limit) and @signed_in_at + limit <= idle_cutoff {
+    return (@signed_in_at + limit, :time_limit(limit))
+  }
+
+  (idle_cutoff, :idle_limit(@terms.idle_limit))
+}
+
+pub fn Session.new(now: Moment) -> Session {
+  Session { history: [Change { at: now, state: :unauthenticated, reason: :connected }] }
+}
+
+pub fn Session.last_change(self) -> Change { @history[@history.size - 1] }
+
+pub fn Session.state(self) -> State { @last_change().state }
+
+pub fn Session.used(self) -> Int { @sent + @received }
+
+// Applies the limits that fell before `now`, each at its own time. So it makes no difference how
+// often this is called.
+pub fn Session.advance(edit self, now: Moment) {
+  if not @state().is_online { return }
+  timers = @timers else panic("a session that's online has signed in")
+  (cutoff, limit) = timers.cutoff()
+
+  idle_at = timers.last_sent_at + timers.terms.idle_after
+  if @state() is :active and idle_at < now and idle_at < cutoff {
+    @history.push(Change {
+      at: idle_at,
+      state: :idle,
+      reason: :went_quiet(timers.terms.idle_after),
+    })
+  }
+
+  if cutoff < now {
+    @history.push(Change { at: cutoff, state: :expired, reason: limit })
+  }
+}
+
+pub fn Session.sign_in(edit self, now: Moment, terms: Terms) {
+  @advance(now)
+  @quota = @used() + terms.quota
+  @timers = Timers { terms, signed_in_at: now, last_sent_at: now }
+  @history.push(Change { at: now, state: :active, reason: :signed_in(terms.quota) })
+  if terms.quota == 0 {
+    @history.push(Change { at: now, state: :exhausted, reason: :quota_used(@quota) })
+  }
+}
+
+// Traffic is counted in every state, but it changes the state only of a session that's online.
+pub fn Session.count_traffic(edit self, now: Moment, sent: Size, received: Size) {
+  total_sent = Size.of(@sent + sent) else fail TooManyBytes {}
+  total_received = Size.of(@received + received) else fail TooManyBytes {}
+  @advance(now)
+
+  state = @state()
+  (@sent, @received) = (total_sent, total_received)
+  if not state.is_online { return }
+
+  if total_sent + total_received >= @quota {
+    @history.push(Change { at: now, state: :exhausted, reason: :quota_used(@quota) })
+  } else if sent > 0 {
+    if edit @timers is some(timers) { timers.last_sent_at = now }
+    if state is :idle {
+      @history.push(Change { at: now, state: :active, reason: :sent_again })
+    }
+  }
+}
+
+// Returns false if the session wasn't online, so that it keeps the reason that it first ended for.
+pub fn Session.end(edit self, now: Moment, ending: Ending) -> Bool {
+  @advance(now)
+  if not @state().is_online { return false }
+  @history.push(Change { at: now, state: :expired, reason: :ended(ending) })
+  true
+}

@@ -1,0 +1,98 @@
+const terms = Terms { quota: 1000, idle_after: 60s, idle_limit: 300s }
+
+fn second(n: Int) -> Moment { Moment.from_seconds(n) }
+
+fn signed_in(granted: Terms = terms) -> Session {
+  var session = Session.new(second(0))
+  session.sign_in(second(0), granted)
+  session
+}
+
+fn Session.states(self) -> List<(Int, State)> {
+  @history.map(change => (change.at.seconds(), change.state))
+}
+
+test "a session waits for a sign-in, however long that takes" {
+  var session = Session.new(second(0))
+  session.count_traffic(second(5), 5000, 5000)
+  session.advance(second(1_000_000))
+  expect session.states() == [(0, :unauthenticated)]
+
+  // What the sign-in page used isn't taken from the quota.
+  session.sign_in(second(1_000_000), terms)
+  expect session.state() is :active and session.quota - session.used() == 1000
+}
+
+test "a quiet session goes idle and then expires, each at its own time" {
+  var session = signed_in()
+  session.advance(second(9999))
+  expect session.states() == [(0, :unauthenticated), (0, :active), (60, :idle), (300, :expired)]
+  expect session.last_change().reason == :idle_limit(300s)
+}
+
+test "sending wakes an idle session, even on the tick of its limit, and receiving doesn't" {
+  var session = signed_in()
+  session.count_traffic(second(100), 0, 10)
+  expect session.state() is :idle
+  session.count_traffic(second(300), 1, 0)
+  session.advance(second(301))
+  expect session.last_change() == Change { at: second(300), state: :active, reason: :sent_again }
+}
+
+test "the last byte of the quota ends the session" {
+  var session = signed_in()
+  session.count_traffic(second(1), 499, 500)
+  expect session.state() is :active
+  session.count_traffic(second(2), 0, 1)
+  expect session.last_change()
+    == Change { at: second(2), state: :exhausted, reason: :quota_used(1000) }
+  expect signed_in(Terms { ..terms, quota: 0 }).state() is :exhausted
+}
+
+test "running out of quota beats a limit on the same tick" {
+  var session = signed_in(Terms { ..terms, time_limit: each(none, some(300s)) })
+  session.advance(second(300))
+  session.count_traffic(second(300), 0, 1000)
+  session.advance(second(301))
+  expect session.states()[2..] == [(60, :idle), (300, :exhausted)]
+}
+
+test "running out of quota one tick after the idle limit is too late" {
+  var session = signed_in()
+  session.count_traffic(second(301), 0, 1000)
+  expect session.state() is :expired and session.received == 1000
+}
+
+test "the time limit ends a busy session" {
+  var session = signed_in(Terms { ..terms, time_limit: 50s })
+  session.count_traffic(second(49), 1, 1)
+  session.advance(second(9999))
+  expect session.states()[2..] == [(50, :expired)]
+  expect session.last_change().reason == :time_limit(50s)
+}
+
+test "only a sign-in brings a session back, and its counters carry on" {
+  var session = signed_in()
+  if each(true, false) { session.count_traffic(second(1), 0, 1000) }
+  session.count_traffic(second(400), 7, 0)
+  expect not session.end(second(400), :operator)
+  expect session.state().has_ended
+
+  used = session.used()
+  session.sign_in(second(500), terms)
+  expect session.state() is :active and session.used() == used and session.quota == used + 1000
+}
+
+test "a sign-out ends a session at once" {
+  var session = signed_in()
+  expect session.end(second(9), :signed_out)
+  expect session.last_change()
+    == Change { at: second(9), state: :expired, reason: :ended(:signed_out) }
+}
+
+test "traffic that would overflow a counter is refused" {
+  var session = signed_in()
+  session.count_traffic(second(1), Size.largest(), 0)
+  expect session.count_traffic(second(2), 1, 1) fails TooManyBytes {}
+  expect session.sent == Size.largest() and session.received == 0
+}
