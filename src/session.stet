@@ -50,6 +50,16 @@ pub type Session {
   pub readonly quota: Int = 0,
   pub readonly timers: Timers? = none,
 } where history.size > 0
+  // Nobody stays online past their quota.
+  claim if @state().is_online { @used() < @quota and @timers is not none }
+
+  // Byte counters only grow.
+  claim every method { @sent >= old @sent and @received >= old @received }
+
+  // Only a sign-in brings a session online, or changes the state of one that has ended.
+  claim every method except [sign_in] {
+    if not (old self).state().is_online { @state() == (old self).state() }
+  }
 
 // The times that the latest sign-in's limits are measured from.
 pub data Timers { terms: Terms, signed_in_at: Moment, last_sent_at: Moment }
@@ -65,6 +75,14 @@ pub fn Timers.cutoff(self) -> (Moment, Reason) {
   (idle_cutoff, :idle_limit(@terms.idle_limit))
 }
 
+// Whether a session is online, and none of its limits fell before `now`.
+spec fn is_within_limits(session: Session, now: Moment) -> Bool {
+  session.state().is_online
+    and session.timers is some(timers)
+    and now <= timers.last_sent_at + timers.terms.idle_limit
+    and if timers.terms.time_limit is some(limit) { now <= timers.signed_in_at + limit }
+}
+
 pub fn Session.new(now: Moment) -> Session {
   Session { history: [Change { at: now, state: :unauthenticated, reason: :connected }] }
 }
@@ -78,6 +96,10 @@ pub fn Session.used(self) -> Int { @sent + @received }
 // Applies the limits that fell before `now`, each at its own time. So it makes no difference how
 // often this is called.
 pub fn Session.advance(edit self, now: Moment) {
+  // Time ends a session when one of its limits has passed, and never sooner.
+  claim @state().is_online == is_within_limits(old self, now)
+  claim if (old self).state().is_online { @state().is_online or @state() is :expired }
+
   if not @state().is_online { return }
   timers = @timers else panic("a session that's online has signed in")
   (cutoff, limit) = timers.cutoff()
@@ -97,6 +119,10 @@ pub fn Session.advance(edit self, now: Moment) {
 }
 
 pub fn Session.sign_in(edit self, now: Moment, terms: Terms) {
+  claim @quota - @used() == terms.quota
+  claim @state() == if terms.quota > 0 { State.active } else { State.exhausted }
+  claim @timers == some(Timers { terms, signed_in_at: now, last_sent_at: now })
+
   @advance(now)
   @quota = @used() + terms.quota
   @timers = Timers { terms, signed_in_at: now, last_sent_at: now }
@@ -108,6 +134,18 @@ pub fn Session.sign_in(edit self, now: Moment, terms: Terms) {
 
 // Traffic is counted in every state, but it changes the state only of a session that's online.
 pub fn Session.count_traffic(edit self, now: Moment, sent: Size, received: Size) {
+  claim succeeds == (max(old @sent + sent, old @received + received) <= Size.largest())
+  claim if fails { self == old self }
+  claim if succeeds {
+    @sent == old @sent + sent and @received == old @received + received
+  }
+
+  // Traffic cuts a guest off only when it uses up their quota.
+  claim @quota == old @quota
+  claim if succeeds and is_within_limits(old self, now) {
+    if @used() < @quota { @state().is_online } else { @state() is :exhausted }
+  }
+
   total_sent = Size.of(@sent + sent) else fail TooManyBytes {}
   total_received = Size.of(@received + received) else fail TooManyBytes {}
   @advance(now)
@@ -132,4 +170,25 @@ pub fn Session.end(edit self, now: Moment, ending: Ending) -> Bool {
   if not @state().is_online { return false }
   @history.push(Change { at: now, state: :expired, reason: :ended(ending) })
   true
+}
+
+// Running out of quota wins a tie with the idle limit, even if the limits were checked first on
+// that tick, and however much time passes afterward. Nothing calls this: it's here to be proved.
+pub fn quota_beats_idle_limit(
+  take session: Session,
+  tick: Moment,
+  bytes: Size,
+  later: Moment,
+) -> Session {
+  proved require is_within_limits(session, tick)
+  proved require session.timers is some(timers)
+    and tick == timers.last_sent_at + timers.terms.idle_limit
+  proved require session.used() + bytes >= session.quota
+
+  claim if succeeds { result.state() is :exhausted }
+
+  session.advance(tick)
+  session.count_traffic(tick, 0, bytes)
+  session.advance(later)
+  session
 }
