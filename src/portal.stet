@@ -1,0 +1,132 @@
+// All that the gateway has reported: its guests, its devices, and the sessions that link them.
+import idmap { Groups, Id, IdMap, NamedIdMap }
+import ./entry { Entry, SignIn }
+import ./mac { Mac }
+import ./session { Session }
+
+pub type SessionId = Id<Session>
+
+data Guest { username: Text }
+data Device { mac: Mac, name: Text = "" }
+
+// A line's time is before that of an earlier line.
+pub data OutOfOrder {}
+
+pub type Portal {
+  // The time of the latest line, or none before the first.
+  pub readonly now: Moment? = none,
+  pub readonly sessions: IdMap<Session> = IdMap.new(),
+  guests: NamedIdMap<Text, Guest> = NamedIdMap.new(),
+  devices: NamedIdMap<Mac, Device> = NamedIdMap.new(),
+  // A session has no guest until its first sign-in.
+  by_guest: Groups<Guest, Session> = Groups.new(),
+  // A device has a session for each guest who has used it. The last one gets its traffic.
+  by_device: Groups<Device, Session> = Groups.new(),
+}
+  claim @by_guest.joins(@guests.by_id, @sessions)
+  claim @by_device.joins(@devices.by_id, @sessions)
+
+pub fn Portal.new() -> Portal { Portal {} }
+
+// Returns none if nobody has signed in.
+pub fn Portal.username(self, id: SessionId) -> Str? {
+  @guests.at(try @by_guest.owner_of(id)).username
+}
+
+pub fn Portal.mac(self, id: SessionId) -> Mac { @device_of(id).mac }
+
+pub fn Portal.device_name(self, id: SessionId) -> Str { @device_of(id).name }
+
+fn Portal.device_of(self, id: SessionId) -> read Device {
+  @devices.at(@by_device.owner_of(id) else panic("every session has a device"))
+}
+
+// Returns the sessions of this session's guest, which is one for each of their devices.
+pub fn Portal.linked_sessions(self, id: SessionId) -> List<SessionId> {
+  guest = @by_guest.owner_of(id) else return [id]
+  copy @by_guest.members_of(guest)
+}
+
+// Applies a line to the sessions that it's about. Call `check_limits` before showing any others.
+pub fn Portal.apply(edit self, line: Entry) {
+  now = line.at
+  if @now is some(latest) and now < latest { fail OutOfOrder {} }
+
+  match line.event {
+    :connect(device) => @connect(now, device.mac, device.name)
+    :sign_in(request) => @sign_in(now, request)
+    :traffic(report) => {
+      (_, id) = @find_or_start(now, report.mac)
+      @sessions.at(id).count_traffic(now, report.sent, report.received)
+    }
+    :sign_out(device) => @sign_out(now, device.mac)
+    :forget(device) => @forget(device.mac)
+    :tick => {}
+  }
+
+  @now = now
+}
+
+// Brings every session up to the feed's time. This visits them all, so it's done once for a batch
+// of lines, and not by `apply`.
+pub fn Portal.check_limits(edit self) {
+  now = @now else return
+  @sessions.each((_, edit session) => session.advance(now))
+}
+
+// Returns a device and its present session. A feed can begin partway through a visit, so any line
+// may be the first to mention a device.
+fn Portal.find_or_start(edit self, now: Moment, mac: Mac) -> (Id<Device>, SessionId) {
+  device = @devices.find_or_add_by(mac, _ => Device { mac })
+  id = @by_device.members_of(device).last() else @start_session(now, device)
+  (device, id)
+}
+
+fn Portal.start_session(edit self, now: Moment, device: Id<Device>) -> SessionId {
+  id = @sessions.add(Session.new(now))
+  @by_device.put(device, id)
+  id
+}
+
+fn Portal.connect(edit self, now: Moment, mac: Mac, name: Str) {
+  (device, _) = @find_or_start(now, mac)
+  if not name.is_empty() { @devices.at(device).name = name }
+}
+
+fn Portal.sign_in(edit self, now: Moment, request: SignIn) {
+  (device, present) = @find_or_start(now, request.mac)
+  guest = @guests.find_or_add_by(request.user, _ => Guest { username: request.user })
+
+  // On a shared device, each guest keeps their own history and counters.
+  var id = present
+  if @by_guest.owner_of(present) is some(holder) and holder != guest {
+    _ = @sessions.at(present).end(now, :other_guest)
+    earlier = @by_device.members_of(device).first_where(other => @by_guest.owner_of(other) == guest)
+    id = earlier else @start_session(now, device)
+    @by_device.put(device, id)
+  }
+
+  if @by_guest.owner_of(id) is none { @by_guest.put(guest, id) }
+  @sessions.at(id).sign_in(now, request.terms())
+}
+
+fn Portal.sign_out(edit self, now: Moment, mac: Mac) {
+  device = @devices.find(mac) else return
+  id = @by_device.members_of(device).last() else return
+  _ = @sessions.at(id).end(now, :signed_out)
+}
+
+// Removes a device, its sessions, and any guest who has no others.
+fn Portal.forget(edit self, mac: Mac) {
+  device = @devices.find(mac) else return
+  while @by_device.members_of(device).last() is some(id) {
+    _ = @by_device.remove_member(id)
+    if @by_guest.remove_member(id) is some(guest) and @by_guest.members_of(guest).is_empty() {
+      _ = @guests.remove(guest)
+    }
+
+    _ = @sessions.remove(id)
+  }
+
+  _ = @devices.remove(device)
+}

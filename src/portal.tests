@@ -1,0 +1,74 @@
+import ./feed_lines {
+  connect, forget, laptop, phone, portal_after, sign_in, sign_out, summaries, tablet, tick, traffic,
+}
+
+fn Portal.everyone(self) -> List<Text> { summaries(self, @sessions.ids()) }
+
+test "a device is unauthenticated until its guest signs in" {
+  portal = portal_after([
+    connect(0, laptop, "Laptop"),
+    traffic(1, phone, 5, 5),
+    sign_in(2, laptop, "ann"),
+    connect(3, laptop, ""),
+  ])
+  expect portal.everyone() == ["ann {laptop} active", "- {phone} unauthenticated"]
+  expect portal.device_name(portal.sessions.id_at(0)) == "Laptop"
+}
+
+test "any line moves the clock on for every session" {
+  start = [sign_in(0, laptop, "ann")]
+  expect portal_after(start + [tick(1800)]).everyone() == ["ann {laptop} idle"]
+  expect portal_after(start + [sign_out(1801, phone)]).everyone() == ["ann {laptop} expired"]
+}
+
+test "running out of quota beats the idle limit, wherever its line comes in the tick" {
+  var portal = portal_after([sign_in(0, laptop, "ann"), sign_in(0, phone, "ann"), tick(1800)])
+  portal.apply(entry.parse(traffic(1800, laptop, 0, 1000)))
+  portal.apply(entry.parse(tick(1801)))
+  portal.check_limits()
+  expect portal.everyone() == ["ann {laptop} exhausted", "ann {phone} expired"]
+}
+
+test "a guest's devices are linked, and nobody else's are" {
+  portal = portal_after([
+    sign_in(0, laptop, "ann"),
+    sign_in(0, tablet, "bob"),
+    sign_in(0, phone, "ann"),
+    sign_out(1, phone),
+  ])
+  expect summaries(portal, portal.linked_sessions(portal.sessions.id_at(0)))
+    == ["ann {laptop} active", "ann {phone} expired"]
+}
+
+test "guests who share a device keep their own sessions" {
+  portal = portal_after([
+    sign_in(0, laptop, "ann"),
+    traffic(1, laptop, 1, 0),
+    sign_in(2, laptop, "bob"),
+    traffic(3, laptop, 20, 0),
+    sign_in(4, laptop, "ann"),
+    traffic(5, laptop, 300, 0),
+  ])
+  expect portal.everyone() == ["ann {laptop} active", "bob {laptop} expired"]
+  expect portal.sessions.values.map(session => session.sent) == [301, 20]
+  expect portal.sessions.values[1].last_change().reason == :ended(:other_guest)
+}
+
+test "a forgotten device takes its sessions with it, and any guest who has no other" {
+  var portal =
+    portal_after([sign_in(0, phone, "ann"), sign_in(0, laptop, "ann"), sign_in(1, laptop, "bob")])
+  ids = portal.sessions.ids()
+  portal.apply(entry.parse(forget(2, laptop)))
+  expect portal.linked_sessions(ids[0]) == [ids[0]]
+  expect portal.guests.by_id.size() == 1 and portal.devices.by_id.size() == 1
+
+  // An old id doesn't find the device's next session.
+  portal.apply(entry.parse(sign_in(3, laptop, "ann")))
+  expect not portal.sessions.has(ids[1]) and not portal.sessions.has(ids[2])
+}
+
+test "an old sign-in that arrives late doesn't bring a session back" {
+  var portal = portal_after([sign_in(0, laptop, "ann"), traffic(9, laptop, 0, 1000)])
+  expect portal.apply(entry.parse(sign_in(0, laptop, "ann"))) fails OutOfOrder {}
+  expect portal.everyone() == ["ann {laptop} exhausted"]
+}
