@@ -1,0 +1,184 @@
+// Compares the portal with a slow model that's written from the spec's words. The model counts
+// seconds one at a time, and checks every session at the end of each.
+import ./entry { Connect, DeviceEvent, Entry, Event, SignIn, Traffic }
+import ./mac { Mac }
+import ./portal { Portal }
+import ./session { State }
+
+// The numbers are small so that limits often fall on the same tick.
+type Device = laptop | phone
+type Guest = ann | bob
+type Bytes = Int where 0 <= it <= 4
+type Limit = Int where 1 <= it <= 3
+
+data Plan { quota: Bytes, idle_after: Limit, idle_limit: Limit, time_limit: Limit? }
+
+type Step =
+  | next_tick
+  | check_limits
+  | connect(Device)
+  | sign_in(Device, Guest, Plan)
+  | traffic(Device, sent: Bytes, received: Bytes)
+  | sign_out(Device)
+  | forget(Device)
+
+data Visit {
+  device: Device,
+  guest: Guest? = none,
+  has_device: Bool = true,
+  // Each state that it has been in, and the second at which that began.
+  states: List<(Int, State)>,
+  plan: Plan? = none,
+  used: Int = 0,
+  bytes_left: Int = 0,
+  seconds_quiet: Int = 0,
+  seconds_online: Int = 0,
+}
+
+data Model { second: Int = 0, visits: List<Visit> = [] }
+
+fn Visit.state(self) -> State { @states[@states.size - 1].1 }
+
+fn Visit.is_online(self) -> Bool { @state() is :active | :idle }
+
+fn Visit.become(edit self, second: Int, state: State) {
+  if state != @state() { @states.push((second, state)) }
+}
+
+fn Model.add_visit(edit self, device: Device) -> Size {
+  @visits.push(Visit { device, states: [(@second, :unauthenticated)] })
+  @visits.size - 1
+}
+
+fn Model.visit_on(edit self, device: Device) -> Size {
+  @visits.find_where(visit => visit.device == device and visit.has_device) else @add_visit(device)
+}
+
+fn Model.end_tick(edit self) {
+  for edit visit in @visits {
+    plan = visit.plan else continue
+    if not visit.is_online() { continue }
+    if visit.seconds_quiet == plan.idle_limit or plan.time_limit == visit.seconds_online {
+      visit.become(@second, :expired)
+    } else if visit.seconds_quiet == plan.idle_after {
+      visit.become(@second, :idle)
+    }
+
+    visit.seconds_quiet += 1
+    visit.seconds_online += 1
+  }
+
+  @second += 1
+}
+
+fn Model.sign_out(edit self, device: Device) {
+  for edit visit in @visits {
+    if visit.device == device and visit.is_online() { visit.become(@second, :expired) }
+  }
+}
+
+fn Model.sign_in(edit self, device: Device, guest: Guest, plan: Plan) {
+  var at = @visit_on(device)
+  if @visits[at].guest is some(holder) and holder != guest {
+    @sign_out(device)
+    @visits[at].has_device = false
+    at = @visits.find_where(visit => visit.device == device and visit.guest == guest)
+      else @add_visit(device)
+  }
+
+  edit visit = @visits[at]
+  (visit.guest, visit.has_device, visit.plan) = (guest, true, plan)
+  (visit.bytes_left, visit.seconds_quiet, visit.seconds_online) = (plan.quota, 0, 0)
+  visit.become(@second, :active)
+  if visit.bytes_left == 0 { visit.become(@second, :exhausted) }
+}
+
+fn Model.count_traffic(edit self, device: Device, sent: Int, received: Int) {
+  at = @visit_on(device)
+  edit visit = @visits[at]
+  visit.used += sent + received
+  if not visit.is_online() { return }
+
+  visit.bytes_left -= sent + received
+  if visit.bytes_left <= 0 {
+    visit.become(@second, :exhausted)
+  } else if sent > 0 {
+    visit.seconds_quiet = 0
+    visit.become(@second, :active)
+  }
+}
+
+fn Model.take_step(edit self, step: Step) {
+  match step {
+    :next_tick => @end_tick()
+    :check_limits => {}
+    :connect(device) => _ = @visit_on(device)
+    :sign_in(device, guest, plan) => @sign_in(device, guest, plan)
+    :traffic(device, sent, received) => @count_traffic(device, sent, received)
+    :sign_out(device) => @sign_out(device)
+    :forget(device) => @visits.retain(visit => visit.device != device)
+  }
+}
+
+fn Device.mac(self) -> Mac {
+  Mac.read("00000000000{Int(self)}") else panic("it's an address")
+}
+
+fn take_step(edit portal: Portal, step: Step, second: Int) {
+  event: Event = match step {
+    :next_tick => :tick
+    :check_limits => return portal.check_limits()
+    :connect(device) => :connect(Connect { mac: device.mac() })
+    :sign_in(device, guest, Plan { quota, idle_after, idle_limit, time_limit }) => {
+      :sign_in(SignIn {
+        mac: device.mac(),
+        user: guest.name,
+        quota,
+        idle_after,
+        idle_limit,
+        time_limit,
+      })
+    }
+    :traffic(device, sent, received) => :traffic(Traffic { mac: device.mac(), sent, received })
+    :sign_out(device) => :sign_out(DeviceEvent { mac: device.mac() })
+    :forget(device) => :forget(DeviceEvent { mac: device.mac() })
+  }
+
+  portal.apply(Entry { at: Moment.from_seconds(second), event })
+}
+
+fn Model.report(self) -> List<Text> {
+  lines = @visits.map(visit => {
+    linked = @visits
+      .filter(other => other == visit or (visit.guest is not none and other.guest == visit.guest))
+      .map(other => "{other.device.mac()}")
+    "{visit.guest?.name else "-"} {visit.device.mac()} {visit.used} {visit.states} {linked.sorted()}"
+  })
+
+  lines.sorted()
+}
+
+fn report(take portal: Portal) -> List<Text> {
+  portal.check_limits()
+  lines = portal.sessions.ids().map(id => {
+    session = portal.sessions.at(id)
+    var states = session.history.map(change => (change.at.seconds(), change.state))
+    states.dedup_by(((_, state)) => state)
+    linked = portal.linked_sessions(id).map(other => "{portal.mac(other)}")
+    "{portal.username(id) else "-"} {portal.mac(id)} {session.used()} {states} {linked.sorted()}"
+  })
+
+  lines.sorted()
+}
+
+// Each step may be followed by a tick, or a long run would seldom reach a limit.
+test "the portal agrees with the model after every step" (steps: List<(Step, Bool)>) {
+  var portal = Portal.new(), model = Model {}
+  for (step, ticks) in steps {
+    for next in [step, Step.next_tick][..1 + Int(ticks)] {
+      model.take_step(next)
+      take_step(edit portal, next, model.second)
+      expect report(portal) == model.report()
+    }
+  }
+}
