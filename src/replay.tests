@@ -1,0 +1,54 @@
+import ./fake_feed { FakeFeed }
+import ./feed_lines { laptop, phone, sign_in, summaries, tick, traffic }
+
+with Feed = FakeFeed.new()
+
+fn Replay.everyone(self) -> List<Text> { summaries(@portal, @portal.sessions.ids()) }
+
+test "lines are applied as they arrive" {
+  var replay = Replay.new()
+  expect not replay.catch_up()
+  Feed.send([sign_in(0, laptop, "ann") + tick(301)])
+  expect replay.catch_up() and replay.everyone() == ["ann {laptop} idle"]
+  Feed.send([traffic(302, laptop, 1000, 0)])
+  expect replay.catch_up() and replay.everyone() == ["ann {laptop} exhausted"]
+}
+
+test "half a line waits for the rest" {
+  line = sign_in(0, laptop, "ann")
+  cut = each(1, 40, line.size - 1)
+  var replay = Replay.new()
+  Feed.send([tick(0) + line[..cut]])
+  _ = replay.catch_up()
+  expect replay.everyone().is_empty() and replay.unfinished_line() == 2
+
+  Feed.send([line[cut..]])
+  _ = replay.catch_up()
+  expect replay.everyone() == ["ann {laptop} active"]
+  expect replay.unfinished_line() is none and replay.skipped is none
+}
+
+test "bad lines are skipped and counted, and blank ones are ignored" {
+  var replay = Replay.new()
+  Feed.send([tick(5), "nonsense\n", " \r\n", sign_in(4, phone, "bob"), sign_in(5, laptop, "ann")])
+  _ = replay.catch_up()
+  expect replay.everyone() == ["ann {laptop} active"]
+  expect replay.skipped
+    == Skipped { count: 2, last_line: 4, last_reason: "its time is before an earlier line's" }
+}
+
+test "a line that would overflow a counter is skipped" {
+  var replay = Replay.new()
+  Feed.send([traffic(0, laptop, Size.largest(), 0), traffic(0, laptop, 1, 0)])
+  _ = replay.catch_up()
+  expect replay.skipped?.last_reason == "it has more bytes than a counter can hold"
+}
+
+test "an outage is reported until the feed answers again, and no line is lost" {
+  var replay = Replay.new()
+  Feed.send([sign_in(0, laptop, "ann")])
+  Feed.read.answer_next(each(:broken("disk error"), :timed_out, :malformed))
+  expect not replay.catch_up() and replay.outage is not none
+  expect replay.catch_up() and replay.outage is none
+  expect replay.everyone() == ["ann {laptop} active"]
+}
