@@ -1,7 +1,7 @@
 // Stands in for the gateway in tests.
 import ./feed { Feed }
 
-pub type FakeFeed { chunks: Deque<List<u8>> = Deque() }
+pub shared type FakeFeed { chunks: Deque<List<u8>> = Deque() }
 
 pub fn FakeFeed.new() -> FakeFeed { FakeFeed {} }
 

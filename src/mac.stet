@@ -2,6 +2,8 @@
 
 pub type Mac { bits: Int } where 0 <= bits < 1 << 48
 
+pub Mac is Ordered
+
 pub Mac is Shown {
   fn text(self) -> Text {
     [40, 32, 24, 16, 8, 0].map(shift => ((@bits >> shift) & 0xff).hex(2)).join(":")

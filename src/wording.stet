@@ -1,0 +1,40 @@
+// Puts sizes, times and reasons in words that staff can read out to a guest.
+import printf
+import zone { Zone }
+import ./session { Ending, Reason }
+
+pub fn size(bytes: Int) -> Text { printf.format_size(bytes, :decimal) }
+
+pub fn time(at: Moment, local: Zone) -> Text { local.format("%b %e %H:%M:%S", at) }
+
+// Uses the largest unit that's exact, since these are limits that someone chose.
+fn duration(length: Duration) -> Text {
+  seconds = length.seconds()
+  if seconds % 3600 == 0 { return (seconds / 3600).with_noun("hour", "hours") }
+  if seconds % 60 == 0 { return (seconds / 60).with_noun("minute", "minutes") }
+  seconds.with_noun("second", "seconds")
+}
+
+table ending(cause: Ending) -> Str {
+  :signed_out  => "Signed out"
+  :other_guest => "Another guest signed in on this device"
+  :operator    => "Ended by the operator"
+}
+
+pub fn reason(why: Reason) -> Text {
+  match why {
+    :connected => "Joined the network"
+    :signed_in(quota) => "Signed in, with {size(quota)} to use"
+    :went_quiet(length) => "Sent nothing for {duration(length)}"
+    :sent_again => "Started sending again"
+    :idle_limit(length) => "Passed the idle limit of {duration(length)}"
+    :time_limit(length) => "Passed the time limit of {duration(length)}"
+    :quota_used(quota) => "Used up the quota of {size(quota)}"
+    :ended(cause) => ending(cause)
+  }
+}
+
+expect [45s, 60s, 90s, 90m, 2h].map(duration)
+  == ["45 seconds", "1 minute", "90 seconds", "90 minutes", "2 hours"]
+
+expect reason(:quota_used(1_500_000_000)) == "Used up the quota of 1.5 GB"
