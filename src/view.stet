@@ -38,7 +38,7 @@ pub fn show(edit app: App) {
   if ui.every("feed", feed_interval) { app.read_feed() }
 
   title_bar(app)
-  session_list(edit app)
+  search_screen(edit app)
   feed_warnings(app.replay)
   if ui.is_pressed(:char('q'), mods: :ctrl, help: "quit") { ui.quit() }
   ui.key_help()
@@ -55,14 +55,34 @@ fn title_bar(app: App) {
   })
 }
 
-fn session_list(edit app: App) {
-  ui.panel(app.rows.size.with_noun("session", "sessions"), () => {
+// The search box keeps the focus, and the arrows move through the list below it.
+fn search_screen(edit app: App) {
+  ui.panel(list_title(app), () => {
+    ui.row(gap: 1, () => {
+      ui.label("Find", style: bold)
+      var typed = copy app.query
+      _ = ui.text_input("search", edit typed, placeholder: "part of a MAC address or a username")
+      app.search_for(typed)
+    })
+
+    if not app.query.is_empty() and ui.is_pressed(:escape, help: "clear") { app.search_for("") }
+
+    ui.separator()
+    count = app.ranking.ids.size
     app.selected = ui.table_list(
       "sessions",
       headings,
-      app.rows.size,
+      count,
       app.selected,
-      (row, column) => { cell(app.replay.portal, app.rows[row], Column.all[column]) },
+      takes_focus: false,
+      (row, column) => {
+        cell(
+          app.replay.portal,
+          app.ranking.ids[row],
+          Column.all[column],
+          is_dim: row >= app.ranking.match_count,
+        )
+      },
     )
 
     if app.selected_session() is some(id) {
@@ -73,7 +93,13 @@ fn session_list(edit app: App) {
   })
 }
 
-fn cell(portal: Portal, id: SessionId, column: Column) {
+fn list_title(app: App) -> Text {
+  sessions = app.ranking.ids.size.with_noun("session", "sessions")
+  if app.query.is_empty() { return sessions }
+  "{app.ranking.match_count.with_noun("match", "matches")} in {sessions}"
+}
+
+fn cell(portal: Portal, id: SessionId, column: Column, is_dim: Bool = false) {
   session = portal.sessions.at(id)
   text: Text = match column {
     :guest => portal.username(id) else "-"
@@ -84,7 +110,7 @@ fn cell(portal: Portal, id: SessionId, column: Column) {
   }
 
   style = if column is :state { state_style(session.state()) } else { Style {} }
-  ui.label(text, style: style, align: column.align)
+  ui.label(text, style: Style { ..style, dim: is_dim }, align: column.align)
 }
 
 // Each of these means that the screen may not be telling the whole story.

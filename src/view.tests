@@ -7,6 +7,7 @@ import ./feed_lines { connect, forget, laptop, phone, sign_in, tablet, tick, tra
 with Feed = FakeFeed.new()
 
 const down = "\x1b[B"
+const escape = "\x1b"
 
 type Desk { app: App, terminal: ui.Session, frame: tui.Frame = tui.Frame.new((0, 0)) }
 
@@ -61,6 +62,25 @@ test "the selection stays on its session when the feed moves it" {
   desk.press(down)
   desk.receive([sign_in(50, tablet, "abe")])
   expect desk.highlights(phone)
+}
+
+test "matches rise to the top as keys are pressed, and the rest stay below" {
+  var desk = open_desk()
+  desk.press("3")
+  expect desk.shows("2 matches in 3 sessions")
+  desk.press(each("C22", "c:22"))
+  expect desk.shows("1 match in 3 sessions") and desk.shows("Used │ │- {tablet}")
+  expect desk.highlights(tablet) and desk.shows(laptop)
+  desk.press(escape)
+  expect not desk.shows("match") and desk.highlights(laptop)
+}
+
+test "a session that arrives during a search is matched too" {
+  var desk = open_desk()
+  desk.press("bob")
+  expect desk.shows("0 matches")
+  desk.receive([sign_in(50, tablet, "bob")])
+  expect desk.shows("1 match") and desk.shows("Used │ │bob {tablet}")
 }
 
 test "trouble with the feed is shown" {
