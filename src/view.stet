@@ -2,35 +2,16 @@
 import extra/term_ui as ui
 import extra/tui { Style }
 import ./app { App }
-import ./portal { Portal, SessionId }
+import ./details_view
 import ./replay { Replay }
-import ./session { State }
+import ./session_table
 import ./wording
 
 const feed_interval = 250ms
+const notice_time = 8s
 
 const bold = Style { bold: true }
 const warning = Style { color: :yellow, bold: true }
-
-table state_style(state: State) -> Style {
-  :unauthenticated => Style {}
-  :active          => Style { color: :green }
-  :idle            => Style { color: :yellow }
-  :expired         => Style { color: :magenta }
-  :exhausted       => Style { color: :red }
-}
-
-table Column | title: Str | width: ui.Length | align: ui.Align {
-  guest      | "Guest"    | :fill            | :left
-  mac        | "MAC"      | :fixed(17)       | :left
-  device     | "Device"   | :fill            | :left
-  state      | "State"    | :fixed(15)       | :left
-  used       | "Used"     | :fixed(8)        | :right
-}
-
-const headings: List<ui.TableColumn> = Column.all.map(column => {
-  ui.TableColumn { title: column.title, width: column.width, align: column.align }
-})
 
 // This runs again after every key or timer, so change the state only inside a handler, such as
 // `if ui.is_pressed(…)` or `if ui.every(…)`.
@@ -38,7 +19,13 @@ pub fn show(edit app: App) {
   if ui.every("feed", feed_interval) { app.read_feed() }
 
   title_bar(app)
-  search_screen(edit app)
+  if app.details is some(details) {
+    details_view.show(edit app, details)
+  } else {
+    search_screen(edit app)
+  }
+
+  notice(edit app)
   feed_warnings(app.replay)
   if ui.is_pressed(:char('q'), mods: :ctrl, help: "quit") { ui.quit() }
   ui.key_help()
@@ -61,28 +48,21 @@ fn search_screen(edit app: App) {
     ui.row(gap: 1, () => {
       ui.label("Find", style: bold)
       var typed = copy app.query
-      _ = ui.text_input("search", edit typed, placeholder: "part of a MAC address or a username")
+      hint = "part of a MAC address or a username, then Enter to open"
+      is_entered = ui.text_input("search", edit typed, placeholder: hint)
       app.search_for(typed)
+      if is_entered and app.selected_session() is some(id) { app.open(id) }
     })
 
     if not app.query.is_empty() and ui.is_pressed(:escape, help: "clear") { app.search_for("") }
 
     ui.separator()
-    count = app.ranking.ids.size
-    app.selected = ui.table_list(
-      "sessions",
-      headings,
-      count,
+    app.selected = session_table.show(
+      app.replay.portal,
+      app.ranking.ids,
       app.selected,
+      dim_from: app.ranking.match_count,
       takes_focus: false,
-      (row, column) => {
-        cell(
-          app.replay.portal,
-          app.ranking.ids[row],
-          Column.all[column],
-          is_dim: row >= app.ranking.match_count,
-        )
-      },
     )
 
     if app.selected_session() is some(id) {
@@ -99,18 +79,12 @@ fn list_title(app: App) -> Text {
   "{app.ranking.match_count.with_noun("match", "matches")} in {sessions}"
 }
 
-fn cell(portal: Portal, id: SessionId, column: Column, is_dim: Bool = false) {
-  session = portal.sessions.at(id)
-  text: Text = match column {
-    :guest => portal.username(id) else "-"
-    :mac => "{portal.mac(id)}"
-    :device => portal.device_name(id)
-    :state => session.state().label
-    :used => wording.size(session.used())
-  }
+fn notice(edit app: App) {
+  if app.notice.is_empty() { return }
+  ui.text(app.notice, style: bold)
 
-  style = if column is :state { state_style(session.state()) } else { Style {} }
-  ui.label(text, style: Style { ..style, dim: is_dim }, align: column.align)
+  // The timer is named after the notice, so a new notice gets its full time.
+  if ui.after(app.notice, notice_time) { app.notice.clear() }
 }
 
 // Each of these means that the screen may not be telling the whole story.

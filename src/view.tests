@@ -6,6 +6,7 @@ import ./feed_lines { connect, forget, laptop, phone, sign_in, tablet, tick, tra
 
 with Feed = FakeFeed.new()
 
+const up = "\x1b[A"
 const down = "\x1b[B"
 const escape = "\x1b"
 
@@ -91,4 +92,41 @@ test "trouble with the feed is shown" {
   Feed.read.answer_next(:broken("disk error"))
   desk.receive([])
   expect desk.shows("Can't read the feed: disk error")
+}
+
+test "an open session shows its history, each reason and the guest's devices" {
+  var desk = open_desk()
+  desk.press("AABB\r")
+  expect desk.shows("ann on {laptop} (Laptop)")
+  expect desk.shows("1.0 kB of 1.0 kB (200 B sent, 800 B received)")
+  expect desk.shows("09:00:00 unauthenticated Joined the network")
+  expect desk.shows("09:00:10 active Signed in, with 1.0 kB to use")
+  expect desk.shows("09:00:40 quota-exhausted Used up the quota of 1.0 kB")
+  expect desk.shows("ann {phone} active") and not desk.shows(tablet)
+
+  desk.press(escape)
+  expect desk.shows("Find AABB")
+}
+
+test "another of the guest's devices can be opened from there" {
+  var desk = open_desk()
+  desk.press("\r{down}\r")
+  expect desk.shows("ann on {phone}") and desk.shows("Jan 7 09:30:20, unless it sends something")
+  desk.press("{up}\r")
+  expect desk.shows("ann on {laptop}")
+}
+
+test "a session that nobody has signed in to has just its own device" {
+  var desk = open_desk()
+  desk.press("3c22\r")
+  expect desk.shows("Nobody on {tablet} (Tablet)") and not desk.shows("ann")
+}
+
+test "a device leaves the screen when its session is gone" {
+  var desk = open_desk()
+  desk.press("\r{down}")
+  desk.receive([forget(50, phone)])
+  expect desk.shows("ann on {laptop}") and not desk.shows(phone)
+  desk.receive([forget(60, laptop)])
+  expect desk.shows("its session is gone") and desk.shows("1 session") and not desk.shows(laptop)
 }

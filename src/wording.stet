@@ -1,11 +1,18 @@
 // Puts sizes, times and reasons in words that staff can read out to a guest.
 import printf
 import zone { Zone }
+import ./portal { Portal, SessionId }
 import ./session { Ending, Reason }
 
 pub fn size(bytes: Int) -> Text { printf.format_size(bytes, :decimal) }
 
 pub fn time(at: Moment, local: Zone) -> Text { local.format("%b %e %H:%M:%S", at) }
+
+pub fn session_title(portal: Portal, id: SessionId) -> Text {
+  title = "{portal.username(id) else "Nobody"} on {portal.mac(id)}"
+  name = portal.device_name(id)
+  if name.is_empty() { title } else { "{title} ({name})" }
+}
 
 // Uses the largest unit that's exact, since these are limits that someone chose.
 fn duration(length: Duration) -> Text {

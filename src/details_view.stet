@@ -1,0 +1,70 @@
+// The screen for one session: where it stands, how it got there, and its guest's devices.
+import zone { Zone }
+import extra/term_ui as ui
+import extra/tui { Style }
+import ./app { App, Details }
+import ./session { Session }
+import ./session_table { state_style }
+import ./wording
+
+const max_device_rows = 5
+
+pub fn show(edit app: App, details: Details) {
+  id = details.id
+
+  // Each session starts with its own focus and scroll position.
+  ui.component("{id}", () => {
+    session = app.replay.portal.sessions.at(id)
+    ui.panel(wording.session_title(app.replay.portal, id), () => summary(session, app.zone))
+    ui.panel("History", () => history(session, app.zone))
+    devices(edit app, details)
+    if ui.is_pressed(:escape, help: "back") { app.close() }
+  })
+}
+
+fn field(name: Str, value: Str, style: Style = Style {}) {
+  ui.row(() => {
+    ui.label(name, style: Style { dim: true }, width: :fixed(9))
+    ui.label(value, style: style, width: :fill)
+  })
+}
+
+fn summary(session: Session, local: Zone) {
+  state = session.state()
+  field("State", state.label, Style { ..state_style(state), bold: true })
+
+  quota = if session.timers is none { "" } else { " of {wording.size(session.quota)}" }
+  directions = "{wording.size(session.sent)} sent, {wording.size(session.received)} received"
+  field("Used", "{wording.size(session.used())}{quota} ({directions})")
+
+  if state.is_online and session.timers is some(timers) {
+    (cutoff, limit) = timers.cutoff()
+    escape = if limit is :idle_limit(_) { "unless it sends something" } else { "at its time limit" }
+    field("Expires", "{wording.time(cutoff, local)}, {escape}")
+  } else {
+    field("Next", "The guest has to sign in to get online.")
+  }
+}
+
+fn history(session: Session, local: Zone) {
+  ui.scroll_list("history", session.history.size, follows_end: true, row => {
+    change = session.history[row]
+    ui.row(gap: 2, () => {
+      ui.label(wording.time(change.at, local))
+      ui.label(change.state.label, style: state_style(change.state), width: :fixed(15))
+      ui.text(wording.reason(change.reason), width: :fill)
+    })
+  })
+}
+
+fn devices(edit app: App, details: Details) {
+  ids = app.replay.portal.linked_sessions(details.id)
+
+  // The border and the headings take three rows.
+  ui.panel("Devices", height: :fixed(min(ids.size, max_device_rows) + 3), () => {
+    ui.autofocus("sessions")
+    row = session_table.show(app.replay.portal, ids, details.device_row)
+    app.select_device(row)
+    if ui.is_pressed(:enter, help: "open") { app.open(ids[row]) }
+  })
+}
