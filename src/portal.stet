@@ -2,7 +2,7 @@
 import idmap { Groups, Id, IdMap, NamedIdMap }
 import ./entry { Entry, SignIn }
 import ./mac { Mac }
-import ./session { Session }
+import ./session { Extension, Session }
 
 pub type SessionId = Id<Session>
 
@@ -74,6 +74,26 @@ pub fn Portal.check_limits(edit self) {
   @sessions.each((_, edit session) => session.advance(now))
 }
 
+pub fn Portal.extend(edit self, id: SessionId, bytes: Extension) {
+  require @sessions.has(id)
+
+  now = @time_of_action()
+  @sessions.at(id).extend(now, bytes)
+}
+
+// Returns false if the session wasn't online.
+pub fn Portal.end(edit self, id: SessionId) -> Bool {
+  require @sessions.has(id)
+
+  now = @time_of_action()
+  @sessions.at(id).end(now, :operator)
+}
+
+// The operator acts at the feed's time, so that a history is always in order.
+fn Portal.time_of_action(self) -> Moment {
+  @now else panic("a session comes from a line of the feed")
+}
+
 // Returns a device and its present session. A feed can begin partway through a visit, so any line
 // may be the first to mention a device.
 fn Portal.find_or_start(edit self, now: Moment, mac: Mac) -> (Id<Device>, SessionId) {
@@ -83,6 +103,8 @@ fn Portal.find_or_start(edit self, now: Moment, mac: Mac) -> (Id<Device>, Sessio
 }
 
 fn Portal.start_session(edit self, now: Moment, device: Id<Device>) -> SessionId {
+  proved require @devices.has(device)
+
   id = @sessions.add(Session.new(now))
   @by_device.put(device, id)
   id

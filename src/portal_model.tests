@@ -2,7 +2,7 @@
 // seconds one at a time, and checks every session at the end of each.
 import ./entry { Connect, DeviceEvent, Entry, Event, SignIn, Traffic }
 import ./mac { Mac }
-import ./portal { Portal }
+import ./portal { Portal, SessionId }
 import ./session { State }
 
 // The numbers are small so that limits often fall on the same tick.
@@ -21,6 +21,8 @@ type Step =
   | traffic(Device, sent: Bytes, received: Bytes)
   | sign_out(Device)
   | forget(Device)
+  | extend(Device, Guest?, bytes: Limit)
+  | end(Device, Guest?)
 
 data Visit {
   device: Device,
@@ -31,6 +33,7 @@ data Visit {
   plan: Plan? = none,
   used: Int = 0,
   bytes_left: Int = 0,
+  bytes_owed: Int = 0,
   seconds_quiet: Int = 0,
   seconds_online: Int = 0,
 }
@@ -52,6 +55,10 @@ fn Model.add_visit(edit self, device: Device) -> Size {
 
 fn Model.visit_on(edit self, device: Device) -> Size {
   @visits.find_where(visit => visit.device == device and visit.has_device) else @add_visit(device)
+}
+
+fn Model.find(self, device: Device, guest: Guest?) -> edit Visit? {
+  @visits.first_where(visit => visit.device == device and visit.guest == guest)
 }
 
 fn Model.end_tick(edit self) {
@@ -88,7 +95,8 @@ fn Model.sign_in(edit self, device: Device, guest: Guest, plan: Plan) {
 
   edit visit = @visits[at]
   (visit.guest, visit.has_device, visit.plan) = (guest, true, plan)
-  (visit.bytes_left, visit.seconds_quiet, visit.seconds_online) = (plan.quota, 0, 0)
+  visit.bytes_left = plan.quota + visit.bytes_owed
+  (visit.bytes_owed, visit.seconds_quiet, visit.seconds_online) = (0, 0, 0)
   visit.become(@second, :active)
   if visit.bytes_left == 0 { visit.become(@second, :exhausted) }
 }
@@ -117,11 +125,25 @@ fn Model.take_step(edit self, step: Step) {
     :traffic(device, sent, received) => @count_traffic(device, sent, received)
     :sign_out(device) => @sign_out(device)
     :forget(device) => @visits.retain(visit => visit.device != device)
+    :extend(device, guest, bytes) => if edit @find(device, guest) is some(visit) {
+      if visit.is_online() { visit.bytes_left += bytes } else { visit.bytes_owed += bytes }
+    }
+    :end(device, guest) => {
+      second = @second
+      if edit @find(device, guest) is some(visit) and visit.is_online() {
+        visit.become(second, :expired)
+      }
+    }
   }
 }
 
 fn Device.mac(self) -> Mac {
   Mac.read("00000000000{Int(self)}") else panic("it's an address")
+}
+
+fn find(portal: Portal, device: Device, guest: Guest?) -> SessionId? {
+  portal.sessions.ids()
+    .first_where(id => portal.mac(id) == device.mac() and portal.username(id) == guest?.name)
 }
 
 fn take_step(edit portal: Portal, step: Step, second: Int) {
@@ -142,6 +164,12 @@ fn take_step(edit portal: Portal, step: Step, second: Int) {
     :traffic(device, sent, received) => :traffic(Traffic { mac: device.mac(), sent, received })
     :sign_out(device) => :sign_out(DeviceEvent { mac: device.mac() })
     :forget(device) => :forget(DeviceEvent { mac: device.mac() })
+    :extend(device, guest, bytes) =>
+      return portal.extend(find(portal, device, guest) else return, bytes)
+    :end(device, guest) => {
+      _ = portal.end(find(portal, device, guest) else return)
+      return
+    }
   }
 
   portal.apply(Entry { at: Moment.from_seconds(second), event })

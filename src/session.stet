@@ -21,6 +21,8 @@ pub data Terms {
   time_limit: Duration? = none,
 }
 
+pub type Extension = Size where it >= 1
+
 // Why something ended a session before it reached a limit.
 pub type Ending = signed_out | other_guest | operator
 
@@ -33,6 +35,8 @@ pub type Reason =
   | time_limit(Duration)
   | quota_used(quota: Int)
   | ended(Ending)
+  | extended(bytes: Extension)
+  | credited(bytes: Extension)
 
 // `state` is what the session was after this change.
 pub data Change { at: Moment, state: State, reason: Reason }
@@ -48,6 +52,8 @@ pub type Session {
   // The session is cut off when `used()` reaches this. The counters never start again, so a sign-in
   // sets it that far above them.
   pub readonly quota: Int = 0,
+  // Extensions that were given while the session was offline. The next sign-in gets them.
+  pub readonly credit: Size = 0,
   pub readonly timers: Timers? = none,
 } where history.size > 0
   // Nobody stays online past their quota.
@@ -89,6 +95,12 @@ pub fn Session.new(now: Moment) -> Session {
 
 pub fn Session.last_change(self) -> Change { @history[@history.size - 1] }
 
+// Returns the change that explains the present state, which an extension doesn't.
+pub fn Session.cause(self) -> Change {
+  @history.last_where(change => change.reason is not :extended(_) | :credited(_))
+    else panic("a history begins when the device connects")
+}
+
 pub fn Session.state(self) -> State { @last_change().state }
 
 pub fn Session.used(self) -> Int { @sent + @received }
@@ -119,15 +131,16 @@ pub fn Session.advance(edit self, now: Moment) {
 }
 
 pub fn Session.sign_in(edit self, now: Moment, terms: Terms) {
-  claim @quota - @used() == terms.quota
-  claim @state() == if terms.quota > 0 { State.active } else { State.exhausted }
+  claim @quota - @used() == terms.quota + old @credit and @credit == 0
+  claim @state() == if @used() < @quota { State.active } else { State.exhausted }
   claim @timers == some(Timers { terms, signed_in_at: now, last_sent_at: now })
 
   @advance(now)
-  @quota = @used() + terms.quota
+  allowance = terms.quota + replace(edit @credit, 0)
+  @quota = @used() + allowance
   @timers = Timers { terms, signed_in_at: now, last_sent_at: now }
-  @history.push(Change { at: now, state: :active, reason: :signed_in(terms.quota) })
-  if terms.quota == 0 {
+  @history.push(Change { at: now, state: :active, reason: :signed_in(allowance) })
+  if allowance == 0 {
     @history.push(Change { at: now, state: :exhausted, reason: :quota_used(@quota) })
   }
 }
@@ -161,6 +174,26 @@ pub fn Session.count_traffic(edit self, now: Moment, sent: Size, received: Size)
     if state is :idle {
       @history.push(Change { at: now, state: :active, reason: :sent_again })
     }
+  }
+}
+
+// A session that's offline stays that way, and gets the bytes at its next sign-in.
+pub fn Session.extend(edit self, now: Moment, bytes: Extension) {
+  claim if succeeds and is_within_limits(old self, now) {
+    @state().is_online and @quota == old @quota + bytes
+  }
+
+  claim if succeeds and not is_within_limits(old self, now) { @credit == old @credit + bytes }
+  claim if fails { max(old @quota, old @credit) + bytes > Size.largest() }
+
+  @advance(now)
+  state = @state()
+  if state.is_online {
+    @quota = @quota.checked_add(bytes) else fail TooManyBytes {}
+    @history.push(Change { at: now, state, reason: :extended(bytes) })
+  } else {
+    @credit = Size.of(@credit + bytes) else fail TooManyBytes {}
+    @history.push(Change { at: now, state, reason: :credited(bytes) })
   }
 }
 

@@ -96,3 +96,34 @@ test "traffic that would overflow a counter is refused" {
   expect session.count_traffic(second(2), 1, 1) fails TooManyBytes {}
   expect session.sent == Size.largest() and session.received == 0
 }
+
+test "an extension lets an online session use more, and doesn't count as activity" {
+  var session = signed_in()
+  session.extend(second(100), 500)
+  expect session.last_change() == Change { at: second(100), state: :idle, reason: :extended(500) }
+  session.count_traffic(second(101), 0, 1499)
+  expect session.state() is :idle
+  session.count_traffic(second(102), 0, 1)
+  expect session.state() is :exhausted
+}
+
+test "an extension doesn't bring a session back, but its next sign-in gets the bytes, once" {
+  var session = signed_in()
+  session.count_traffic(second(1), 0, 1000)
+  session.extend(second(2), 500)
+  session.count_traffic(second(3), 9, 0)
+  expect session.state() is :exhausted and session.cause().reason == :quota_used(1000)
+
+  session.sign_in(second(4), terms)
+  expect session.quota - session.used() == 1500
+  session.sign_in(second(5), terms)
+  expect session.quota - session.used() == 1000
+}
+
+test "an extension that would overflow is refused" {
+  var online = signed_in(), offline = Session.new(second(0))
+  for _ in 0..127 { online.extend(second(0), Size.largest()) }
+  offline.extend(second(0), Size.largest())
+  expect online.extend(second(0), Size.largest()) fails TooManyBytes {}
+  expect offline.extend(second(0), 1) fails TooManyBytes {}
+}

@@ -66,7 +66,7 @@ fn search_screen(edit app: App) {
     )
 
     if app.selected_session() is some(id) {
-      change = app.replay.portal.sessions.at(id).last_change()
+      change = app.replay.portal.sessions.at(id).cause()
       ui.separator()
       ui.label("{wording.time(change.at, app.zone)}  {wording.reason(change.reason)}")
     }

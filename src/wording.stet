@@ -38,6 +38,8 @@ pub fn reason(why: Reason) -> Text {
     :time_limit(length) => "Passed the time limit of {duration(length)}"
     :quota_used(quota) => "Used up the quota of {size(quota)}"
     :ended(cause) => ending(cause)
+    :extended(bytes) => "The operator added {size(bytes)}"
+    :credited(bytes) => "The operator added {size(bytes)} for the next sign-in"
   }
 }
 
