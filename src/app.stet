@@ -1,11 +1,24 @@
 // The state of the console, and what the operator can do to it.
+import settings { SizeBase }
 import zone { Zone }
 import ./portal { SessionId }
 import ./replay { Replay }
 import ./search { Ranking }
+import ./session { Extension }
+import ./wording
+
+const already_offline = "This session isn't online, so there's nothing to end."
 
 // The session that the operator has opened.
-pub type Details { pub readonly id: SessionId, pub readonly device_row: Size }
+pub type Details {
+  pub readonly id: SessionId,
+  pub readonly device_row: Size,
+  pub readonly prompt: Prompt? = none,
+}
+
+// An action that's waiting for the operator's answer. It's a part of Details, so it can't outlast
+// its session or pass to another.
+pub type Prompt = extend | end
 
 pub type App {
   pub readonly replay: Replay,
@@ -14,6 +27,7 @@ pub type App {
   pub readonly ranking: Ranking = Ranking {},
   pub selected: Size = 0,
   pub readonly details: Details? = none,
+  pub typed_amount: Text = "",
   pub notice: Text = "",
 }
 
@@ -56,3 +70,52 @@ pub fn App.select_device(edit self, row: Size) {
 }
 
 pub fn App.close(edit self) { @details = none }
+
+pub fn App.ask(edit self, prompt: Prompt) {
+  edit details = @details else return
+  if prompt is :end and not @replay.portal.sessions.at(details.id).state().is_online {
+    @notice = already_offline
+    return
+  }
+
+  details.prompt = prompt
+  @typed_amount.clear()
+}
+
+pub fn App.dismiss(edit self) {
+  if edit @details is some(details) { details.prompt = none }
+}
+
+// A number by itself is in megabytes, since nobody means to give a guest 500 bytes.
+pub fn parse_amount(typed: Str) -> Extension? {
+  amount = typed.trim().upper_ascii()
+  with_unit = if (try amount.bytes.last()).is_digit() { "{amount}MB" } else { amount }
+  Extension.of(try SizeBase.decimal.parse_size(with_unit))
+}
+
+pub fn App.extend_quota(edit self, bytes: Extension) {
+  id = @details?.id else return
+  @dismiss()
+  @replay.portal.extend(id, bytes) catch _ {
+    @notice = "Nothing was added, because the quota can't be that large."
+    return
+  }
+
+  @notice = if @replay.portal.sessions.at(id).state().is_online {
+    "Added {wording.size(bytes)}."
+  } else {
+    "Added {wording.size(bytes)}. The guest has to sign in to use it."
+  }
+}
+
+// The session may have gone offline by itself while the operator was being asked.
+pub fn App.end_session(edit self) {
+  id = @details?.id else return
+  @dismiss()
+  @notice = if @replay.portal.end(id) { "Ended the session." } else { already_offline }
+}
+
+expect ["500", " 1.5 gb ", "20m", "0.5", "7B"].map(parse_amount)
+  == [500_000_000, 1_500_000_000, 20_000_000, 500_000, 7]
+
+expect parse_amount(each("", "0", "-5", "lots", "MB", "99999999999999999999")) is none

@@ -2,12 +2,13 @@
 import zone { Zone }
 import extra/term_ui as ui
 import extra/tui { Style }
-import ./app { App, Details }
+import ./app { App, Details, parse_amount }
 import ./session { Session }
 import ./session_table { state_style }
 import ./wording
 
 const max_device_rows = 5
+const replay_only = "Only this console changes, not the gateway."
 
 pub fn show(edit app: App, details: Details) {
   id = details.id
@@ -15,10 +16,19 @@ pub fn show(edit app: App, details: Details) {
   // Each session starts with its own focus and scroll position.
   ui.component("{id}", () => {
     session = app.replay.portal.sessions.at(id)
-    ui.panel(wording.session_title(app.replay.portal, id), () => summary(session, app.zone))
+    title = wording.session_title(app.replay.portal, id)
+    ui.panel(title, () => summary(session, app.zone))
     ui.panel("History", () => history(session, app.zone))
     devices(edit app, details)
+    if ui.is_pressed(:char('e'), help: "extend quota") { app.ask(:extend) }
+    if ui.is_pressed(:char('x'), help: "end session") { app.ask(:end) }
     if ui.is_pressed(:escape, help: "back") { app.close() }
+
+    match details.prompt {
+      some(:extend) => extend_dialog(edit app, title)
+      some(:end) => end_dialog(edit app, title)
+      none => {}
+    }
   })
 }
 
@@ -42,7 +52,13 @@ fn summary(session: Session, local: Zone) {
     escape = if limit is :idle_limit(_) { "unless it sends something" } else { "at its time limit" }
     field("Expires", "{wording.time(cutoff, local)}, {escape}")
   } else {
-    field("Next", "The guest has to sign in to get online.")
+    credit = if session.credit > 0 {
+      ", and then has an extra {wording.size(session.credit)}"
+    } else {
+      ""
+    }
+
+    field("Next", "The guest has to sign in to get online{credit}")
   }
 }
 
@@ -66,5 +82,32 @@ fn devices(edit app: App, details: Details) {
     row = session_table.show(app.replay.portal, ids, details.device_row)
     app.select_device(row)
     if ui.is_pressed(:enter, help: "open") { app.open(ids[row]) }
+  })
+}
+
+fn extend_dialog(edit app: App, title: Str) {
+  ui.dialog("extend", "Extend the quota", gap: 1, () => {
+    ui.text(title)
+    ui.text(replay_only, style: Style { dim: true })
+    is_entered = ui.text_input("amount", edit app.typed_amount, placeholder: "How much?")
+    if parse_amount(app.typed_amount) is some(bytes) {
+      ui.label("Enter adds {wording.size(bytes)}, and Esc cancels.")
+      if is_entered { app.extend_quota(bytes) }
+    } else {
+      ui.label("Type an amount, such as 500 MB or 2 GB.")
+    }
+
+    if ui.is_pressed(:escape) { app.dismiss() }
+  })
+}
+
+// Enter isn't a yes, since the operator has just been pressing it to get here.
+fn end_dialog(edit app: App, title: Str) {
+  ui.dialog("end", "End this session?", gap: 1, () => {
+    ui.text(title)
+    ui.text(replay_only, style: Style { dim: true })
+    ui.label("Press y to end it, or n to keep it.")
+    if ui.is_pressed(:char('y')) { app.end_session() }
+    if ui.is_pressed(:char('n')) or ui.is_pressed(:escape) { app.dismiss() }
   })
 }

@@ -2,7 +2,7 @@
 import zone { Zone }
 import ./fake_feed { FakeFeed }
 import ./feed { Feed }
-import ./feed_lines { connect, forget, laptop, phone, sign_in, tablet, tick, traffic }
+import ./feed_lines { connect, forget, laptop, phone, sign_in, summaries, tablet, tick, traffic }
 
 with Feed = FakeFeed.new()
 
@@ -129,4 +129,93 @@ test "a device leaves the screen when its session is gone" {
   expect desk.shows("ann on {laptop}") and not desk.shows(phone)
   desk.receive([forget(60, laptop)])
   expect desk.shows("its session is gone") and desk.shows("1 session") and not desk.shows(laptop)
+}
+
+test "an extension keeps a guest online past their old quota" {
+  var desk = open_desk()
+  desk.press("f099\re2")
+  expect desk.shows("Enter adds 2.0 MB")
+  desk.press("\r")
+  expect desk.shows("Added 2.0 MB.") and desk.shows("09:00:40 active The operator added 2.0 MB")
+  desk.receive([traffic(50, phone, 5000, 0)])
+  expect desk.shows("State active") and desk.shows("5.0 kB of 2.0 MB")
+}
+
+test "an exhausted session stays cut off after an extension, until the guest signs in" {
+  var desk = open_desk()
+  desk.press("aabb\re1 GB\r")
+  desk.receive([traffic(50, laptop, 1, 0)])
+  expect desk.shows("State quota-exhausted") and desk.shows("then has an extra 1.0 GB")
+  desk.press(escape)
+  expect desk.shows("Used up the quota")
+
+  desk.receive([sign_in(60, laptop, "ann")])
+  expect desk.shows("Signed in, with 1.0 GB to use")
+}
+
+test "an amount that makes no sense adds nothing" {
+  var desk = open_desk()
+  desk.press("f099\re{each("", "0", "-1", "lots")}\r")
+  expect desk.shows("Type an amount")
+  desk.press(escape)
+  expect desk.shows("0 B of 1.0 kB") and not desk.shows("added")
+}
+
+test "a session is ended only after y" {
+  var desk = open_desk()
+  desk.press("f099\rx\r{each("n", escape)}")
+  expect desk.shows("State active") and not desk.shows("End this session?")
+  desk.press("xy")
+  expect desk.shows("State expired") and desk.shows("09:00:40 expired Ended by the operator")
+}
+
+test "a session that's cut off while the operator is asked keeps its real reason" {
+  var desk = open_desk()
+  desk.press("f099\rx")
+  desk.receive([traffic(50, phone, 1000, 0)])
+  desk.press("y")
+  expect desk.shows("State quota-exhausted") and desk.shows("nothing to end")
+}
+
+test "an answer never lands on the session that took the place of the one asked about" {
+  var desk = open_desk()
+  desk.press("f099\rx")
+  if each(true, false) { desk.receive([forget(50, phone)]) }
+  desk.receive([sign_in(51, phone, "bob")])
+  desk.press("y")
+  expect summaries(desk.app.replay.portal, desk.app.ranking.ids).has("bob {phone} active")
+}
+
+type Device = Int where 0 <= it < 3
+type Move = key(u8) | enter | signs_in(Device, is_ann: Bool) | is_forgotten(Device)
+
+test "whatever keys and lines arrive, only devices that exist are shown" (moves: List<Move>) {
+  macs = [laptop, phone, tablet]
+  var desk = open_desk(), exists = [true; 3]
+  for move in moves.first_items(40) {
+    match move {
+      :key(choice) => {
+        events = desk.terminal.active_events().filter(event => event is not :key(:char('q'), :ctrl))
+        desk.terminal.send_event(events[choice % events.size])
+        desk.press("")
+      }
+      :enter => desk.press("\r")
+      :signs_in(device, is_ann) => {
+        exists[device] = true
+        desk.receive([sign_in(50, macs[device], if is_ann { "ann" } else { "bob" })])
+      }
+      :is_forgotten(device) => {
+        exists[device] = false
+        desk.receive([forget(50, macs[device])])
+      }
+    }
+
+    for device, mac in macs { expect exists[device] or not desk.shows(mac) }
+  }
+}
+
+test "every screen can be drawn at any size" (columns: u8, rows: u8) {
+  var desk = open_desk()
+  desk.terminal.resize((Int(columns), Int(rows)))
+  for keys in ["f0", "\r", "e", "1\r", "x", "y"] { desk.press(keys) }
 }
