@@ -36,8 +36,8 @@ pub fn App.new(take replay: Replay, take zone: Zone) -> App { App { replay, zone
 pub fn App.selected_session(self) -> SessionId? { @ranking.ids.get(@selected) }
 
 // The selection stays on its session when rows come and go above it.
-pub fn App.read_feed(edit self) {
-  if not @replay.catch_up() { return }
+pub fn App.read_feed(edit self, elapsed: Duration) {
+  if not @replay.catch_up(elapsed) { return }
   chosen = @selected_session()
   @ranking = search.rank(@replay.portal, @query)
   @selected = @ranking.ids.find_where(id => id == chosen) else 0

@@ -39,9 +39,11 @@ Event is Json { tag = :member("event") }
 data Line is Json { at: Moment, event: format.Flat<Event> }
 
 // A tick is one second, so any fraction of one is dropped.
+pub fn whole_second(at: Moment) -> Moment { Moment.from_seconds(at.seconds()) }
+
 pub fn parse(line: [u8]) -> Entry {
   Line { at, event } = json.decode<Line>(line)
-  Entry { at: Moment.from_seconds(at.seconds()), event: event.value }
+  Entry { at: whole_second(at), event: event.value }
 }
 
 pub fn SignIn.terms(self) -> Terms {

@@ -1,4 +1,4 @@
-// portal FEED
+// portal FEED [--speed N]
 //
 // Replays a captive portal's session feed on a full-screen console, until the operator quits.
 import cli
@@ -10,13 +10,16 @@ import zone
 import extra/term_ui as ui
 import ./app { App }
 import ./feed { Feed, FeedFile }
-import ./replay { Replay }
+import ./replay { Replay, Speed }
 import ./view
 
 // Shows the guest Wi-Fi sessions in FEED, and follows it as it grows.
-data Options { feed: cli.File }
+data Options {
+  feed: cli.File,
+  speed: Speed?,  // play it from the start, N times as fast as it happened
+}
 
-Options is cli.Cli { feed as "FEED" }
+Options is cli.Cli { feed as "FEED", speed as "--speed N" }
 
 // How long the program has to finish after a signal such as SIGTERM.
 const time_to_stop = 5s
@@ -40,9 +43,9 @@ fn main() -> u8 {
     return io.report(1, "portal: can't read the feed: {e}")
   }
 
-  var app = App.new(Replay.new(), local)
+  var app = App.new(Replay.new(options.speed), local)
   with Feed = take file {
-    app.read_feed()
+    app.read_feed(0s)
     ending = run_on_screen(edit app) catch e {
       return io.report(1, "portal: can't use the terminal: {e}")
     }

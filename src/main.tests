@@ -2,7 +2,7 @@
 import sockets { FakeSignals }
 import system { FakeDisk, FakeEnv, FakeLog, FakeStdin, FakeStdout }
 import unix { FakeTerminal }
-import ./feed_lines { laptop, sign_in }
+import ./feed_lines { laptop, sign_in, tick }
 
 fn disk_with_feed() -> FakeDisk {
   var disk = FakeDisk.new()
@@ -48,4 +48,12 @@ test "it says so if there's no feed" {
   run_as_written()  // Otherwise the feed might be there after all, and nothing would quit.
   Fs.files.clear()
   expect main() == 1 and Log.lines.any(line => line.contains("can't read the feed"))
+}
+
+test "--speed plays the feed from its start" {
+  run_as_written()
+  Env.arguments = ["feed.jsonl", "--speed", "60"]
+  Fs.files["feed.jsonl"].extend(tick(3600))
+  Stdin.after(10s, "\x11")
+  expect main() == 0 and Stdout.out.contains("idle") and not Stdout.out.contains("expired")
 }

@@ -1,11 +1,13 @@
 // Plays the feed into a portal, and keeps track of what couldn't be read.
-import json
 import streams
 import system
-import ./entry
+import ./entry { Entry }
 import ./feed { Feed }
 import ./portal { OutOfOrder, Portal }
 import ./session { TooManyBytes }
+
+// How many of the feed's seconds pass in each real one.
+pub type Speed = Int where it >= 1
 
 pub data Skipped { count: Int, last_line: Size, last_reason: Text }
 
@@ -17,23 +19,59 @@ pub type Replay {
   lines: streams.LineReader = streams.LineReader.new(system.no_limit),
   unread: List<u8> = [],
   ends_mid_line: Bool = false,
+  // With no speed, every line is applied as soon as it arrives.
+  speed: Speed?,
+  first_line_at: Moment? = none,
+  // A line that has been read, but whose time hasn't come.
+  waiting: Entry? = none,
 }
 
-pub fn Replay.new() -> Replay { Replay {} }
+pub fn Replay.new(speed: Speed? = none) -> Replay { Replay { speed } }
 
 // Returns the number of the feed's last line, if that's still waiting for its line break.
 pub fn Replay.unfinished_line(self) -> Int? {
   if @ends_mid_line { @lines.number + 1 } else { none }
 }
 
-// Applies every line that has arrived. Returns false if there were none.
-pub fn Replay.catch_up(edit self) -> Bool {
-  lines_before = @lines.number
-  while @next_line() { @apply_line() }
-  if @lines.number == lines_before { return false }
+// Applies every line that's due once the replay has run for `elapsed`. Returns false if nothing
+// was applied.
+pub fn Replay.catch_up(edit self, elapsed: Duration = 0s) -> Bool {
+  var has_applied = false
+  while (@waiting.take() else @next_entry()) is some(line) {
+    has_applied = true
+    if @position(line, elapsed) is some(now) and now < line.at {
+      // Sessions go idle and expire in the gaps between lines too.
+      @apply(Entry { at: entry.whole_second(now), event: :tick })
+      @waiting = line
+      break
+    }
 
-  @portal.check_limits()
-  true
+    @apply(line)
+  }
+
+  if has_applied { @portal.check_limits() }
+  has_applied
+}
+
+// Returns how far into the feed a replay that has a speed has got.
+fn Replay.position(edit self, next: Entry, elapsed: Duration) -> Moment? {
+  speed = try @speed
+  start = @first_line_at else next.at
+  @first_line_at = start
+  start + elapsed * speed
+}
+
+fn Replay.next_entry(edit self) -> Entry? {
+  while @next_line() {
+    line = @lines.line()
+    if line.trim().is_empty() { continue }
+    return entry.parse(line) catch e {
+      @skip("{e}")
+      continue
+    }
+  }
+
+  none
 }
 
 fn Replay.next_line(edit self) -> Bool {
@@ -64,19 +102,16 @@ fn Replay.read_feed(edit self) -> Bool {
   false
 }
 
-// One bad line mustn't hide all the guests after it, so it's skipped and counted.
-fn Replay.apply_line(edit self) {
-  line = @lines.line()
-  if line.trim().is_empty() { return }
-  @portal.apply(entry.parse(line)) catch e {
+fn Replay.apply(edit self, line: Entry) {
+  @portal.apply(line) catch e {
     @skip(match e {
-      json.Error(problem) => "{problem}"
       OutOfOrder(_) => "its time is before an earlier line's"
       TooManyBytes(_) => "it has more bytes than a counter can hold"
     })
   }
 }
 
+// One bad line mustn't hide all the guests after it, so it's skipped and counted.
 fn Replay.skip(edit self, reason: Str) {
   count = (@skipped?.count else 0) + 1
   @skipped = Skipped { count, last_line: @lines.number, last_reason: reason }

@@ -1,5 +1,5 @@
 import ./fake_feed { FakeFeed }
-import ./feed_lines { laptop, phone, sign_in, summaries, tick, traffic }
+import ./feed_lines { laptop, moment, phone, portal_after, sign_in, summaries, tick, traffic }
 
 with Feed = FakeFeed.new()
 
@@ -51,4 +51,36 @@ test "an outage is reported until the feed answers again, and no line is lost" {
   expect not replay.catch_up() and replay.outage is not none
   expect replay.catch_up() and replay.outage is none
   expect replay.everyone() == ["ann {laptop} active"]
+}
+
+test "with a speed, lines wait for their time, and limits pass between them" {
+  var replay = Replay.new(speed: 60)
+  Feed.send([sign_in(0, laptop, "ann"), traffic(1800, laptop, 0, 1000), tick(1801)])
+  for (elapsed, state) in [(0s, "active"), (6s, "idle"), (29999ms, "idle"), (30s, "exhausted")] {
+    _ = replay.catch_up(elapsed)
+    expect replay.everyone() == ["ann {laptop} {state}"]
+  }
+
+  // The clock never runs past the feed's last line.
+  _ = replay.catch_up(1h)
+  expect replay.portal.now == moment(1801) and replay.skipped is none
+}
+
+test "a replay ends the same at any speed" (speed: Speed, pauses: List<u16>) {
+  lines = [
+    sign_in(0, laptop, "ann"),
+    sign_in(9, phone, "ann"),
+    traffic(1800, laptop, 0, 1000),
+    tick(2000),
+  ]
+  Feed.send(lines)
+  var replay = Replay.new(speed), elapsed = 0s
+  for pause in pauses {
+    _ = replay.catch_up(elapsed)
+    elapsed += Duration.from_ms(pause)
+  }
+
+  _ = replay.catch_up(elapsed + 1h)
+  expect replay.portal.sessions.values == portal_after(lines).sessions.values
+  expect replay.skipped is none
 }

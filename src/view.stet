@@ -16,7 +16,7 @@ const warning = Style { color: :yellow, bold: true }
 // This runs again after every key or timer, so change the state only inside a handler, such as
 // `if ui.is_pressed(…)` or `if ui.every(…)`.
 pub fn show(edit app: App) {
-  if ui.every("feed", feed_interval) { app.read_feed() }
+  if ui.every("feed", feed_interval) { app.read_feed(ui.elapsed()) }
 
   title_bar(app)
   if app.details is some(details) {
