@@ -35,12 +35,14 @@ pub fn App.new(take replay: Replay, take zone: Zone) -> App { App { replay, zone
 
 pub fn App.selected_session(self) -> SessionId? { @ranking.ids.get(@selected) }
 
-// The selection stays on its session when rows come and go above it.
+// The selection stays on its session when rows come and go above it. But if nothing matched, it
+// goes to the first session that does.
 pub fn App.read_feed(edit self, elapsed: Duration) {
   if not @replay.catch_up(elapsed) { return }
-  chosen = @selected_session()
+  (chosen, had_match) = (@selected_session(), @ranking.match_count > 0)
   @ranking = search.rank(@replay.portal, @query)
-  @selected = @ranking.ids.find_where(id => id == chosen) else 0
+  is_first_match = not had_match and @ranking.match_count > 0
+  @selected = if is_first_match { 0 } else { @ranking.ids.find_where(id => id == chosen) else 0 }
 
   if @details is some(details) and not @replay.portal.sessions.has(details.id) {
     @details = none

@@ -35,7 +35,7 @@ pub fn show(edit app: App, details: Details) {
 fn field(name: Str, value: Str, style: Style = Style {}) {
   ui.row(() => {
     ui.label(name, style: Style { dim: true }, width: :fixed(9))
-    ui.label(value, style: style, width: :fill)
+    ui.text(value, style: style, width: :fill)
   })
 }
 
@@ -52,13 +52,8 @@ fn summary(session: Session, local: Zone) {
     escape = if limit is :idle_limit(_) { "unless it sends something" } else { "at its time limit" }
     field("Expires", "{wording.time(cutoff, local)}, {escape}")
   } else {
-    credit = if session.credit > 0 {
-      ", and then has an extra {wording.size(session.credit)}"
-    } else {
-      ""
-    }
-
-    field("Next", "The guest has to sign in to get online{credit}")
+    credit = if session.credit > 0 { ", and gets {wording.size(session.credit)} extra" } else { "" }
+    field("Next", "The guest has to sign in{credit}")
   }
 }
 

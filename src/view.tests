@@ -81,7 +81,7 @@ test "a session that arrives during a search is matched too" {
   desk.press("bob")
   expect desk.shows("0 matches")
   desk.receive([sign_in(50, tablet, "bob")])
-  expect desk.shows("1 match") and desk.shows("Used │ │bob {tablet}")
+  expect desk.shows("1 match") and desk.shows("Used │ │bob {tablet}") and desk.highlights(tablet)
 }
 
 test "trouble with the feed is shown" {
@@ -145,7 +145,7 @@ test "an exhausted session stays cut off after an extension, until the guest sig
   var desk = open_desk()
   desk.press("aabb\re1 GB\r")
   desk.receive([traffic(50, laptop, 1, 0)])
-  expect desk.shows("State quota-exhausted") and desk.shows("then has an extra 1.0 GB")
+  expect desk.shows("State quota-exhausted") and desk.shows("has to sign in, and gets 1.0 GB extra")
   desk.press(escape)
   expect desk.shows("Used up the quota")
 
