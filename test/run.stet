@@ -1,6 +1,7 @@
 // Types into the built program, PROGRAM, on a terminal of its own, and checks what it draws.
 //
-// Keep this to starting, a key or two and quitting. Test whole screens with a ui.Session.
+// The feed is a very large site's, so this also shows that the console copes with one. Test whole
+// screens with a ui.Session.
 import exec
 import io
 import net
@@ -8,15 +9,33 @@ import settings
 import tasks
 import extra/tui
 
-const sign_in = `{"at":"2027-01-07T09:00:00Z","event":"sign_in","mac":"aabbcc001122","user":"ann","quota":1000,"idle_limit":60}`
+const devices = 20_000
+const reports = 1_000_000
 
-const download =
-  `{"at":"2027-01-07T09:01:00Z","event":"traffic","mac":"aabbcc001122","sent":0,"received":1000}`
+fn line(second: Int, event: Str, device: Int, fields: Str) -> Text {
+  at = Moment.from_seconds(1_799_280_000 + second)
+  "\{\"at\":\"{at}\",\"event\":\"{event}\",\"mac\":\"02{device.hex(10)}\",{fields}}\n"
+}
+
+// Each guest has two devices. Each of those reports every 10 minutes, so it goes idle and wakes
+// again every time.
+fn write_feed() {
+  io.save_with("feed.jsonl", add => {
+    for device in 0..devices {
+      terms = "\"user\":\"guest{device / 2}\",\"quota\":1000000,\"idle_limit\":1800"
+      add(line(0, "sign_in", device, terms))
+    }
+
+    for report in 0..reports {
+      add(line(report * 600 / devices, "traffic", report % devices, `"sent":100,"received":900`))
+    }
+  })
+}
 
 // Plays the program's output on `screen`, which is a terminal emulator, until that shows `text`.
 fn wait_for(terminal: net.Conn, edit screen: tui.Pane, text: Str) {
   while not screen.frame(0).text().contains(text) {
-    output = tasks.limit_waits(10s, () => terminal.next()) catch _ { none }
+    output = tasks.limit_waits(60s, () => terminal.next()) catch _ { none }
     _ = screen.push(output else panic("it didn't show {text}, but {screen.frame(0).text()}"))
   }
 }
@@ -31,13 +50,20 @@ fn main() {
     input_permit: exec.any_input(),
   }
 
-  io.save("feed.jsonl", sign_in + "\n")
+  write_feed()
   :started(child) = exec.start("{program} feed.jsonl", options) else panic("it didn't start")
   terminal = Exec.stream(child, :input) else panic("it has no terminal")
   var screen = tui.Pane.new(80, 24, 0)
-  wait_for(terminal, edit screen, "active")
-  io.append_lines("feed.jsonl", download + "\n")
-  wait_for(terminal, edit screen, "quota-exhausted")
+  wait_for(terminal, edit screen, "20,000 sessions")
+  terminal.add("GUEST9999".bytes)
+  wait_for(terminal, edit screen, "2 matches")
+  terminal.add("\r".bytes)
+  wait_for(terminal, edit screen, "guest9999 on 02:00:00:00:4e:1e")
+  terminal.add("e5\r".bytes)
+  wait_for(terminal, edit screen, "50.0 kB of 6.0 MB")
+
+  io.append_lines("feed.jsonl", line(30_000, "traffic", 19_998, `"sent":0,"received":5950000`))
+  wait_for(terminal, edit screen, "Used up the quota of 6.0 MB")
   terminal.add("\x11".bytes)
 
   // Read to the end, since it can't end while the terminal's buffer is full.
