@@ -30,6 +30,9 @@ pub type App {
   pub typed_amount: Text = "",
   pub notice: Text = "",
 }
+  // Every session that's listed or open still exists.
+  claim every id in @ranking.ids { @replay.portal.sessions.has(id) }
+  claim if @details is some(details) { @replay.portal.sessions.has(details.id) }
 
 pub fn App.new(take replay: Replay, take zone: Zone) -> App { App { replay, zone } }
 
@@ -38,8 +41,9 @@ pub fn App.selected_session(self) -> SessionId? { @ranking.ids.get(@selected) }
 // The selection stays on its session when rows come and go above it. But if nothing matched, it
 // goes to the first session that does.
 pub fn App.read_feed(edit self, elapsed: Duration) {
-  if not @replay.catch_up(elapsed) { return }
   (chosen, had_match) = (@selected_session(), @ranking.match_count > 0)
+  if not @replay.catch_up(elapsed) { return }
+
   @ranking = search.rank(@replay.portal, @query)
   is_first_match = not had_match and @ranking.match_count > 0
   @selected = if is_first_match { 0 } else { @ranking.ids.find_where(id => id == chosen) else 0 }

@@ -23,8 +23,27 @@ pub type Portal {
   // A device has a session for each guest who has used it. The last one gets its traffic.
   by_device: Groups<Device, Session> = Groups.new(),
 }
+  // No link leads to a guest, a device or a session that's gone.
   claim @by_guest.joins(@guests.by_id, @sessions)
   claim @by_device.joins(@devices.by_id, @sessions)
+
+  // For as long as a session exists, its byte counters only grow.
+  claim every pub method {
+    every id: SessionId {
+      if (old @sessions).get(id) is some(was) and @sessions.get(id) is some(session) {
+        session.sent >= was.sent and session.received >= was.received
+      }
+    }
+  }
+
+// Each session that had ended is either gone, or still in the state that it ended in.
+spec fn nobody_comes_back(before: IdMap<Session>, after: IdMap<Session>) -> Bool {
+  every id: SessionId {
+    if before.get(id) is some(was) and was.state().has_ended and after.get(id) is some(session) {
+      session.state() == was.state()
+    }
+  }
+}
 
 pub fn Portal.new() -> Portal { Portal {} }
 
@@ -43,12 +62,23 @@ fn Portal.device_of(self, id: SessionId) -> read Device {
 
 // Returns the sessions of this session's guest, which is one for each of their devices.
 pub fn Portal.linked_sessions(self, id: SessionId) -> List<SessionId> {
+  require @sessions.has(id)
+
+  claim every linked in result { @sessions.has(linked) }
+  claim every other: SessionId {
+    result.has(other)
+      == (other == id
+        or (@by_guest.owner_of(id) is some(guest) and @by_guest.owner_of(other) == guest))
+  }
+
   guest = @by_guest.owner_of(id) else return [id]
   copy @by_guest.members_of(guest)
 }
 
 // Applies a line to the sessions that it's about. Call `check_limits` before showing any others.
 pub fn Portal.apply(edit self, line: Entry) {
+  claim if line.event is not :sign_in(_) { nobody_comes_back(old @sessions, @sessions) }
+
   now = line.at
   if @now is some(latest) and now < latest { fail OutOfOrder {} }
 
@@ -70,12 +100,19 @@ pub fn Portal.apply(edit self, line: Entry) {
 // Brings every session up to the feed's time. This visits them all, so it's done once for a batch
 // of lines, and not by `apply`.
 pub fn Portal.check_limits(edit self) {
+  claim nobody_comes_back(old @sessions, @sessions)
+
   now = @now else return
   @sessions.each((_, edit session) => session.advance(now))
 }
 
 pub fn Portal.extend(edit self, id: SessionId, bytes: Extension) {
   require @sessions.has(id)
+
+  claim nobody_comes_back(old @sessions, @sessions)
+  claim every other: SessionId {
+    other == id or @sessions.get(other) == (old @sessions).get(other)
+  }
 
   now = @time_of_action()
   @sessions.at(id).extend(now, bytes)
@@ -84,6 +121,12 @@ pub fn Portal.extend(edit self, id: SessionId, bytes: Extension) {
 // Returns false if the session wasn't online.
 pub fn Portal.end(edit self, id: SessionId) -> Bool {
   require @sessions.has(id)
+
+  claim not @sessions.at(id).state().is_online
+  claim nobody_comes_back(old @sessions, @sessions)
+  claim every other: SessionId {
+    other == id or @sessions.get(other) == (old @sessions).get(other)
+  }
 
   now = @time_of_action()
   @sessions.at(id).end(now, :operator)

@@ -36,6 +36,8 @@ pub fn Replay.unfinished_line(self) -> Int? {
 // Applies every line that's due once the replay has run for `elapsed`. Returns false if nothing
 // was applied.
 pub fn Replay.catch_up(edit self, elapsed: Duration = 0s) -> Bool {
+  claim result or identical(@portal, old @portal)
+
   var has_applied = false
   while (@waiting.take() else @next_entry()) is some(line) {
     has_applied = true

@@ -22,8 +22,8 @@ data Row { id: SessionId, fit: Fit, guest_key: Text?, mac: Mac }
 // It also keeps capitals from extra/fuzzy, which would otherwise match by case.
 fn search_key(text: Str) -> Text { text_search.fold(plain_spelling(text).utf8_lossy()) }
 
-fn plain_spelling(text: Str) -> List<u8> {
-  text.bytes.filter(byte => byte is not ':' | '-' | '.' | ' ').map(byte => byte.lower_ascii())
+fn plain_spelling(text: [u8]) -> List<u8> {
+  text.filter(byte => byte is not ':' | '-' | '.' | ' ').map(byte => byte.lower_ascii())
 }
 
 fn fit_of(name_key: Str, key: Str, query: fuzzy.Query) -> Fit {
@@ -32,9 +32,13 @@ fn fit_of(name_key: Str, key: Str, query: fuzzy.Query) -> Fit {
   Fit { closeness: if name_key.contains(key) { :part } else { :scattered }, score }
 }
 
+pub fn rank(portal: Portal, typed: Str) -> Ranking { rank_by_key(portal, search_key(typed)) }
+
 // Ties go by username and then by address, with the sessions that have no guest last.
-pub fn rank(portal: Portal, typed: Str) -> Ranking {
-  key = search_key(typed)
+fn rank_by_key(portal: Portal, key: Str) -> Ranking {
+  claim every id in result.ids { portal.sessions.has(id) }
+  claim result.ids.size == portal.sessions.size()
+
   query = fuzzy.query(key)
   var rows = List<Row>()
   for id in portal.sessions.ids() {
@@ -51,4 +55,29 @@ pub fn rank(portal: Portal, typed: Str) -> Ranking {
     ids: rows.map(row => row.id),
     match_count: rows.count(row => row.fit.closeness is not :no_match),
   }
+}
+
+spec fn without_case_or_colons(text: [u8]) -> [u8] {
+  text.filter(byte => byte != ':').map(byte => if byte is 'A'..='Z' { byte + 32 } else { byte })
+}
+
+// Searching "AABB" lists the same sessions, in the same order, as "aa:bb".
+pub proof fn case_and_colons_are_ignored(portal: Portal, a: Str, b: Str) {
+  require without_case_or_colons(a) == without_case_or_colons(b)
+
+  claim if rank(portal, a) returns first {
+    if rank(portal, b) returns second { first == second }
+  }
+
+  spelling_ignores_case_and_colons(a)
+  spelling_ignores_case_and_colons(b)
+  prove plain_spelling(a) == plain_spelling(b)
+  prove search_key(a) == search_key(b)
+}
+
+proof fn spelling_ignores_case_and_colons(text: [u8]) {
+  claim plain_spelling(text)
+    == without_case_or_colons(text).filter(byte => byte is not '-' | '.' | ' ')
+
+  if text.size > 0 { spelling_ignores_case_and_colons(text[..text.size - 1]) }
 }

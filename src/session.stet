@@ -159,6 +159,11 @@ pub fn Session.count_traffic(edit self, now: Moment, sent: Size, received: Size)
     if @used() < @quota { @state().is_online } else { @state() is :exhausted }
   }
 
+  // Sending restarts the idle limit, and receiving doesn't.
+  claim if succeeds and @state().is_online and old @timers is some(was) {
+    @timers == some(Timers { ..was, last_sent_at: if sent > 0 { now } else { was.last_sent_at } })
+  }
+
   total_sent = Size.of(@sent + sent) else fail TooManyBytes {}
   total_received = Size.of(@received + received) else fail TooManyBytes {}
   @advance(now)
