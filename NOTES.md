@@ -3,8 +3,10 @@
 ## Open questions
 - **How should an extension or an ending reach the gateway?** SPEC.md gives the console a feed to
   read, and no way to answer it. So the operator's actions change only this console's replay, and
-  are gone when it quits.
+  are gone when it quits. Both dialogs say that the gateway doesn't change.
 - **What does the gateway's real feed look like?** SPEC.md gives no format, so README.md defines one.
+- **Should an extension put a cut-off guest back online?** SPEC.md says that only a fresh sign-in
+  does, so the bytes are kept for that session's next sign-in.
 - **What counts as activity?** If all traffic did, a session could never run out of quota and pass
   its idle limit on the same tick. So only bytes that the device sends count as activity, while
   bytes in both directions count against the quota.
@@ -19,3 +21,24 @@
 5. A search finds the same sessions in any case, and with or without colons.
 6. Every device shown belongs to a session that still exists.
 7. Extending or ending a session changes the one that the operator opened, and no other.
+
+## Other rules
+- A session is one guest on one device. When another guest signs in there, the first one's session
+  expires and stays listed, and it's used again if they come back.
+- A quota belongs to a session, and isn't shared among a guest's devices.
+- Each sign-in replaces what was left of the quota, including an extension given while online. The
+  counters carry on, so the quota that's shown is what had been used plus the new allowance.
+- Traffic is counted in every state, and an extension isn't activity.
+- A session that signs out or that the operator ends is "expired", and its history says why. One that
+  isn't online can't be ended.
+- If the time limit and the idle limit fall on one tick, the time limit is given as the reason.
+- Any `connect`, `sign_in` or `traffic` line can be the first to mention a device. A `sign_out` or a
+  `forget` for an unknown device only moves the clock.
+- Usernames that are spelled differently, even just in case, are different guests.
+- A search also ignores dashes, dots, spaces and accents. Whole matches come first, then those that
+  have the typed text in a row, and then those that only have its characters in order.
+- The clock is the feed's, so it stops when the feed does. It never goes back, so after a line that's
+  dated far in the future, the lines that follow are skipped, with a warning.
+- A last line isn't used until its line break arrives.
+- If the feed's file is cut short, moved or replaced, the console keeps what it has, and asks to be
+  started again.
