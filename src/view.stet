@@ -27,8 +27,18 @@ pub fn show(edit app: App) {
 
   notice(edit app)
   feed_warnings(app.replay)
-  if ui.is_pressed(:char('q'), mods: :ctrl, help: "quit") { ui.quit() }
+  quit_key()
   ui.key_help()
+}
+
+// A dialog would block an ordinary shortcut, so that one is here only to be listed in the help.
+fn quit_key() {
+  _ = ui.is_pressed(:char('q'), mods: :ctrl, help: "quit")
+  ui.intercept_keys(event => {
+    if event is not :key(:char('q'), :ctrl) { return false }
+    ui.quit()
+    true
+  })
 }
 
 fn title_bar(app: App) {

@@ -186,6 +186,12 @@ test "an answer never lands on the session that took the place of the one asked 
   expect summaries(desk.app.replay.portal, desk.app.ranking.ids).has("bob {phone} active")
 }
 
+test "Ctrl-Q quits from every screen and dialog" {
+  var desk = open_desk()
+  desk.press("f099{each("", "\r", "\re", "\rx")}\x11")
+  expect desk.terminal.has_quit()
+}
+
 type Device = Int where 0 <= it < 3
 type Move = key(u8) | enter | signs_in(Device, is_ann: Bool) | is_forgotten(Device)
 
