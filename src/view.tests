@@ -9,21 +9,26 @@ with Feed = FakeFeed.new()
 const up = "\x1b[A"
 const down = "\x1b[B"
 const escape = "\x1b"
+const mb = 1_000_000
 
 type Desk { app: App, terminal: ui.Session, frame: tui.Frame = tui.Frame.new((0, 0)) }
 
-// Ann's laptop has run out of quota, her phone is active, and nobody has signed in on the tablet.
-fn open_desk() -> Desk {
+fn desk_after(lines: [Text]) -> Desk {
   var desk = Desk { app: App.new(Replay.new(), Zone.new_utc()), terminal: ui.Session.new((80, 24)) }
   desk.press("")
-  desk.receive([
+  desk.receive(lines)
+  desk
+}
+
+// Ann's laptop has run out of quota, her phone is active, and nobody has signed in on the tablet.
+fn open_desk() -> Desk {
+  desk_after([
     connect(0, laptop, "Laptop"),
     sign_in(10, laptop, "ann"),
     sign_in(20, phone, "ann"),
     connect(30, tablet, "Tablet"),
     traffic(40, laptop, 200, 800),
   ])
-  desk
 }
 
 fn Desk.press(edit self, keys: Str) {
@@ -151,6 +156,23 @@ test "an exhausted session stays cut off after an extension, until the guest sig
 
   desk.receive([sign_in(60, laptop, "ann")])
   expect desk.shows("Signed in, with 1.0 GB to use")
+}
+
+test "a returning guest is told of the quota that she signed in with" {
+  next_day = 24 * 3600
+  var desk = desk_after([
+    sign_in(0, laptop, "ann", 500 * mb),
+    traffic(60, laptop, 10 * mb, 390 * mb),
+    sign_in(next_day, laptop, "ann", 500 * mb),
+    traffic(next_day + 60, laptop, 10 * mb, 490 * mb),
+  ])
+  expect desk.shows("Jan 8 09:01:00 Used up the quota of 500.0 MB")
+  expect desk.shows("ann {laptop} quota-exhausted 900.0 MB")
+
+  desk.press("\r")
+  expect desk.shows("Jan 8 09:01:00 quota-exhausted Used up the quota of 500.0 MB")
+  expect desk.shows("500.0 MB of 500.0 MB since sign-in")
+  expect desk.shows("Total 900.0 MB (20.0 MB sent, 880.0 MB received)")
 }
 
 test "an amount that makes no sense adds nothing" {
