@@ -32,6 +32,9 @@ data Visit {
   states: List<(Int, State)>,
   plan: Plan? = none,
   used: Int = 0,
+  // The latest sign-in's quota, and the one that the guest was told of each time they ran out.
+  quota: Int = 0,
+  quotas_used_up: List<Int> = [],
   bytes_left: Int = 0,
   bytes_owed: Int = 0,
   seconds_quiet: Int = 0,
@@ -46,6 +49,11 @@ fn Visit.is_online(self) -> Bool { @state() is :active | :idle }
 
 fn Visit.become(edit self, second: Int, state: State) {
   if state != @state() { @states.push((second, state)) }
+}
+
+fn Visit.run_out(edit self, second: Int) {
+  @become(second, :exhausted)
+  @quotas_used_up.push(@quota)
 }
 
 fn Model.add_visit(edit self, device: Device) -> Size {
@@ -95,10 +103,11 @@ fn Model.sign_in(edit self, device: Device, guest: Guest, plan: Plan) {
 
   edit visit = @visits[at]
   (visit.guest, visit.has_device, visit.plan) = (guest, true, plan)
-  visit.bytes_left = plan.quota + visit.bytes_owed
+  visit.quota = plan.quota + visit.bytes_owed
+  visit.bytes_left = visit.quota
   (visit.bytes_owed, visit.seconds_quiet, visit.seconds_online) = (0, 0, 0)
   visit.become(@second, :active)
-  if visit.bytes_left == 0 { visit.become(@second, :exhausted) }
+  if visit.bytes_left == 0 { visit.run_out(@second) }
 }
 
 fn Model.count_traffic(edit self, device: Device, sent: Int, received: Int) {
@@ -109,7 +118,7 @@ fn Model.count_traffic(edit self, device: Device, sent: Int, received: Int) {
 
   visit.bytes_left -= sent + received
   if visit.bytes_left <= 0 {
-    visit.become(@second, :exhausted)
+    visit.run_out(@second)
   } else if sent > 0 {
     visit.seconds_quiet = 0
     visit.become(@second, :active)
@@ -126,7 +135,12 @@ fn Model.take_step(edit self, step: Step) {
     :sign_out(device) => @sign_out(device)
     :forget(device) => @visits.retain(visit => visit.device != device)
     :extend(device, guest, bytes) => if edit @find(device, guest) is some(visit) {
-      if visit.is_online() { visit.bytes_left += bytes } else { visit.bytes_owed += bytes }
+      if visit.is_online() {
+        visit.quota += bytes
+        visit.bytes_left += bytes
+      } else {
+        visit.bytes_owed += bytes
+      }
     }
     :end(device, guest) => {
       second = @second
@@ -180,7 +194,8 @@ fn Model.report(self) -> List<Text> {
     linked = @visits
       .filter(other => other == visit or (visit.guest is not none and other.guest == visit.guest))
       .map(other => "{other.device.mac()}")
-    "{visit.guest?.name else "-"} {visit.device.mac()} {visit.used} {visit.states} {linked.sorted()}"
+    bytes = (visit.used, visit.quota, visit.quotas_used_up)
+    "{visit.guest?.name else "-"} {visit.device.mac()} {bytes} {visit.states} {linked.sorted()}"
   })
 
   lines.sorted()
@@ -193,7 +208,12 @@ fn report(take portal: Portal) -> List<Text> {
     var states = session.history.map(change => (change.at.seconds(), change.state))
     states.dedup_by(((_, state)) => state)
     linked = portal.linked_sessions(id).map(other => "{portal.mac(other)}")
-    "{portal.username(id) else "-"} {portal.mac(id)} {session.used()} {states} {linked.sorted()}"
+    quotas_used_up = session.history.filter_map(change => {
+      if change.reason is :quota_used(quota) { some(quota) } else { none }
+    })
+
+    bytes = (session.used(), session.quota, quotas_used_up)
+    "{portal.username(id) else "-"} {portal.mac(id)} {bytes} {states} {linked.sorted()}"
   })
 
   lines.sorted()

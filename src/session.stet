@@ -59,6 +59,18 @@ pub type Session {
   // Nobody stays online past their quota.
   claim if @state().is_online { @used() < @quota and @timers is not none }
 
+  // The quota that a guest is told of is the one that their sign-in had, with its extensions,
+  // whatever they used before it.
+  claim @quota == quota_given(@history)
+  claim every at, change in @history {
+    if change.reason is :quota_used(quota) { quota == quota_given(@history[..at]) }
+  }
+
+  // Nothing changes a reason once it has been given.
+  claim every method {
+    every at, change in old @history { @history.get(at) == change }
+  }
+
   // Byte counters only grow.
   claim every method { @sent >= old @sent and @received >= old @received }
 
@@ -66,6 +78,17 @@ pub type Session {
   claim every method except [sign_in] {
     if not (old self).state().is_online { @state() == (old self).state() }
   }
+
+// What the last sign-in in a history granted, plus the extensions that it got while it was online.
+spec fn quota_given(history: [Change]) -> Int {
+  last = history.last() else return 0
+  earlier = quota_given(history[..history.size - 1])
+  match last.reason {
+    :signed_in(granted) => granted
+    :extended(bytes) => earlier + bytes
+    else => earlier
+  }
+}
 
 // The times that the latest sign-in's limits are measured from.
 pub data Timers { terms: Terms, signed_in_at: Moment, last_sent_at: Moment }

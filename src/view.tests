@@ -175,6 +175,36 @@ test "a returning guest is told of the quota that she signed in with" {
   expect desk.shows("Total 900.0 MB (20.0 MB sent, 880.0 MB received)")
 }
 
+// Amounts under 1 kB are shown to the byte.
+test "both screens give this sign-in's figures, whatever was used before" (
+  used_before: u8,
+  earlier: List<(u8, u8)>,
+  granted: u8,
+  added: u8,
+  overrun: u8,
+) {
+  var desk = desk_after([traffic(0, laptop, 0, used_before)])
+  for (quota, used) in earlier.first_items(3) {
+    desk.receive([sign_in(0, laptop, "ann", quota), traffic(0, laptop, 0, used)])
+  }
+
+  desk.receive([sign_in(1, laptop, "ann", granted)])
+  desk.press("\r")
+  var quota = Int(granted)
+  if granted > 0 and added > 0 {
+    desk.press("e{added}B\r")
+    quota += added
+  }
+
+  expect desk.shows("Used 0 B of {quota} B since sign-in")
+
+  desk.receive([traffic(1, laptop, overrun, quota)])
+  expect desk.shows("Used {quota + overrun} B of {quota} B since sign-in")
+  expect desk.shows("09:00:01 quota-exhausted Used up the quota of {quota} B")
+  desk.press(escape)
+  expect desk.shows("09:00:01 Used up the quota of {quota} B")
+}
+
 test "an amount that makes no sense adds nothing" {
   var desk = open_desk()
   desk.press("f099\re{each("", "0", "-1", "lots")}\r")
