@@ -16,18 +16,25 @@
    and not "expired".
 2. An expired or exhausted session never comes back without a fresh sign-in, not even when its quota
    is extended.
-3. Byte counters only grow.
+3. Byte counters only grow, across sign-ins too.
 4. Nobody is cut off early, and nobody stays online past their quota.
 5. A search finds the same sessions in any case, and with or without colons.
 6. Every device shown belongs to a session that still exists.
 7. Extending or ending a session changes the one that the operator opened, and no other.
+8. The quota that a guest is told of is the one that their sign-in had, with its extensions, whatever
+   they used before it.
 
 ## Other rules
 - A session is one guest on one device. When another guest signs in there, the first one's session
   expires and stays listed, and it's used again if they come back.
 - A quota belongs to a session, and isn't shared among a guest's devices.
-- Each sign-in replaces what was left of the quota, including an extension given while online. The
-  counters carry on, so the quota that's shown is what had been used plus the new allowance.
+- A sign-in's quota is what it granted, including bytes that were kept for it, plus extensions given
+  while it was online. It replaces whatever was left of the last sign-in's.
+- The reason for running out names that quota. Later sign-ins and extensions don't change an earlier
+  reason.
+- The open session shows the bytes used since its latest sign-in against that quota. Traffic after a
+  cut-off counts too, so the first figure can pass the second. The running counters are on a line of
+  their own, "Total", which is the only one of the two for a session that has never signed in.
 - Traffic is counted in every state, and an extension isn't activity.
 - A session that signs out or that the operator ends is "expired", and its history says why. One that
   isn't online can't be ended.

@@ -43,9 +43,13 @@ fn summary(session: Session, local: Zone) {
   state = session.state()
   field("State", state.label, Style { ..state_style(state), bold: true })
 
-  quota = if session.timers is none { "" } else { " of {wording.size(session.quota)}" }
+  if session.timers is not none {
+    used = wording.size(session.used_since_sign_in())
+    field("Used", "{used} of {wording.size(session.quota)} since sign-in")
+  }
+
   directions = "{wording.size(session.sent)} sent, {wording.size(session.received)} received"
-  field("Used", "{wording.size(session.used())}{quota} ({directions})")
+  field("Total", "{wording.size(session.used())} ({directions})")
 
   if state.is_online and session.timers is some(timers) {
     (cutoff, limit) = timers.cutoff()

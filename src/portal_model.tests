@@ -32,6 +32,7 @@ data Visit {
   states: List<(Int, State)>,
   plan: Plan? = none,
   used: Int = 0,
+  used_since_sign_in: Int = 0,
   // The latest sign-in's quota, and the one that the guest was told of each time they ran out.
   quota: Int = 0,
   quotas_used_up: List<Int> = [],
@@ -104,7 +105,7 @@ fn Model.sign_in(edit self, device: Device, guest: Guest, plan: Plan) {
   edit visit = @visits[at]
   (visit.guest, visit.has_device, visit.plan) = (guest, true, plan)
   visit.quota = plan.quota + visit.bytes_owed
-  visit.bytes_left = visit.quota
+  (visit.bytes_left, visit.used_since_sign_in) = (visit.quota, 0)
   (visit.bytes_owed, visit.seconds_quiet, visit.seconds_online) = (0, 0, 0)
   visit.become(@second, :active)
   if visit.bytes_left == 0 { visit.run_out(@second) }
@@ -114,6 +115,7 @@ fn Model.count_traffic(edit self, device: Device, sent: Int, received: Int) {
   at = @visit_on(device)
   edit visit = @visits[at]
   visit.used += sent + received
+  visit.used_since_sign_in += sent + received
   if not visit.is_online() { return }
 
   visit.bytes_left -= sent + received
@@ -194,7 +196,7 @@ fn Model.report(self) -> List<Text> {
     linked = @visits
       .filter(other => other == visit or (visit.guest is not none and other.guest == visit.guest))
       .map(other => "{other.device.mac()}")
-    bytes = (visit.used, visit.quota, visit.quotas_used_up)
+    bytes = (visit.used, visit.used_since_sign_in, visit.quota, visit.quotas_used_up)
     "{visit.guest?.name else "-"} {visit.device.mac()} {bytes} {visit.states} {linked.sorted()}"
   })
 
@@ -212,7 +214,7 @@ fn report(take portal: Portal) -> List<Text> {
       if change.reason is :quota_used(quota) { some(quota) } else { none }
     })
 
-    bytes = (session.used(), session.quota, quotas_used_up)
+    bytes = (session.used(), session.used_since_sign_in(), session.quota, quotas_used_up)
     "{portal.username(id) else "-"} {portal.mac(id)} {bytes} {states} {linked.sorted()}"
   })
 

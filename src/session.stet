@@ -49,15 +49,16 @@ pub type Session {
   pub readonly history: List<Change>,
   pub readonly sent: Size = 0,
   pub readonly received: Size = 0,
-  // The session is cut off when `used()` reaches this. The counters never start again, so a sign-in
-  // sets it that far above them.
+  // What `used()` was at the latest sign-in, since the counters never start again.
+  used_before_sign_in: Int = 0,
+  // The latest sign-in's quota. The session is cut off when `used_since_sign_in()` reaches this.
   pub readonly quota: Int = 0,
   // Extensions that were given while the session was offline. The next sign-in gets them.
   pub readonly credit: Size = 0,
   pub readonly timers: Timers? = none,
 } where history.size > 0
   // Nobody stays online past their quota.
-  claim if @state().is_online { @used() < @quota and @timers is not none }
+  claim if @state().is_online { @used_since_sign_in() < @quota and @timers is not none }
 
   // The quota that a guest is told of is the one that their sign-in had, with its extensions,
   // whatever they used before it.
@@ -73,6 +74,12 @@ pub type Session {
 
   // Byte counters only grow.
   claim every method { @sent >= old @sent and @received >= old @received }
+
+  // What's used since a sign-in grows with the counters, and only another sign-in restarts it.
+  claim 0 <= @used_before_sign_in <= @used()
+  claim every method except [sign_in] {
+    @used_since_sign_in() - (old self).used_since_sign_in() == @used() - (old self).used()
+  }
 
   // Only a sign-in brings a session online, or changes the state of one that has ended.
   claim every method except [sign_in] {
@@ -128,6 +135,9 @@ pub fn Session.state(self) -> State { @last_change().state }
 
 pub fn Session.used(self) -> Int { @sent + @received }
 
+// Traffic after a cut-off counts too, so this can pass the quota.
+pub fn Session.used_since_sign_in(self) -> Int { @used() - @used_before_sign_in }
+
 // Applies the limits that fell before `now`, each at its own time. So it makes no difference how
 // often this is called.
 pub fn Session.advance(edit self, now: Moment) {
@@ -154,16 +164,17 @@ pub fn Session.advance(edit self, now: Moment) {
 }
 
 pub fn Session.sign_in(edit self, now: Moment, terms: Terms) {
-  claim @quota - @used() == terms.quota + old @credit and @credit == 0
-  claim @state() == if @used() < @quota { State.active } else { State.exhausted }
+  claim @quota == terms.quota + old @credit and @credit == 0
+  claim @used_since_sign_in() == 0
+  claim @state() == if @quota > 0 { State.active } else { State.exhausted }
   claim @timers == some(Timers { terms, signed_in_at: now, last_sent_at: now })
 
   @advance(now)
-  allowance = terms.quota + replace(edit @credit, 0)
-  @quota = @used() + allowance
+  @used_before_sign_in = @used()
+  @quota = terms.quota + replace(edit @credit, 0)
   @timers = Timers { terms, signed_in_at: now, last_sent_at: now }
-  @history.push(Change { at: now, state: :active, reason: :signed_in(allowance) })
-  if allowance == 0 {
+  @history.push(Change { at: now, state: :active, reason: :signed_in(@quota) })
+  if @quota == 0 {
     @history.push(Change { at: now, state: :exhausted, reason: :quota_used(@quota) })
   }
 }
@@ -179,7 +190,7 @@ pub fn Session.count_traffic(edit self, now: Moment, sent: Size, received: Size)
   // Traffic cuts a guest off only when it uses up their quota.
   claim @quota == old @quota
   claim if succeeds and is_within_limits(old self, now) {
-    if @used() < @quota { @state().is_online } else { @state() is :exhausted }
+    if @used_since_sign_in() < @quota { @state().is_online } else { @state() is :exhausted }
   }
 
   // Sending restarts the idle limit, and receiving doesn't.
@@ -195,7 +206,7 @@ pub fn Session.count_traffic(edit self, now: Moment, sent: Size, received: Size)
   (@sent, @received) = (total_sent, total_received)
   if not state.is_online { return }
 
-  if total_sent + total_received >= @quota {
+  if total_sent + total_received - @used_before_sign_in >= @quota {
     @history.push(Change { at: now, state: :exhausted, reason: :quota_used(@quota) })
   } else if sent > 0 {
     if edit @timers is some(timers) { timers.last_sent_at = now }
@@ -244,7 +255,7 @@ pub fn quota_beats_idle_limit(
   proved require is_within_limits(session, tick)
   proved require session.timers is some(timers)
     and tick == timers.last_sent_at + timers.terms.idle_limit
-  proved require session.used() + bytes >= session.quota
+  proved require session.used_since_sign_in() + bytes >= session.quota
 
   claim if succeeds { result.state() is :exhausted }
 

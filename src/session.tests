@@ -20,7 +20,7 @@ test "a session waits for a sign-in, however long that takes" {
 
   // What the sign-in page used isn't taken from the quota.
   session.sign_in(second(1_000_000), terms)
-  expect session.state() is :active and session.quota - session.used() == 1000
+  expect session.state() is :active and session.used_since_sign_in() == 0 and session.quota == 1000
 }
 
 test "a quiet session goes idle and then expires, each at its own time" {
@@ -80,7 +80,8 @@ test "only a sign-in brings a session back, and its counters carry on" {
 
   used = session.used()
   session.sign_in(second(500), terms)
-  expect session.state() is :active and session.used() == used and session.quota == used + 1000
+  expect session.state() is :active and session.used() == used
+  expect session.used_since_sign_in() == 0 and session.quota == 1000
 }
 
 test "a sign-out ends a session at once" {
@@ -115,9 +116,9 @@ test "an extension doesn't bring a session back, but its next sign-in gets the b
   expect session.state() is :exhausted and session.cause().reason == :quota_used(1000)
 
   session.sign_in(second(4), terms)
-  expect session.quota - session.used() == 1500
+  expect session.used_since_sign_in() == 0 and session.quota == 1500
   session.sign_in(second(5), terms)
-  expect session.quota - session.used() == 1000
+  expect session.used_since_sign_in() == 0 and session.quota == 1000
 }
 
 test "an extension that would overflow is refused" {

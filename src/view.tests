@@ -103,7 +103,8 @@ test "an open session shows its history, each reason and the guest's devices" {
   var desk = open_desk()
   desk.press("AABB\r")
   expect desk.shows("ann on {laptop} (Laptop)")
-  expect desk.shows("1.0 kB of 1.0 kB (200 B sent, 800 B received)")
+  expect desk.shows("Used 1.0 kB of 1.0 kB since sign-in")
+  expect desk.shows("Total 1.0 kB (200 B sent, 800 B received)")
   expect desk.shows("09:00:00 unauthenticated Joined the network")
   expect desk.shows("09:00:10 active Signed in, with 1.0 kB to use")
   expect desk.shows("09:00:40 quota-exhausted Used up the quota of 1.0 kB")
