@@ -35,6 +35,7 @@
 - The open session shows the bytes used since its latest sign-in against that quota. Traffic after a
   cut-off counts too, so the first figure can pass the second. The running counters are on a line of
   their own, "Total", which is the only one of the two for a session that has never signed in.
+- The lists' "Total" column is the running total, across sign-ins.
 - Traffic is counted in every state, and an extension isn't activity.
 - A session that signs out or that the operator ends is "expired", and its history says why. One that
   isn't online can't be ended.

@@ -18,7 +18,7 @@ table Column | title: Str | width: ui.Length | align: ui.Align {
   mac        | "MAC"      | :fixed(17)       | :left
   device     | "Device"   | :fill            | :left
   state      | "State"    | :fixed(15)       | :left
-  used       | "Used"     | :fixed(8)        | :right
+  total      | "Total"    | :fixed(8)        | :right
 }
 
 const headings: List<ui.TableColumn> = Column.all.map(column => {
@@ -52,7 +52,7 @@ fn cell(portal: Portal, id: SessionId, column: Column, is_dim: Bool) {
     :mac => "{portal.mac(id)}"
     :device => portal.device_name(id)
     :state => session.state().label
-    :used => wording.size(session.used())
+    :total => wording.size(session.used())
   }
 
   style = if column is :state { state_style(session.state()) } else { Style {} }

@@ -75,7 +75,7 @@ test "matches rise to the top as keys are pressed, and the rest stay below" {
   desk.press("3")
   expect desk.shows("2 matches in 3 sessions")
   desk.press(each("C22", "c:22"))
-  expect desk.shows("1 match in 3 sessions") and desk.shows("Used │ │- {tablet}")
+  expect desk.shows("1 match in 3 sessions") and desk.shows("Total │ │- {tablet}")
   expect desk.highlights(tablet) and desk.shows(laptop)
   desk.press(escape)
   expect not desk.shows("match") and desk.highlights(laptop)
@@ -86,7 +86,7 @@ test "a session that arrives during a search is matched too" {
   desk.press("bob")
   expect desk.shows("0 matches")
   desk.receive([sign_in(50, tablet, "bob")])
-  expect desk.shows("1 match") and desk.shows("Used │ │bob {tablet}") and desk.highlights(tablet)
+  expect desk.shows("1 match") and desk.shows("Total │ │bob {tablet}") and desk.highlights(tablet)
 }
 
 test "trouble with the feed is shown" {
@@ -168,12 +168,13 @@ test "a returning guest is told of the quota that she signed in with" {
     traffic(next_day + 60, laptop, 10 * mb, 490 * mb),
   ])
   expect desk.shows("Jan 8 09:01:00 Used up the quota of 500.0 MB")
-  expect desk.shows("ann {laptop} quota-exhausted 900.0 MB")
+  expect desk.shows("State Total │ │ann {laptop} quota-exhausted 900.0 MB")
 
   desk.press("\r")
   expect desk.shows("Jan 8 09:01:00 quota-exhausted Used up the quota of 500.0 MB")
   expect desk.shows("500.0 MB of 500.0 MB since sign-in")
   expect desk.shows("Total 900.0 MB (20.0 MB sent, 880.0 MB received)")
+  expect desk.shows("State Total │ │ann {laptop} quota-exhausted 900.0 MB")
 }
 
 // Amounts under 1 kB are shown to the byte.
