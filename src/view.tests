@@ -177,6 +177,89 @@ test "a returning guest is told of the quota that she signed in with" {
   expect desk.shows("State Total │ │ann {laptop} quota-exhausted 900.0 MB")
 }
 
+test "each reason for running out names its own sign-in's quota" {
+  var desk = desk_after([
+    sign_in(0, laptop, "ann", 500 * mb),
+    traffic(10, laptop, 0, 500 * mb),
+    sign_in(20, laptop, "ann", 500 * mb),
+    traffic(30, laptop, 0, 500 * mb),
+    sign_in(40, laptop, "ann", 100 * mb),
+    traffic(50, laptop, 0, 100 * mb),
+  ])
+  desk.press("\r")
+  expect desk.shows("09:00:10 quota-exhausted Used up the quota of 500.0 MB")
+  expect desk.shows("09:00:30 quota-exhausted Used up the quota of 500.0 MB")
+  expect desk.shows("09:00:50 quota-exhausted Used up the quota of 100.0 MB")
+  expect desk.shows("Total 1.1 GB")
+}
+
+test "traffic before the first sign-in is only in the total" {
+  total = "Total 40.0 MB (0 B sent, 40.0 MB received)"
+  var desk = desk_after([traffic(0, laptop, 0, 40 * mb)])
+  desk.press("\r")
+  expect desk.shows(total) and not desk.shows("since sign-in")
+  desk.receive([sign_in(10, laptop, "ann", 500 * mb)])
+  expect desk.shows(total) and desk.shows("Used 0 B of 500.0 MB since sign-in")
+}
+
+test "a sign-in's quota has the bytes that were kept for it, and its own extensions" {
+  var desk = desk_after([sign_in(0, laptop, "ann", 500 * mb), traffic(10, laptop, 0, 500 * mb)])
+  desk.press("\re200\r")
+  expect desk.shows("State quota-exhausted") and desk.shows("500.0 MB of 500.0 MB since sign-in")
+
+  desk.receive([sign_in(20, laptop, "ann", 500 * mb)])
+  expect desk.shows("Used 0 B of 700.0 MB since sign-in")
+  desk.press("e100\r")
+  desk.receive([traffic(30, laptop, 0, 799 * mb)])
+  expect desk.shows("State active") and desk.shows("799.0 MB of 800.0 MB since sign-in")
+
+  desk.receive([traffic(40, laptop, 0, mb)])
+  expect desk.shows("09:00:40 quota-exhausted Used up the quota of 800.0 MB")
+  expect desk.shows("09:00:10 quota-exhausted Used up the quota of 500.0 MB")
+}
+
+test "a sign-in while online replaces the quota, and traffic after the cut-off still counts" {
+  var desk = desk_after([
+    sign_in(0, laptop, "ann", 500 * mb),
+    traffic(10, laptop, 0, 300 * mb),
+    sign_in(70, laptop, "ann", 100 * mb),
+    traffic(80, laptop, 0, 130 * mb),
+    traffic(90, laptop, 0, 5 * mb),
+  ])
+  desk.press("\r")
+  expect desk.shows("09:01:20 quota-exhausted Used up the quota of 100.0 MB")
+  expect desk.shows("135.0 MB of 100.0 MB since sign-in") and desk.shows("Total 435.0 MB")
+}
+
+test "a sign-in with no quota runs out at once" {
+  var desk = desk_after([
+    sign_in(0, laptop, "ann", 500 * mb),
+    traffic(10, laptop, 0, 300 * mb),
+    sign_in(20, laptop, "ann", 0),
+  ])
+  desk.press("\r")
+  expect desk.shows("State quota-exhausted")
+  expect desk.shows("09:00:20 quota-exhausted Used up the quota of 0 B")
+  expect desk.shows("Used 0 B of 0 B since sign-in") and desk.shows("Total 300.0 MB")
+}
+
+test "guests who share a device are each shown their own figures" {
+  var desk = desk_after([
+    sign_in(0, laptop, "ann", 500 * mb),
+    traffic(10, laptop, 0, 300 * mb),
+    sign_in(20, laptop, "bob", 200 * mb),
+    traffic(30, laptop, 0, 50 * mb),
+    sign_in(40, laptop, "ann", 500 * mb),
+    traffic(50, laptop, 0, 20 * mb),
+  ])
+  desk.press("ann\r")
+  expect desk.shows("Used 20.0 MB of 500.0 MB since sign-in") and desk.shows("Total 320.0 MB")
+
+  for keys in [escape, escape, "bob\r"] { desk.press(keys) }
+  expect desk.shows("bob on {laptop}") and desk.shows("State expired")
+  expect desk.shows("Used 50.0 MB of 200.0 MB since sign-in") and desk.shows("Total 50.0 MB")
+}
+
 // Amounts under 1 kB are shown to the byte.
 test "both screens give this sign-in's figures, whatever was used before" (
   used_before: u8,

@@ -64,6 +64,10 @@ fn main() {
 
   io.append_lines("feed.jsonl", line(30_000, "traffic", 19_998, `"sent":0,"received":5950000`))
   wait_for(terminal, edit screen, "Used up the quota of 6.0 MB")
+
+  terms = `"user":"guest9999","quota":2000000,"idle_limit":1800`
+  io.append_lines("feed.jsonl", line(30_001, "sign_in", 19_998, terms))
+  wait_for(terminal, edit screen, "0 B of 2.0 MB since sign-in")
   terminal.add("\x11".bytes)
 
   // Read to the end, since it can't end while the terminal's buffer is full.
