@@ -67,6 +67,9 @@ pub type Session {
     if change.reason is :quota_used(quota) { quota == quota_given(@history[..at]) }
   }
 
+  // Only a sign-in or an extension changes the quota, or the bytes kept for the next one.
+  claim every method except [sign_in, extend] { @quota == old @quota and @credit == old @credit }
+
   // Nothing changes a reason once it has been given.
   claim every method {
     every at, change in old @history { @history.get(at) == change }
@@ -188,7 +191,6 @@ pub fn Session.count_traffic(edit self, now: Moment, sent: Size, received: Size)
   }
 
   // Traffic cuts a guest off only when it uses up their quota.
-  claim @quota == old @quota
   claim if succeeds and is_within_limits(old self, now) {
     if @used_since_sign_in() < @quota { @state().is_online } else { @state() is :exhausted }
   }
@@ -219,10 +221,14 @@ pub fn Session.count_traffic(edit self, now: Moment, sent: Size, received: Size)
 // A session that's offline stays that way, and gets the bytes at its next sign-in.
 pub fn Session.extend(edit self, now: Moment, bytes: Extension) {
   claim if succeeds and is_within_limits(old self, now) {
-    @state().is_online and @quota == old @quota + bytes
+    @state().is_online and @quota == old @quota + bytes and @credit == old @credit
   }
 
-  claim if succeeds and not is_within_limits(old self, now) { @credit == old @credit + bytes }
+  claim if succeeds and not is_within_limits(old self, now) {
+    @quota == old @quota and @credit == old @credit + bytes
+  }
+
+  claim if fails { @quota == old @quota and @credit == old @credit }
   claim if fails { max(old @quota, old @credit) + bytes > Size.largest() }
 
   @advance(now)
