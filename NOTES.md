@@ -1,16 +1,5 @@
 # Notes
 
-## Open questions
-- **How should an extension or an ending reach the gateway?** SPEC.md gives the console a feed to
-  read, and no way to answer it. So the operator's actions change only this console's replay, and
-  are gone when it quits. Both dialogs say that the gateway doesn't change.
-- **What does the gateway's real feed look like?** SPEC.md gives no format, so README.md defines one.
-- **Should an extension put a cut-off guest back online?** SPEC.md says that only a fresh sign-in
-  does, so the bytes are kept for that session's next sign-in.
-- **What counts as activity?** If all traffic did, a session could never run out of quota and pass
-  its idle limit on the same tick. So only bytes that the device sends count as activity, while
-  bytes in both directions count against the quota.
-
 ## Rules that must always hold
 1. A guest who runs out of quota on the tick that their idle limit passes is told "quota-exhausted",
    and not "expired".
@@ -36,7 +25,13 @@
   cut-off counts too, so the first figure can pass the second. The running counters are on a line of
   their own, "Total", which is the only one of the two for a session that has never signed in.
 - The lists' "Total" column is the running total, across sign-ins.
-- Traffic is counted in every state, and an extension isn't activity.
+- An extension never puts a cut-off guest back online. The bytes are kept for that session's next
+  sign-in.
+- Traffic is counted in every state, and in both directions against the quota. Only bytes that the
+  device sends are activity, and an extension isn't.
+- The operator's actions change only this console, and are gone when it quits. Both dialogs say that
+  the gateway doesn't change.
+- The feed's format is the one in README.md.
 - A session that signs out or that the operator ends is "expired", and its history says why. One that
   isn't online can't be ended.
 - If the time limit and the idle limit fall on one tick, the time limit is given as the reason.

@@ -17,7 +17,7 @@ top, and the rest are dimmed. Times are shown in your own time zone.
 | Both | Ctrl-Q quits |
 
 **Extending or ending a session changes only this console.** The gateway isn't told, and nothing is
-saved. NOTES.md has that and the other open questions.
+saved.
 
 ## The feed
 The feed is a file with a JSON object on each line, in order of time:

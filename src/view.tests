@@ -298,6 +298,12 @@ test "an amount that makes no sense adds nothing" {
   expect desk.shows("0 B of 1.0 kB") and not desk.shows("added")
 }
 
+test "both dialogs say that the gateway doesn't change" {
+  var desk = open_desk()
+  desk.press("f099\r{each("e", "x")}")
+  expect desk.shows("Only this console changes, not the gateway.")
+}
+
 test "a session is ended only after y" {
   var desk = open_desk()
   desk.press("f099\rx\r{each("n", escape)}")
