@@ -16,6 +16,9 @@ top, and the rest are dimmed. Times are shown in your own time zone.
 | A session | `e` extends the quota, `x` ends the session, and Esc goes back. Up, Down and Enter open another of the guest's devices, and Tab moves to the history to scroll it |
 | Both | Ctrl-Q quits |
 
+An open session's "Used" line has the bytes used since its latest sign-in, against that sign-in's
+quota. "Total", there and in the lists, is all that the session has ever used.
+
 **Extending or ending a session changes only this console.** The gateway isn't told, and nothing is
 saved.
 
@@ -41,7 +44,11 @@ of order, is skipped, and the screen says so.
 ## What's proved
 - A session that runs out of quota on the tick of its idle limit ends as quota-exhausted.
 - Nothing but a sign-in line changes the state of an expired or exhausted session.
-- Byte counters only grow.
+- Byte counters only grow, across sign-ins too.
+- A sign-in's quota is what it granted, including bytes that were kept for it, plus extensions given
+  while it was online, whatever the guest used before. A reason for running out names that quota, and
+  nothing changes an earlier reason.
+- The bytes used since a sign-in start at 0, and count all of the session's traffic until the next.
 - No session is online once its quota is used up. Traffic cuts one off only then, and time does only
   when one of its limits has passed.
 - Two searches that differ only in colons or in the case of A to Z list the same sessions in the
@@ -52,7 +59,7 @@ of order, is skipped, and the screen says so.
 
 ## What's only tested
 Reading the feed, getting each line to the right session, going idle, and the history's times and
-reasons are tested, much of that against a slow model. So are which sessions a search finds, what
-the screens draw, and that a key acts on the session that's open. A script runs the built program on
-a million lines for 20,000 devices. On a feed of that size it starts in about 2 seconds, uses about
-70 MB, and takes about 25 ms for each key of a search.
+which reason it gives are tested, much of that against a slow model. So are which sessions a search
+finds, the words and figures that the screens draw, and that a key acts on the session that's open.
+A script runs the built program on a million lines for 20,000 devices. On a feed of that size it
+starts in about 2 seconds, uses about 70 MB, and takes about 25 ms for each key of a search.
