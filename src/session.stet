@@ -67,6 +67,12 @@ pub type Session {
     if change.reason is :quota_used(quota) { quota == quota_given(@history[..at]) }
   }
 
+  // A history begins when the device connects, and each later reason fits its change of state.
+  claim @history[0].reason is :connected and @history[0].state is :unauthenticated
+  claim every at in 1..@history.size {
+    reason_fits(@history[at].reason, @history[at - 1].state, @history[at].state)
+  }
+
   // Only a sign-in or an extension changes the quota, or the bytes kept for the next one.
   claim every method except [sign_in, extend] { @quota == old @quota and @credit == old @credit }
 
@@ -89,6 +95,20 @@ pub type Session {
     if not (old self).state().is_online { @state() == (old self).state() }
   }
 
+// Whether `reason` can be why a session went from one state to the other.
+spec fn reason_fits(reason: Reason, from: State, to: State) -> Bool {
+  match reason {
+    :connected => false
+    :signed_in(_) => to is :active
+    :went_quiet(_) => from is :active and to is :idle
+    :sent_again => from is :idle and to is :active
+    :idle_limit(_) | :time_limit(_) | :ended(_) => from is :active | :idle and to is :expired
+    :quota_used(_) => from is :active | :idle and to is :exhausted
+    :extended(_) => from is :active | :idle and to == from
+    :credited(_) => from is not :active | :idle and to == from
+  }
+}
+
 // What the last sign-in in a history granted, plus the extensions that it got while it was online.
 spec fn quota_given(history: [Change]) -> Int {
   last = history.last() else return 0
@@ -98,6 +118,15 @@ spec fn quota_given(history: [Change]) -> Int {
     :extended(bytes) => earlier + bytes
     else => earlier
   }
+}
+
+proof fn quota_stays(history: [Change], from: Int) {
+  require 0 <= from <= history.size
+  require every at in from..history.size { history[at].reason is not :signed_in(_) | :extended(_) }
+
+  claim quota_given(history) == quota_given(history[..from])
+
+  if from < history.size { quota_stays(history[..history.size - 1], from) }
 }
 
 // The times that the latest sign-in's limits are measured from.
@@ -130,8 +159,25 @@ pub fn Session.last_change(self) -> Change { @history[@history.size - 1] }
 
 // Returns the change that explains the present state, which an extension doesn't.
 pub fn Session.cause(self) -> Change {
-  @history.last_where(change => change.reason is not :extended(_) | :credited(_))
+  claim never panics
+
+  // It put the session in its present state, and there have only been extensions since.
+  claim result.state == @state() and result.reason is not :extended(_) | :credited(_)
+  claim any at in 0..@history.size {
+    @history[at] == result and every later in at + 1..@history.size {
+      @history[later].reason is :extended(_) | :credited(_)
+    }
+  }
+
+  // A guest is told that they used up their quota if, and only if, that's what cut them off.
+  claim (result.reason == :quota_used(@quota)) == (@state() is :exhausted)
+  claim (result.reason is :idle_limit(_) | :time_limit(_) | :ended(_)) == (@state() is :expired)
+
+  at = @history.find_last_where(change => change.reason is not :extended(_) | :credited(_))
     else panic("a history begins when the device connects")
+  prove every later in at..@history.size { @history[later].state == @history[at].state }
+  proof if @state() is :exhausted { quota_stays(@history, at) }
+  @history[at]
 }
 
 pub fn Session.state(self) -> State { @last_change().state }

@@ -128,3 +128,17 @@ test "an extension that would overflow is refused" {
   expect online.extend(second(0), Size.largest()) fails TooManyBytes {}
   expect offline.extend(second(0), 1) fails TooManyBytes {}
 }
+
+test "the cause is the latest change that isn't an extension" {
+  var session = signed_in()
+  session.extend(second(1), 500)
+  expect session.cause() == Change { at: second(0), state: :active, reason: :signed_in(1000) }
+
+  // The extension comes after the session has gone idle, though nothing had looked at it yet.
+  session.extend(second(61), 500)
+  expect session.cause() == Change { at: second(60), state: :idle, reason: :went_quiet(60s) }
+
+  session.count_traffic(second(62), 0, 2000)
+  session.extend(second(63), 500)
+  expect session.cause() == Change { at: second(62), state: :exhausted, reason: :quota_used(2000) }
+}
