@@ -27,6 +27,11 @@ pub type Portal {
   claim @by_guest.joins(@guests.by_id, @sessions)
   claim @by_device.joins(@devices.by_id, @sessions)
 
+  // No history runs ahead of the feed, so whatever happens next belongs at its end.
+  claim every id: SessionId {
+    if @sessions.get(id) is some(session) { @now is some(now) and session.last_change().at <= now }
+  }
+
   // For as long as a session exists, its byte counters only grow.
   claim every pub method {
     every id: SessionId {
@@ -79,22 +84,24 @@ pub fn Portal.linked_sessions(self, id: SessionId) -> List<SessionId> {
 pub fn Portal.apply(edit self, line: Entry) {
   claim if line.event is not :sign_in(_) { nobody_comes_back(old @sessions, @sessions) }
 
-  now = line.at
-  if @now is some(latest) and now < latest { fail OutOfOrder {} }
+  earlier = @now
+  if earlier is some(latest) and line.at < latest { fail OutOfOrder {} }
 
+  @now = line.at
   match line.event {
-    :connect(device) => @connect(now, device.mac, device.name)
-    :sign_in(request) => @sign_in(now, request)
+    :connect(device) => @connect(device.mac, device.name)
+    :sign_in(request) => @sign_in(request)
     :traffic(report) => {
-      (_, id) = @find_or_start(now, report.mac)
-      @sessions.at(id).count_traffic(now, report.sent, report.received)
+      (_, id) = @find_or_start(report.mac)
+      @sessions.at(id).count_traffic(line.at, report.sent, report.received) catch e {
+        @now = earlier
+        fail e
+      }
     }
-    :sign_out(device) => @sign_out(now, device.mac)
+    :sign_out(device) => @sign_out(device.mac)
     :forget(device) => @forget(device.mac)
     :tick => {}
   }
-
-  @now = now
 }
 
 // Brings every session up to the feed's time. This visits them all, so it's done once for a batch
@@ -114,7 +121,7 @@ pub fn Portal.extend(edit self, id: SessionId, bytes: Extension) {
     other == id or @sessions.get(other) == (old @sessions).get(other)
   }
 
-  now = @time_of_action()
+  now = @time()
   @sessions.at(id).extend(now, bytes)
 }
 
@@ -128,38 +135,37 @@ pub fn Portal.end(edit self, id: SessionId) -> Bool {
     other == id or @sessions.get(other) == (old @sessions).get(other)
   }
 
-  now = @time_of_action()
+  now = @time()
   @sessions.at(id).end(now, :operator)
 }
 
-// The operator acts at the feed's time, so that a history is always in order.
-fn Portal.time_of_action(self) -> Moment {
-  @now else panic("a session comes from a line of the feed")
-}
+// Every change is made at the feed's time, even the operator's, so a history is always in order.
+fn Portal.time(self) -> Moment { @now else panic("a session comes from a line of the feed") }
 
 // Returns a device and its present session. A feed can begin partway through a visit, so any line
 // may be the first to mention a device.
-fn Portal.find_or_start(edit self, now: Moment, mac: Mac) -> (Id<Device>, SessionId) {
+fn Portal.find_or_start(edit self, mac: Mac) -> (Id<Device>, SessionId) {
   device = @devices.find_or_add_by(mac, _ => Device { mac })
-  id = @by_device.members_of(device).last() else @start_session(now, device)
+  id = @by_device.members_of(device).last() else @start_session(device)
   (device, id)
 }
 
-fn Portal.start_session(edit self, now: Moment, device: Id<Device>) -> SessionId {
+fn Portal.start_session(edit self, device: Id<Device>) -> SessionId {
   proved require @devices.has(device)
 
-  id = @sessions.add(Session.new(now))
+  id = @sessions.add(Session.new(@time()))
   @by_device.put(device, id)
   id
 }
 
-fn Portal.connect(edit self, now: Moment, mac: Mac, name: Str) {
-  (device, _) = @find_or_start(now, mac)
+fn Portal.connect(edit self, mac: Mac, name: Str) {
+  (device, _) = @find_or_start(mac)
   if not name.is_empty() { @devices.at(device).name = name }
 }
 
-fn Portal.sign_in(edit self, now: Moment, request: SignIn) {
-  (device, present) = @find_or_start(now, request.mac)
+fn Portal.sign_in(edit self, request: SignIn) {
+  now = @time()
+  (device, present) = @find_or_start(request.mac)
   guest = @guests.find_or_add_by(request.user, _ => Guest { username: request.user })
 
   // On a shared device, each guest keeps their own history and counters.
@@ -167,7 +173,7 @@ fn Portal.sign_in(edit self, now: Moment, request: SignIn) {
   if @by_guest.owner_of(present) is some(holder) and holder != guest {
     _ = @sessions.at(present).end(now, :other_guest)
     earlier = @by_device.members_of(device).first_where(other => @by_guest.owner_of(other) == guest)
-    id = earlier else @start_session(now, device)
+    id = earlier else @start_session(device)
     @by_device.put(device, id)
   }
 
@@ -175,7 +181,8 @@ fn Portal.sign_in(edit self, now: Moment, request: SignIn) {
   @sessions.at(id).sign_in(now, request.terms())
 }
 
-fn Portal.sign_out(edit self, now: Moment, mac: Mac) {
+fn Portal.sign_out(edit self, mac: Mac) {
+  now = @time()
   device = @devices.find(mac) else return
   id = @by_device.members_of(device).last() else return
   _ = @sessions.at(id).end(now, :signed_out)

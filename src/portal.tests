@@ -72,3 +72,10 @@ test "an old sign-in that arrives late doesn't bring a session back" {
   expect portal.apply(entry.parse(sign_in(0, laptop, "ann"))) fails OutOfOrder {}
   expect portal.everyone() == ["ann {laptop} exhausted"]
 }
+
+test "a line that's refused doesn't move the clock" {
+  var portal = portal_after([traffic(0, laptop, Size.largest(), 0)])
+  before = portal.now
+  expect portal.apply(entry.parse(traffic(9, laptop, 1, 0))) fails session.TooManyBytes {}
+  expect portal.now == before
+}

@@ -19,7 +19,7 @@ pub data Terms {
   idle_after: Duration,
   idle_limit: Duration,
   time_limit: Duration? = none,
-}
+} where idle_after > 0s and idle_limit > 0s and (time_limit else 1s) > 0s
 
 pub type Extension = Size where it >= 1
 
@@ -71,6 +71,13 @@ pub type Session {
   claim @history[0].reason is :connected and @history[0].state is :unauthenticated
   claim every at in 1..@history.size {
     reason_fits(@history[at].reason, @history[at - 1].state, @history[at].state)
+  }
+
+  // A history is in order of time, and no limit that's still to be applied falls before its end.
+  claim every at in 1..@history.size { @history[at - 1].at <= @history[at].at }
+  claim if @state().is_online { is_within_limits(self, @last_change().at) }
+  claim if @state() is :active and @timers is some(timers) {
+    @last_change().at <= timers.last_sent_at + timers.terms.idle_after
   }
 
   // Only a sign-in or an extension changes the quota, or the bytes kept for the next one.
@@ -190,6 +197,8 @@ pub fn Session.used_since_sign_in(self) -> Int { @used() - @used_before_sign_in 
 // Applies the limits that fell before `now`, each at its own time. So it makes no difference how
 // often this is called.
 pub fn Session.advance(edit self, now: Moment) {
+  claim @last_change().at <= max(now, (old self).last_change().at)
+
   // Time ends a session when one of its limits has passed, and never sooner.
   claim @state().is_online == is_within_limits(old self, now)
   claim if (old self).state().is_online { @state().is_online or @state() is :expired }
@@ -213,6 +222,9 @@ pub fn Session.advance(edit self, now: Moment) {
 }
 
 pub fn Session.sign_in(edit self, now: Moment, terms: Terms) {
+  proved require @last_change().at <= now
+
+  claim @last_change().at == now
   claim @quota == terms.quota + old @credit and @credit == 0
   claim @used_since_sign_in() == 0
   claim @state() == if @quota > 0 { State.active } else { State.exhausted }
@@ -230,6 +242,9 @@ pub fn Session.sign_in(edit self, now: Moment, terms: Terms) {
 
 // Traffic is counted in every state, but it changes the state only of a session that's online.
 pub fn Session.count_traffic(edit self, now: Moment, sent: Size, received: Size) {
+  proved require @last_change().at <= now
+
+  claim @last_change().at <= now
   claim succeeds == (max(old @sent + sent, old @received + received) <= Size.largest())
   claim if fails { self == old self }
   claim if succeeds {
@@ -266,6 +281,9 @@ pub fn Session.count_traffic(edit self, now: Moment, sent: Size, received: Size)
 
 // A session that's offline stays that way, and gets the bytes at its next sign-in.
 pub fn Session.extend(edit self, now: Moment, bytes: Extension) {
+  proved require @last_change().at <= now
+
+  claim @last_change().at <= now
   claim if succeeds and is_within_limits(old self, now) {
     @state().is_online and @quota == old @quota + bytes and @credit == old @credit
   }
@@ -290,6 +308,10 @@ pub fn Session.extend(edit self, now: Moment, bytes: Extension) {
 
 // Returns false if the session wasn't online, so that it keeps the reason that it first ended for.
 pub fn Session.end(edit self, now: Moment, ending: Ending) -> Bool {
+  proved require @last_change().at <= now
+
+  claim @last_change().at <= now
+
   @advance(now)
   if not @state().is_online { return false }
   @history.push(Change { at: now, state: :expired, reason: :ended(ending) })
@@ -304,7 +326,7 @@ pub fn quota_beats_idle_limit(
   bytes: Size,
   later: Moment,
 ) -> Session {
-  proved require is_within_limits(session, tick)
+  proved require is_within_limits(session, tick) and session.last_change().at <= tick
   proved require session.timers is some(timers)
     and tick == timers.last_sent_at + timers.terms.idle_limit
   proved require session.used_since_sign_in() + bytes >= session.quota
