@@ -2,7 +2,7 @@
 import idmap { Groups, Id, IdMap, NamedIdMap }
 import ./entry { Entry, SignIn }
 import ./mac { Mac }
-import ./session { Extension, Session }
+import ./session { Extension, Session, expired_early, has_time_left, was_ended }
 
 pub type SessionId = Id<Session>
 
@@ -30,6 +30,22 @@ pub type Portal {
   // No history runs ahead of the feed, so whatever happens next belongs at its end.
   claim every id: SessionId {
     if @sessions.get(id) is some(session) { @now is some(now) and session.last_change().at <= now }
+  }
+
+  // No limit expires a session until the feed has moved past that limit's tick.
+  claim every id: SessionId {
+    if @sessions.get(id) is some(session) and @now is some(now) { not expired_early(session, now) }
+  }
+
+  // So a guest whose quota is used up by the end of that tick is exhausted, whatever lines and
+  // checks came in between, unless something else had ended their session first.
+  claim every id: SessionId {
+    if @sessions.get(id) is some(session)
+        and @now is some(now)
+        and has_time_left(session, now)
+        and session.used_since_sign_in() >= session.quota {
+      session.state() is :exhausted or was_ended(session)
+    }
   }
 
   // For as long as a session exists, its byte counters only grow.

@@ -29,6 +29,18 @@ test "running out of quota beats the idle limit, wherever its line comes in the 
   expect portal.everyone() == ["ann {laptop} exhausted", "ann {phone} expired"]
 }
 
+test "a quota wins the tie when several reports use it up, with checks and other lines between" {
+  between = each(tick(1800), sign_in(1800, phone, "bob"), connect(1800, laptop, "Laptop"))
+  last_report = each(traffic(1800, laptop, 0, 400), traffic(1800, laptop, 400, 0))
+  var portal = portal_after([sign_in(0, laptop, "ann")])
+  for line in [traffic(1800, laptop, 0, 600), between, last_report, tick(9999)] {
+    portal.apply(entry.parse(line))
+    portal.check_limits()
+  }
+
+  expect portal.everyone()[0] == "ann {laptop} exhausted"
+}
+
 test "a guest's devices are linked, and nobody else's are" {
   portal = portal_after([
     sign_in(0, laptop, "ann"),

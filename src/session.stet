@@ -60,6 +60,9 @@ pub type Session {
   // Nobody stays online past their quota.
   claim if @state().is_online { @used_since_sign_in() < @quota and @timers is not none }
 
+  // A session is unauthenticated until its first sign-in, and never again.
+  claim (@state() is :unauthenticated) == (@timers is none)
+
   // The quota that a guest is told of is the one that their sign-in had, with its extensions,
   // whatever they used before it.
   claim @quota == quota_given(@history)
@@ -116,6 +119,13 @@ spec fn reason_fits(reason: Reason, from: State, to: State) -> Bool {
   }
 }
 
+// The last reason in a history that isn't an extension.
+spec fn latest_cause(history: [Change]) -> Reason {
+  last = history.last() else return :connected
+  if last.reason is not :extended(_) | :credited(_) { return last.reason }
+  latest_cause(history[..history.size - 1])
+}
+
 // What the last sign-in in a history granted, plus the extensions that it got while it was online.
 spec fn quota_given(history: [Change]) -> Int {
   last = history.last() else return 0
@@ -150,12 +160,23 @@ pub fn Timers.cutoff(self) -> (Moment, Reason) {
   (idle_cutoff, :idle_limit(@terms.idle_limit))
 }
 
-// Whether a session is online, and none of its limits fell before `now`.
-spec fn is_within_limits(session: Session, now: Moment) -> Bool {
-  session.state().is_online
-    and session.timers is some(timers)
+// Whether a session has signed in, and none of that sign-in's limits fell before `now`.
+pub spec fn has_time_left(session: Session, now: Moment) -> Bool {
+  session.timers is some(timers)
     and now <= timers.last_sent_at + timers.terms.idle_limit
     and if timers.terms.time_limit is some(limit) { now <= timers.signed_in_at + limit }
+}
+
+pub spec fn is_within_limits(session: Session, now: Moment) -> Bool {
+  session.state().is_online and has_time_left(session, now)
+}
+
+// Whether a session was ended by a sign-out, another guest or the operator.
+pub spec fn was_ended(session: Session) -> Bool { latest_cause(session.history) is :ended(_) }
+
+// Whether a limit has expired a session, though that limit's tick isn't over by `now`.
+pub spec fn expired_early(session: Session, now: Moment) -> Bool {
+  session.state() is :expired and not was_ended(session) and has_time_left(session, now)
 }
 
 pub fn Session.new(now: Moment) -> Session {
@@ -170,6 +191,7 @@ pub fn Session.cause(self) -> Change {
 
   // It put the session in its present state, and there have only been extensions since.
   claim result.state == @state() and result.reason is not :extended(_) | :credited(_)
+  claim result.reason == latest_cause(@history)
   claim any at in 0..@history.size {
     @history[at] == result and every later in at + 1..@history.size {
       @history[later].reason is :extended(_) | :credited(_)
@@ -183,6 +205,7 @@ pub fn Session.cause(self) -> Change {
   at = @history.find_last_where(change => change.reason is not :extended(_) | :credited(_))
     else panic("a history begins when the device connects")
   prove every later in at..@history.size { @history[later].state == @history[at].state }
+  prove every end in at + 1..=@history.size { latest_cause(@history[..end]) == @history[at].reason }
   proof if @state() is :exhausted { quota_stays(@history, at) }
   @history[at]
 }
@@ -202,6 +225,30 @@ pub fn Session.advance(edit self, now: Moment) {
   // Time ends a session when one of its limits has passed, and never sooner.
   claim @state().is_online == is_within_limits(old self, now)
   claim if (old self).state().is_online { @state().is_online or @state() is :expired }
+
+  // It's dated at the limit that fell first, and gives that as the reason. The time limit wins a
+  // tie.
+  claim if (old self).state().is_online and @state() is :expired and @timers is some(timers) {
+    Change { at, reason, .. } = @last_change()
+    has_time_left(self, at)
+      and if timers.terms.time_limit is some(limit) and at == timers.signed_in_at + limit {
+        reason == :time_limit(limit)
+      } else {
+        at == timers.last_sent_at + timers.terms.idle_limit
+          and reason == :idle_limit(timers.terms.idle_limit)
+      }
+  }
+
+  // An active session goes idle once it has sent nothing for `idle_after`, and is dated then.
+  claim if (old self).state() is :active and @state().is_online and @timers is some(timers) {
+    idle_at = timers.last_sent_at + timers.terms.idle_after
+    if now <= idle_at {
+      self == old self
+    } else {
+      @last_change()
+        == Change { at: idle_at, state: :idle, reason: :went_quiet(timers.terms.idle_after) }
+    }
+  }
 
   if not @state().is_online { return }
   timers = @timers else panic("a session that's online has signed in")
@@ -316,25 +363,4 @@ pub fn Session.end(edit self, now: Moment, ending: Ending) -> Bool {
   if not @state().is_online { return false }
   @history.push(Change { at: now, state: :expired, reason: :ended(ending) })
   true
-}
-
-// Running out of quota wins a tie with the idle limit, even if the limits were checked first on
-// that tick, and however much time passes afterward. Nothing calls this: it's here to be proved.
-pub fn quota_beats_idle_limit(
-  take session: Session,
-  tick: Moment,
-  bytes: Size,
-  later: Moment,
-) -> Session {
-  proved require is_within_limits(session, tick) and session.last_change().at <= tick
-  proved require session.timers is some(timers)
-    and tick == timers.last_sent_at + timers.terms.idle_limit
-  proved require session.used_since_sign_in() + bytes >= session.quota
-
-  claim if succeeds { result.state() is :exhausted }
-
-  session.advance(tick)
-  session.count_traffic(tick, 0, bytes)
-  session.advance(later)
-  session
 }
