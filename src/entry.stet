@@ -34,6 +34,17 @@ pub data Traffic { mac: Mac, sent: Size, received: Size }
 
 pub data DeviceEvent { mac: Mac }
 
+// Returns the device that an event is about.
+pub spec fn Event.mac(self) -> Mac? {
+  match self {
+    :connect(device) => device.mac
+    :sign_in(request) => request.mac
+    :traffic(report) => report.mac
+    :sign_out(device) | :forget(device) => device.mac
+    :tick => none
+  }
+}
+
 Event is Json { tag = :member("event") }
 
 data Line is Json { at: Moment, event: format.Flat<Event> }

@@ -27,6 +27,20 @@ pub type Portal {
   claim @by_guest.joins(@guests.by_id, @sessions)
   claim @by_device.joins(@devices.by_id, @sessions)
 
+  // Every session has a device, and each device and guest is found by the name that's shown for it.
+  claim every id: SessionId {
+    if @sessions.has(id) { @by_device.owner_of(id) is not none }
+  }
+  claim every mac: Mac {
+    if @devices.find(mac) is some(device) { @devices.at(device).mac == mac }
+  }
+  claim every device: Id<Device> {
+    if @devices.get(device) is some(found) { @devices.find(found.mac) == device }
+  }
+  claim every username: Text {
+    if @guests.find(username) is some(guest) { @guests.at(guest).username == username }
+  }
+
   // No history runs ahead of the feed, so whatever happens next belongs at its end.
   claim every id: SessionId {
     if @sessions.get(id) is some(session) { @now is some(now) and session.last_change().at <= now }
@@ -73,7 +87,13 @@ pub fn Portal.username(self, id: SessionId) -> Str? {
   @guests.at(try @by_guest.owner_of(id)).username
 }
 
-pub fn Portal.mac(self, id: SessionId) -> Mac { @device_of(id).mac }
+pub fn Portal.mac(self, id: SessionId) -> Mac {
+  require @sessions.has(id)
+
+  claim never panics
+
+  @device_of(id).mac
+}
 
 pub fn Portal.device_name(self, id: SessionId) -> Str { @device_of(id).name }
 
@@ -99,6 +119,25 @@ pub fn Portal.linked_sessions(self, id: SessionId) -> List<SessionId> {
 // Applies a line to the sessions that it's about. Call `check_limits` before showing any others.
 pub fn Portal.apply(edit self, line: Entry) {
   claim if line.event is not :sign_in(_) { nobody_comes_back(old @sessions, @sessions) }
+
+  // A sign-in brings back only the session of its own guest, on its own device.
+  claim if line.event is :sign_in(request) {
+    every id: SessionId {
+      if (old @sessions).get(id) is some(was)
+          and was.state().has_ended
+          and @sessions.get(id) is some(session)
+          and session.state() != was.state() {
+        @mac(id) == request.mac and @username(id) == request.user
+      }
+    }
+  }
+
+  // A line changes no session on another device.
+  claim every id: SessionId {
+    if (old @sessions).has(id) and line.event.mac() != (old self).mac(id) {
+      @sessions.get(id) == (old @sessions).get(id)
+    }
+  }
 
   earlier = @now
   if earlier is some(latest) and line.at < latest { fail OutOfOrder {} }
@@ -180,13 +219,35 @@ fn Portal.connect(edit self, mac: Mac, name: Str) {
 }
 
 fn Portal.sign_in(edit self, request: SignIn) {
-  now = @time()
   (device, present) = @find_or_start(request.mac)
-  guest = @guests.find_or_add_by(request.user, _ => Guest { username: request.user })
+  guest = @find_or_add_guest(request.user)
+  id = @hand_over(device, present, guest)
+  now = @time()
+  @sessions.at(id).sign_in(now, request.terms())
+}
 
-  // On a shared device, each guest keeps their own history and counters.
+fn Portal.find_or_add_guest(edit self, username: Str) -> Id<Guest> {
+  claim @guests.has(result) and @guests.at(result).username == username
+
+  @guests.find_or_add_by(username, _ => Guest { username })
+}
+
+// Returns the guest's session on a device, and makes that the device's present one. On a shared
+// device, each guest keeps their own history and counters.
+fn Portal.hand_over(
+  edit self,
+  device: Id<Device>,
+  present: SessionId,
+  guest: Id<Guest>,
+) -> SessionId {
+  proved require @guests.has(guest) and @by_device.owner_of(present) == device
+
+  claim @by_device.owner_of(result) == device and @by_guest.owner_of(result) == guest
+  claim nobody_comes_back(old @sessions, @sessions)
+
   var id = present
   if @by_guest.owner_of(present) is some(holder) and holder != guest {
+    now = @time()
     _ = @sessions.at(present).end(now, :other_guest)
     earlier = @by_device.members_of(device).first_where(other => @by_guest.owner_of(other) == guest)
     id = earlier else @start_session(device)
@@ -194,7 +255,7 @@ fn Portal.sign_in(edit self, request: SignIn) {
   }
 
   if @by_guest.owner_of(id) is none { @by_guest.put(guest, id) }
-  @sessions.at(id).sign_in(now, request.terms())
+  id
 }
 
 fn Portal.sign_out(edit self, mac: Mac) {
@@ -206,8 +267,32 @@ fn Portal.sign_out(edit self, mac: Mac) {
 
 // Removes a device, its sessions, and any guest who has no others.
 fn Portal.forget(edit self, mac: Mac) {
+  claim every id: SessionId {
+    if (old @sessions).has(id) and (old self).mac(id) != mac {
+      @sessions.get(id) == (old @sessions).get(id)
+        and @mac(id) == (old self).mac(id)
+        and @username(id) == (old self).username(id)
+    } else {
+      not @sessions.has(id)
+    }
+  }
+
   device = @devices.find(mac) else return
   while @by_device.members_of(device).last() is some(id) {
+    invariant every other: SessionId {
+      if (old @by_device).owner_of(other) != device {
+        @sessions.get(other) == (old @sessions).get(other)
+          and @by_device.owner_of(other) == (old @by_device).owner_of(other)
+          and @by_guest.owner_of(other) == (old @by_guest).owner_of(other)
+      } else {
+        @sessions.has(other) == (@by_device.owner_of(other) == device)
+      }
+    }
+
+    invariant every guest: Id<Guest> {
+      if @guests.has(guest) { @guests.get(guest) == (old @guests).get(guest) }
+    }
+
     _ = @by_device.remove_member(id)
     if @by_guest.remove_member(id) is some(guest) and @by_guest.members_of(guest).is_empty() {
       _ = @guests.remove(guest)

@@ -66,6 +66,17 @@ test "guests who share a device keep their own sessions" {
   expect portal.sessions.values[1].last_change().reason == :ended(:other_guest)
 }
 
+test "a sign-in doesn't bring back the guest's other devices, or the device's other guests" {
+  portal = portal_after([
+    sign_in(0, phone, "ann"),
+    sign_in(0, laptop, "bob"),
+    sign_in(1, laptop, "ann"),
+    tick(9000),
+    sign_in(9000, laptop, "ann"),
+  ])
+  expect portal.everyone() == ["ann {phone} expired", "bob {laptop} expired", "ann {laptop} active"]
+}
+
 test "a forgotten device takes its sessions with it, and any guest who has no other" {
   var portal =
     portal_after([sign_in(0, phone, "ann"), sign_in(0, laptop, "ann"), sign_in(1, laptop, "bob")])
