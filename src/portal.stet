@@ -1,8 +1,8 @@
 // All that the gateway has reported: its guests, its devices, and the sessions that link them.
 import idmap { Groups, Id, IdMap, NamedIdMap }
-import ./entry { Entry, SignIn }
+import ./entry { Entry, SignIn, Traffic }
 import ./mac { Mac }
-import ./session { Extension, Session, expired_early, has_time_left, was_ended }
+import ./session { Extension, Session, State, Timers, expired_early, has_time_left, was_ended }
 
 pub type SessionId = Id<Session>
 
@@ -39,6 +39,15 @@ pub type Portal {
   }
   claim every username: Text {
     if @guests.find(username) is some(guest) { @guests.at(guest).username == username }
+  }
+
+  // Only a device's present session can be online, so no other is online and missing its traffic.
+  claim every id: SessionId {
+    if @sessions.get(id) is some(session)
+        and session.state().is_online
+        and @by_device.owner_of(id) is some(device) {
+      @by_device.members_of(device).last() == id
+    }
   }
 
   // No history runs ahead of the feed, so whatever happens next belongs at its end.
@@ -78,6 +87,31 @@ spec fn nobody_comes_back(before: IdMap<Session>, after: IdMap<Session>) -> Bool
       session.state() == was.state()
     }
   }
+}
+
+// Returns the session that gets a device's traffic.
+spec fn Portal.present_session(self, mac: Mac) -> SessionId? {
+  @by_device.members_of(try @devices.find(mac)).last()
+}
+
+spec fn Portal.would_overflow(self, report: Traffic) -> Bool {
+  id = @present_session(report.mac) else return false
+  session = @sessions.get(id) else return false
+  max(session.sent + report.sent, session.received + report.received) > Size.largest()
+}
+
+// The session that gets the device's traffic is the guest's, and has all that they were granted.
+spec fn Portal.has_just_signed_in(self, request: SignIn) -> Bool {
+  now = @now else return false
+  id = @present_session(request.mac) else return false
+  session = @sessions.get(id) else return false
+  @mac(id) == request.mac
+    and @username(id) == request.user
+    and session.used_since_sign_in() == 0
+    and session.quota >= request.quota
+    and session.timers
+      == some(Timers { terms: request.terms(), signed_in_at: now, last_sent_at: now })
+    and session.state() == if session.quota > 0 { State.active } else { State.exhausted }
 }
 
 pub fn Portal.new() -> Portal { Portal {} }
@@ -136,6 +170,43 @@ pub fn Portal.apply(edit self, line: Entry) {
   claim every id: SessionId {
     if (old @sessions).has(id) and line.event.mac() != (old self).mac(id) {
       @sessions.get(id) == (old @sessions).get(id)
+    }
+  }
+
+  // A line is refused only if it's out of order or its traffic won't fit, and then it changes
+  // nothing.
+  claim fails
+    == (old @now is some(latest) and line.at < latest
+      or line.event is :traffic(report) and (old self).would_overflow(report))
+
+  claim if succeeds { @now == line.at } else { @now == old @now }
+  claim if fails {
+    every id: SessionId { @sessions.get(id) == (old @sessions).get(id) }
+  }
+
+  // A sign-in starts its guest's quota and limits again on its device.
+  claim if succeeds and line.event is :sign_in(request) { @has_just_signed_in(request) }
+
+  // A report is counted in full against the session that's online on its device.
+  claim if succeeds and line.event is :traffic(report) {
+    every id: SessionId {
+      if (old @sessions).get(id) is some(was)
+          and was.state().is_online
+          and (old self).mac(id) == report.mac {
+        @sessions.get(id) is some(session)
+          and session.sent == was.sent + report.sent
+          and session.received == was.received + report.received
+          and session.used_since_sign_in()
+            == was.used_since_sign_in() + report.sent + report.received
+      }
+    }
+  }
+
+  // A sign-out leaves nobody online on its device, and a device that's forgotten has no sessions.
+  claim every id: SessionId {
+    if succeeds and @sessions.get(id) is some(session) and line.event.mac() == @mac(id) {
+      line.event is not :forget(_)
+        and if line.event is :sign_out(_) { not session.state().is_online }
     }
   }
 
@@ -207,6 +278,11 @@ fn Portal.find_or_start(edit self, mac: Mac) -> (Id<Device>, SessionId) {
 
 fn Portal.start_session(edit self, device: Id<Device>) -> SessionId {
   proved require @devices.has(device)
+  proved require if @by_device.members_of(device).last() is some(present) {
+    not @sessions.at(present).state().is_online
+  }
+
+  claim @by_device.members_of(device).last() == result
 
   id = @sessions.add(Session.new(@time()))
   @by_device.put(device, id)
@@ -219,6 +295,8 @@ fn Portal.connect(edit self, mac: Mac, name: Str) {
 }
 
 fn Portal.sign_in(edit self, request: SignIn) {
+  claim @has_just_signed_in(request)
+
   (device, present) = @find_or_start(request.mac)
   guest = @find_or_add_guest(request.user)
   id = @hand_over(device, present, guest)
@@ -240,9 +318,9 @@ fn Portal.hand_over(
   present: SessionId,
   guest: Id<Guest>,
 ) -> SessionId {
-  proved require @guests.has(guest) and @by_device.owner_of(present) == device
+  proved require @guests.has(guest) and @by_device.members_of(device).last() == present
 
-  claim @by_device.owner_of(result) == device and @by_guest.owner_of(result) == guest
+  claim @by_device.members_of(device).last() == result and @by_guest.owner_of(result) == guest
   claim nobody_comes_back(old @sessions, @sessions)
 
   var id = present
@@ -251,11 +329,25 @@ fn Portal.hand_over(
     _ = @sessions.at(present).end(now, :other_guest)
     earlier = @by_device.members_of(device).first_where(other => @by_guest.owner_of(other) == guest)
     id = earlier else @start_session(device)
-    @by_device.put(device, id)
+    move_last(edit @by_device, device, id)
   }
 
   if @by_guest.owner_of(id) is none { @by_guest.put(guest, id) }
   id
+}
+
+// `Groups.put` makes no claim about order, so this does.
+fn move_last(edit by_device: Groups<Device, Session>, device: Id<Device>, id: SessionId) {
+  proved require by_device.owner_of(id) == device
+
+  claim by_device.members_of(device).last() == id
+  claim every other: Id<Device> {
+    other == device or by_device.members_of(other) == (old by_device).members_of(other)
+  }
+
+  claim every other: SessionId { by_device.owner_of(other) == (old by_device).owner_of(other) }
+
+  by_device.put(device, id)
 }
 
 fn Portal.sign_out(edit self, mac: Mac) {
@@ -287,6 +379,10 @@ fn Portal.forget(edit self, mac: Mac) {
       } else {
         @sessions.has(other) == (@by_device.owner_of(other) == device)
       }
+    }
+
+    invariant every other: Id<Device> {
+      other == device or @by_device.members_of(other) == (old @by_device).members_of(other)
     }
 
     invariant every guest: Id<Guest> {

@@ -1,3 +1,4 @@
+import ./session { TooManyBytes }
 import ./feed_lines {
   connect, forget, laptop, phone, portal_after, sign_in, sign_out, summaries, tablet, tick, traffic,
 }
@@ -99,6 +100,6 @@ test "an old sign-in that arrives late doesn't bring a session back" {
 test "a line that's refused doesn't move the clock" {
   var portal = portal_after([traffic(0, laptop, Size.largest(), 0)])
   before = portal.now
-  expect portal.apply(entry.parse(traffic(9, laptop, 1, 0))) fails session.TooManyBytes {}
+  expect portal.apply(entry.parse(traffic(9, laptop, 1, 0))) fails TooManyBytes {}
   expect portal.now == before
 }
