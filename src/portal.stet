@@ -1,6 +1,6 @@
 // All that the gateway has reported: its guests, its devices, and the sessions that link them.
 import idmap { Groups, Id, IdMap, NamedIdMap }
-import ./entry { Entry, SignIn, Traffic }
+import ./entry { Entry, Event, SignIn, Traffic }
 import ./mac { Mac }
 import ./session { Extension, Session, State, Timers, expired_early, has_time_left, was_ended }
 
@@ -71,20 +71,62 @@ pub type Portal {
     }
   }
 
-  // For as long as a session exists, its byte counters only grow.
-  claim every pub method {
-    every id: SessionId {
-      if (old @sessions).get(id) is some(was) and @sessions.get(id) is some(session) {
-        session.sent >= was.sent and session.received >= was.received
-      }
+  // Only a line can remove a session or bring one back.
+  claim every method except [apply, sign_in, forget] { @follows(old self, []) }
+
+// Whether this portal keeps the rules of change, if `events` are all that came after `earlier`.
+// Each session is still there, unless one of them forgot its device.
+pub spec fn Portal.follows(self, earlier: Portal, events: [Event]) -> Bool {
+  every id: SessionId {
+    if earlier.sessions.get(id) is some(was) and not has_forget(events, earlier.mac(id)) {
+      @sessions.get(id) is some(session)
+        // It keeps its device and its guest, its counters only grow, and so does its history.
+        and @mac(id) == earlier.mac(id)
+        and (earlier.username(id) is none or @username(id) == earlier.username(id))
+        and session.continues(was)
+        // If it was offline, only a sign-in by its own guest on its own device changes its state.
+        and (was.state().is_online
+          or session.state() == was.state()
+          or @username(id) is some(username) and has_sign_in(events, @mac(id), username))
     }
   }
+}
 
-// Each session that had ended is either gone, or still in the state that it ended in.
-spec fn nobody_comes_back(before: IdMap<Session>, after: IdMap<Session>) -> Bool {
+spec fn has_forget(events: [Event], mac: Mac) -> Bool {
+  any event in events { event is :forget(device) and device.mac == mac }
+}
+
+spec fn has_sign_in(events: [Event], mac: Mac, username: Str) -> Bool {
+  any event in events {
+    event is :sign_in(request) and request.mac == mac and request.user == username
+  }
+}
+
+pub proof fn follows_in_turn(a: Portal, b: Portal, c: Portal, first: [Event], second: [Event]) {
+  require b.follows(a, first) and c.follows(b, second)
+
+  claim c.follows(a, first + second)
+}
+
+// Whether the sessions of every other device are as they were.
+spec fn Portal.changed_only(self, earlier: Portal, mac: Mac?) -> Bool {
   every id: SessionId {
-    if before.get(id) is some(was) and was.state().has_ended and after.get(id) is some(session) {
-      session.state() == was.state()
+    if earlier.sessions.has(id) and mac != earlier.mac(id) {
+      @sessions.get(id) == earlier.sessions.get(id)
+    }
+  }
+}
+
+// Whether a report was counted in full against the session that was online on its device, if any.
+spec fn Portal.has_counted(self, earlier: Portal, report: Traffic) -> Bool {
+  every id: SessionId {
+    if earlier.sessions.get(id) is some(was)
+        and was.state().is_online
+        and earlier.mac(id) == report.mac {
+      @sessions.get(id) is some(session)
+        and session.sent == was.sent + report.sent
+        and session.received == was.received + report.received
+        and session.used_since_sign_in() == was.used_since_sign_in() + report.sent + report.received
     }
   }
 }
@@ -152,26 +194,8 @@ pub fn Portal.linked_sessions(self, id: SessionId) -> List<SessionId> {
 
 // Applies a line to the sessions that it's about. Call `check_limits` before showing any others.
 pub fn Portal.apply(edit self, line: Entry) {
-  claim if line.event is not :sign_in(_) { nobody_comes_back(old @sessions, @sessions) }
-
-  // A sign-in brings back only the session of its own guest, on its own device.
-  claim if line.event is :sign_in(request) {
-    every id: SessionId {
-      if (old @sessions).get(id) is some(was)
-          and was.state().has_ended
-          and @sessions.get(id) is some(session)
-          and session.state() != was.state() {
-        @mac(id) == request.mac and @username(id) == request.user
-      }
-    }
-  }
-
-  // A line changes no session on another device.
-  claim every id: SessionId {
-    if (old @sessions).has(id) and line.event.mac() != (old self).mac(id) {
-      @sessions.get(id) == (old @sessions).get(id)
-    }
-  }
+  claim @follows(old self, [line.event])
+  claim @changed_only(old self, line.event.mac())
 
   // A line is refused only if it's out of order or its traffic won't fit, and then it changes
   // nothing.
@@ -184,23 +208,8 @@ pub fn Portal.apply(edit self, line: Entry) {
     every id: SessionId { @sessions.get(id) == (old @sessions).get(id) }
   }
 
-  // A sign-in starts its guest's quota and limits again on its device.
   claim if succeeds and line.event is :sign_in(request) { @has_just_signed_in(request) }
-
-  // A report is counted in full against the session that's online on its device.
-  claim if succeeds and line.event is :traffic(report) {
-    every id: SessionId {
-      if (old @sessions).get(id) is some(was)
-          and was.state().is_online
-          and (old self).mac(id) == report.mac {
-        @sessions.get(id) is some(session)
-          and session.sent == was.sent + report.sent
-          and session.received == was.received + report.received
-          and session.used_since_sign_in()
-            == was.used_since_sign_in() + report.sent + report.received
-      }
-    }
-  }
+  claim if succeeds and line.event is :traffic(report) { @has_counted(old self, report) }
 
   // A sign-out leaves nobody online on its device, and a device that's forgotten has no sessions.
   claim every id: SessionId {
@@ -217,12 +226,9 @@ pub fn Portal.apply(edit self, line: Entry) {
   match line.event {
     :connect(device) => @connect(device.mac, device.name)
     :sign_in(request) => @sign_in(request)
-    :traffic(report) => {
-      (_, id) = @find_or_start(report.mac)
-      @sessions.at(id).count_traffic(line.at, report.sent, report.received) catch e {
-        @now = earlier
-        fail e
-      }
+    :traffic(report) => @count_traffic(report) catch e {
+      @now = earlier
+      fail e
     }
     :sign_out(device) => @sign_out(device.mac)
     :forget(device) => @forget(device.mac)
@@ -233,8 +239,6 @@ pub fn Portal.apply(edit self, line: Entry) {
 // Brings every session up to the feed's time. This visits them all, so it's done once for a batch
 // of lines, and not by `apply`.
 pub fn Portal.check_limits(edit self) {
-  claim nobody_comes_back(old @sessions, @sessions)
-
   now = @now else return
   @sessions.each((_, edit session) => session.advance(now))
 }
@@ -242,7 +246,6 @@ pub fn Portal.check_limits(edit self) {
 pub fn Portal.extend(edit self, id: SessionId, bytes: Extension) {
   require @sessions.has(id)
 
-  claim nobody_comes_back(old @sessions, @sessions)
   claim every other: SessionId {
     other == id or @sessions.get(other) == (old @sessions).get(other)
   }
@@ -256,7 +259,6 @@ pub fn Portal.end(edit self, id: SessionId) -> Bool {
   require @sessions.has(id)
 
   claim not @sessions.at(id).state().is_online
-  claim nobody_comes_back(old @sessions, @sessions)
   claim every other: SessionId {
     other == id or @sessions.get(other) == (old @sessions).get(other)
   }
@@ -296,6 +298,8 @@ fn Portal.connect(edit self, mac: Mac, name: Str) {
 
 fn Portal.sign_in(edit self, request: SignIn) {
   claim @has_just_signed_in(request)
+  claim @follows(old self, [:sign_in(request)])
+  claim @changed_only(old self, request.mac)
 
   (device, present) = @find_or_start(request.mac)
   guest = @find_or_add_guest(request.user)
@@ -321,7 +325,7 @@ fn Portal.hand_over(
   proved require @guests.has(guest) and @by_device.members_of(device).last() == present
 
   claim @by_device.members_of(device).last() == result and @by_guest.owner_of(result) == guest
-  claim nobody_comes_back(old @sessions, @sessions)
+  claim @changed_only(old self, @devices.at(device).mac)
 
   var id = present
   if @by_guest.owner_of(present) is some(holder) and holder != guest {
@@ -350,7 +354,23 @@ fn move_last(edit by_device: Groups<Device, Session>, device: Id<Device>, id: Se
   by_device.put(device, id)
 }
 
+fn Portal.count_traffic(edit self, report: Traffic) {
+  claim fails == (old self).would_overflow(report)
+  claim if fails {
+    every id: SessionId { @sessions.get(id) == (old @sessions).get(id) }
+  }
+
+  claim if succeeds { @has_counted(old self, report) }
+  claim @changed_only(old self, report.mac)
+
+  (_, id) = @find_or_start(report.mac)
+  now = @time()
+  @sessions.at(id).count_traffic(now, report.sent, report.received)
+}
+
 fn Portal.sign_out(edit self, mac: Mac) {
+  claim @changed_only(old self, mac)
+
   now = @time()
   device = @devices.find(mac) else return
   id = @by_device.members_of(device).last() else return

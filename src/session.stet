@@ -86,13 +86,8 @@ pub type Session {
   // Only a sign-in or an extension changes the quota, or the bytes kept for the next one.
   claim every method except [sign_in, extend] { @quota == old @quota and @credit == old @credit }
 
-  // Nothing changes a reason once it has been given.
-  claim every method {
-    every at, change in old @history { @history.get(at) == change }
-  }
-
-  // Byte counters only grow.
-  claim every method { @sent >= old @sent and @received >= old @received }
+  // Byte counters only grow, and nothing changes a reason once it has been given.
+  claim every method { @continues(old self) }
 
   // What's used since a sign-in grows with the counters, and only another sign-in restarts it.
   claim 0 <= @used_before_sign_in <= @used()
@@ -104,6 +99,13 @@ pub type Session {
   claim every method except [sign_in] {
     if not (old self).state().is_online { @state() == (old self).state() }
   }
+
+// Whether this session's counters and history are those of `earlier`, with none or more added.
+pub spec fn Session.continues(self, earlier: Session) -> Bool {
+  @sent >= earlier.sent
+    and @received >= earlier.received
+    and every at, change in earlier.history { @history.get(at) == change }
+}
 
 // Whether `reason` can be why a session went from one state to the other.
 spec fn reason_fits(reason: Reason, from: State, to: State) -> Bool {
