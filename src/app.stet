@@ -34,6 +34,20 @@ pub type App {
   claim every id in @ranking.ids { @replay.portal.sessions.has(id) }
   claim if @details is some(details) { @replay.portal.sessions.has(details.id) }
 
+  // Byte counters only grow, and nobody comes back without a sign-in that was read from the feed.
+  claim every method { @replay.follows(old @replay) }
+  claim every method except [read_feed, extend_quota, end_session] {
+    identical(@replay, old @replay)
+  }
+
+  // The operator's actions change the session that's open, and no other.
+  claim every method except [read_feed] {
+    every id: SessionId {
+      (old @details)?.id == id
+        or @replay.portal.sessions.get(id) == (old @replay).portal.sessions.get(id)
+    }
+  }
+
 pub fn App.new(take replay: Replay, take zone: Zone) -> App { App { replay, zone } }
 
 pub fn App.selected_session(self) -> SessionId? { @ranking.ids.get(@selected) }
@@ -64,6 +78,8 @@ pub fn App.search_for(edit self, query: Str) {
 
 pub fn App.open(edit self, id: SessionId) {
   require @replay.portal.sessions.has(id)
+
+  claim @details is some(details) and details.id == id and details.prompt is none
 
   device_row =
     @replay.portal.linked_sessions(id).find(id) else panic("a session is linked to itself")
@@ -100,9 +116,17 @@ pub fn parse_amount(typed: Str) -> Extension? {
 }
 
 pub fn App.extend_quota(edit self, bytes: Extension) {
+  // The open session gets the bytes, now or for its next sign-in, unless they won't fit.
+  claim if old @details is some(details) {
+    was = (old @replay).portal.sessions.at(details.id)
+    session = @replay.portal.sessions.at(details.id)
+    session.quota + session.credit == was.quota + was.credit + bytes
+      or max(was.quota, was.credit) + bytes > Size.largest()
+  }
+
   id = @details?.id else return
   @dismiss()
-  @replay.portal.extend(id, bytes) catch _ {
+  @replay.extend(id, bytes) catch _ {
     @notice = "Nothing was added, because the quota can't be that large."
     return
   }
@@ -116,9 +140,13 @@ pub fn App.extend_quota(edit self, bytes: Extension) {
 
 // The session may have gone offline by itself while the operator was being asked.
 pub fn App.end_session(edit self) {
+  claim if old @details is some(details) {
+    not @replay.portal.sessions.at(details.id).state().is_online
+  }
+
   id = @details?.id else return
   @dismiss()
-  @notice = if @replay.portal.end(id) { "Ended the session." } else { already_offline }
+  @notice = if @replay.end(id) { "Ended the session." } else { already_offline }
 }
 
 expect ["500", " 1.5 gb ", "20m", "0.5", "7B"].map(parse_amount)

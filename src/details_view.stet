@@ -11,6 +11,10 @@ const max_device_rows = 5
 const replay_only = "Only this console changes, not the gateway."
 
 pub fn show(edit app: App, details: Details) {
+  // No key on this screen brings anyone back, lowers a counter or reads the feed.
+  claim app.replay.portal.follows((old app).replay.portal, [])
+  claim app.replay.is_at_same_line((old app).replay)
+
   id = details.id
 
   // Each session starts with its own focus and scroll position.

@@ -102,12 +102,6 @@ spec fn has_sign_in(events: [Event], mac: Mac, username: Str) -> Bool {
   }
 }
 
-pub proof fn follows_in_turn(a: Portal, b: Portal, c: Portal, first: [Event], second: [Event]) {
-  require b.follows(a, first) and c.follows(b, second)
-
-  claim c.follows(a, first + second)
-}
-
 // Whether the sessions of every other device are as they were.
 spec fn Portal.changed_only(self, earlier: Portal, mac: Mac?) -> Bool {
   every id: SessionId {

@@ -3,8 +3,8 @@ import streams
 import system
 import ./entry { Entry }
 import ./feed { Feed }
-import ./portal { OutOfOrder, Portal }
-import ./session { TooManyBytes }
+import ./portal { OutOfOrder, Portal, SessionId }
+import ./session { Extension, TooManyBytes }
 
 // How many of the feed's seconds pass in each real one.
 pub type Speed = Int where it >= 1
@@ -12,7 +12,7 @@ pub type Speed = Int where it >= 1
 pub data Skipped { count: Int, last_line: Size, last_reason: Text }
 
 pub type Replay {
-  pub portal: Portal = Portal.new(),
+  pub readonly portal: Portal = Portal.new(),
   pub readonly skipped: Skipped? = none,
   // Why the feed couldn't be read, the last time that was tried.
   pub readonly outage: Text? = none,
@@ -24,7 +24,37 @@ pub type Replay {
   first_line_at: Moment? = none,
   // A line that has been read, but whose time hasn't come.
   waiting: Entry? = none,
+  // Every line that has been read from the feed, in order.
+  entries: ProofOnly<List<Entry>> = proof_only([]),
 }
+  claim if @waiting is some(line) { @entries.last() == line }
+
+  claim every pub method { @follows(old self) }
+
+// Whether the portal has kept its rules of change since `earlier`, given the lines played since
+// then.
+pub spec fn Replay.follows(self, earlier: Replay) -> Bool {
+  earlier.entries.is_prefix_of(@entries)
+    and earlier.played() <= @played()
+    and @portal.follows(
+      earlier.portal,
+      @entries[earlier.played()..@played()].map(line => line.event),
+    )
+}
+
+pub spec fn Replay.is_at_same_line(self, earlier: Replay) -> Bool {
+  @entries == earlier.entries and @played() == earlier.played()
+}
+
+pub proof fn follows_in_turn(first: Replay, second: Replay, third: Replay) {
+  require second.follows(first)
+  require third.is_at_same_line(second) and third.portal.follows(second.portal, [])
+
+  claim third.follows(first)
+}
+
+// Returns how many lines have had their turn.
+spec fn Replay.played(self) -> Int { max(@entries.size - Int(@waiting is not none), 0) }
 
 pub fn Replay.new(speed: Speed? = none) -> Replay { Replay { speed } }
 
@@ -40,6 +70,8 @@ pub fn Replay.catch_up(edit self, elapsed: Duration = 0s) -> Bool {
 
   var has_applied = false
   while (@waiting.take() else @next_entry()) is some(line) {
+    invariant @follows(old self)
+
     has_applied = true
     if @position(line, elapsed) is some(now) and now < line.at {
       // Sessions go idle and expire in the gaps between lines too.
@@ -55,6 +87,19 @@ pub fn Replay.catch_up(edit self, elapsed: Duration = 0s) -> Bool {
   has_applied
 }
 
+pub fn Replay.extend(edit self, id: SessionId, bytes: Extension) {
+  require @portal.sessions.has(id)
+
+  @portal.extend(id, bytes)
+}
+
+// Returns false if the session wasn't online.
+pub fn Replay.end(edit self, id: SessionId) -> Bool {
+  require @portal.sessions.has(id)
+
+  @portal.end(id)
+}
+
 // Returns how far into the feed a replay that has a speed has got.
 fn Replay.position(edit self, next: Entry, elapsed: Duration) -> Moment? {
   speed = try @speed
@@ -64,13 +109,24 @@ fn Replay.position(edit self, next: Entry, elapsed: Duration) -> Moment? {
 }
 
 fn Replay.next_entry(edit self) -> Entry? {
+  proved require @waiting is none
+
+  claim if result is some(line) {
+    @entries == old @entries + [line] and last entry.parse returned line
+  } else {
+    @entries == old @entries
+  }
+
   while @next_line() {
     line = @lines.line()
     if line.trim().is_empty() { continue }
-    return entry.parse(line) catch e {
+    parsed = entry.parse(line) catch e {
       @skip("{e}")
       continue
     }
+
+    @entries = proof_only(@entries + [parsed])
+    return parsed
   }
 
   none

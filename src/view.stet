@@ -3,7 +3,7 @@ import extra/term_ui as ui
 import extra/tui { Style }
 import ./app { App }
 import ./details_view
-import ./replay { Replay }
+import ./replay { Replay, follows_in_turn }
 import ./session_table
 import ./wording
 
@@ -16,8 +16,12 @@ const warning = Style { color: :yellow, bold: true }
 // This runs again after every key or timer, so change the state only inside a handler, such as
 // `if ui.is_pressed(…)` or `if ui.every(…)`.
 pub fn show(edit app: App) {
+  // Whatever keys are pressed, byte counters only grow, and nobody comes back without a sign-in.
+  claim app.replay.follows((old app).replay)
+
   if ui.every("feed", feed_interval) { app.read_feed(ui.elapsed()) }
 
+  spec caught_up = app.replay
   title_bar(app)
   if app.details is some(details) {
     details_view.show(edit app, details)
@@ -25,6 +29,7 @@ pub fn show(edit app: App) {
     search_screen(edit app)
   }
 
+  proof follows_in_turn((old app).replay, caught_up, app.replay)
   notice(edit app)
   feed_warnings(app.replay)
   quit_key()
@@ -54,6 +59,8 @@ fn title_bar(app: App) {
 
 // The search box keeps the focus, and the arrows move through the list below it.
 fn search_screen(edit app: App) {
+  claim identical(app.replay, (old app).replay)
+
   ui.panel(list_title(app), () => {
     ui.row(gap: 1, () => {
       ui.label("Find", style: bold)
