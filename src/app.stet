@@ -34,6 +34,9 @@ pub type App {
   claim every id in @ranking.ids { @replay.portal.sessions.has(id) }
   claim if @details is some(details) { @replay.portal.sessions.has(details.id) }
 
+  // Nobody is shown as online once one of their limits has passed.
+  claim @replay.portal.is_up_to_date()
+
   // Byte counters only grow, and nobody comes back without a sign-in that was read from the feed.
   claim every method { @replay.follows(old @replay) }
   claim every method except [read_feed, extend_quota, end_session] {
@@ -48,7 +51,11 @@ pub type App {
     }
   }
 
-pub fn App.new(take replay: Replay, take zone: Zone) -> App { App { replay, zone } }
+pub fn App.new(take replay: Replay, take zone: Zone) -> App {
+  proved require replay.portal.sessions.size() == 0
+
+  App { replay, zone }
+}
 
 pub fn App.selected_session(self) -> SessionId? { @ranking.ids.get(@selected) }
 

@@ -102,6 +102,15 @@ spec fn has_sign_in(events: [Event], mac: Mac, username: Str) -> Bool {
   }
 }
 
+// Whether every session that's online has time left, at the feed's time.
+pub spec fn Portal.is_up_to_date(self) -> Bool {
+  every id: SessionId {
+    if @sessions.get(id) is some(session) and session.state().is_online and @now is some(now) {
+      has_time_left(session, now)
+    }
+  }
+}
+
 // Whether the sessions of every other device are as they were.
 spec fn Portal.changed_only(self, earlier: Portal, mac: Mac?) -> Bool {
   every id: SessionId {
@@ -233,6 +242,8 @@ pub fn Portal.apply(edit self, line: Entry) {
 // Brings every session up to the feed's time. This visits them all, so it's done once for a batch
 // of lines, and not by `apply`.
 pub fn Portal.check_limits(edit self) {
+  claim @is_up_to_date()
+
   now = @now else return
   @sessions.each((_, edit session) => session.advance(now))
 }

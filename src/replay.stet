@@ -29,7 +29,16 @@ pub type Replay {
 }
   claim if @waiting is some(line) { @entries.last() == line }
 
+  // The clock never runs ahead of the lines that have been read, at any speed. So a tick isn't over
+  // while any of its lines are still to come, and those can still win a tie with a limit.
+  claim if @portal.now is some(now) {
+    any line in @entries { now <= line.at }
+  }
+
   claim every pub method { @follows(old self) }
+  claim every pub method {
+    if (old @portal).is_up_to_date() { @portal.is_up_to_date() }
+  }
 
 // Whether the portal has kept its rules of change since `earlier`, given the lines played since
 // then.
@@ -161,6 +170,8 @@ fn Replay.read_feed(edit self) -> Bool {
 }
 
 fn Replay.apply(edit self, line: Entry) {
+  proved require @entries.last() is some(latest) and line.at <= latest.at
+
   @portal.apply(line) catch e {
     @skip(match e {
       OutOfOrder(_) => "its time is before an earlier line's"

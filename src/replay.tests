@@ -1,5 +1,7 @@
 import ./fake_feed { FakeFeed }
-import ./feed_lines { laptop, moment, phone, portal_after, sign_in, summaries, tick, traffic }
+import ./feed_lines {
+  forget, laptop, moment, phone, portal_after, sign_in, sign_out, summaries, tick, traffic,
+}
 
 with Feed = FakeFeed.new()
 
@@ -83,4 +85,64 @@ test "a replay ends the same at any speed" (speed: Speed, pauses: List<u16>) {
   _ = replay.catch_up(elapsed + 1h)
   expect replay.portal.sessions.values == portal_after(lines).sessions.values
   expect replay.skipped is none
+}
+
+// Sums of these fall on, just before and just after the times of going idle and of expiring.
+table Gap   | seconds: Int {
+  same_tick | 0
+  next_tick | 1
+  short     | 299
+  long      | 1500
+  limit     | 1800
+}
+
+type Happening = signs_in(is_ann: Bool) | sends_half | receives_half | signs_out | is_forgotten
+
+fn feed_of(steps: [(Gap, Bool, Happening)]) -> List<Text> {
+  var lines = List<Text>(), second = 0
+  for (gap, is_laptop, happening) in steps {
+    second += gap.seconds
+    mac = if is_laptop { laptop } else { phone }
+    lines.push(match happening {
+      :signs_in(is_ann) => sign_in(second, mac, if is_ann { "ann" } else { "bob" })
+      :sends_half => traffic(second, mac, 500, 0)
+      :receives_half => traffic(second, mac, 0, 500)
+      :signs_out => sign_out(second, mac)
+      :is_forgotten => forget(second, mac)
+    })
+  }
+
+  lines
+}
+
+test "each line is applied once and in order, however the feed is cut up and paced" (
+  steps: List<(Gap, Bool, Happening)>,
+  reads: List<(u8, u8)>,
+  is_paced: Bool,
+) {
+  lines = feed_of(steps)
+  var replay = Replay.new(if is_paced { some(10) } else { none })
+  var unsent = lines.join(""), elapsed = 0s
+  for (size, pause) in reads {
+    cut = min(Int(size), unsent.size)
+    if cut > 0 { Feed.send([unsent[..cut]]) }
+    unsent = unsent[cut..]
+    _ = replay.catch_up(elapsed)
+    elapsed += Duration.from_seconds(pause)
+  }
+
+  Feed.send([unsent])
+  _ = replay.catch_up(elapsed + lines.size * 1h)
+  expected = portal_after(lines)
+  expect replay.portal.sessions.values == expected.sessions.values
+  expect replay.portal.now == expected.now and replay.skipped is none
+}
+
+test "a quota wins the tie when the last report of the tick arrives much later" {
+  var replay = Replay.new(each(none, some(60)))
+  Feed.send([sign_in(0, laptop, "ann"), traffic(1800, laptop, 0, 500)])
+  _ = replay.catch_up(1h)
+  Feed.send([traffic(1800, laptop, 500, 0), tick(1801)])
+  _ = replay.catch_up(2h)
+  expect replay.everyone() == ["ann {laptop} exhausted"]
 }
