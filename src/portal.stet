@@ -2,7 +2,9 @@
 import idmap { Groups, Id, IdMap, NamedIdMap }
 import ./entry { Entry, Event, SignIn, Traffic }
 import ./mac { Mac }
-import ./session { Extension, Session, State, Timers, expired_early, has_time_left, was_ended }
+import ./session {
+  Extension, Session, State, Timers, expired_early, has_time_left, is_within_limits, was_ended,
+}
 
 pub type SessionId = Id<Session>
 
@@ -121,6 +123,7 @@ spec fn Portal.changed_only(self, earlier: Portal, mac: Mac?) -> Bool {
 }
 
 // Whether a report was counted in full against the session that was online on its device, if any.
+// If that had time left, it's exhausted if its quota is now used up, and otherwise still online.
 spec fn Portal.has_counted(self, earlier: Portal, report: Traffic) -> Bool {
   every id: SessionId {
     if earlier.sessions.get(id) is some(was)
@@ -130,6 +133,14 @@ spec fn Portal.has_counted(self, earlier: Portal, report: Traffic) -> Bool {
         and session.sent == was.sent + report.sent
         and session.received == was.received + report.received
         and session.used_since_sign_in() == was.used_since_sign_in() + report.sent + report.received
+        and session.quota == was.quota
+        and if @now is some(now) and has_time_left(was, now) {
+          if session.used_since_sign_in() < session.quota {
+            session.state().is_online
+          } else {
+            session.state() is :exhausted
+          }
+        }
     }
   }
 }
@@ -214,6 +225,8 @@ pub fn Portal.apply(edit self, line: Entry) {
   claim if succeeds and line.event is :sign_in(request) { @has_just_signed_in(request) }
   claim if succeeds and line.event is :traffic(report) { @has_counted(old self, report) }
 
+  claim if line.event is :connect(_) { @changed_only(old self, none) }
+
   // A sign-out leaves nobody online on its device, and a device that's forgotten has no sessions.
   claim every id: SessionId {
     if succeeds and @sessions.get(id) is some(session) and line.event.mac() == @mac(id) {
@@ -243,6 +256,13 @@ pub fn Portal.apply(edit self, line: Entry) {
 // of lines, and not by `apply`.
 pub fn Portal.check_limits(edit self) {
   claim @is_up_to_date()
+
+  // Nobody who has time left is cut off.
+  claim every id: SessionId {
+    if (old @sessions).get(id) is some(was) and @now is some(now) and is_within_limits(was, now) {
+      @sessions.at(id).state().is_online
+    }
+  }
 
   now = @now else return
   @sessions.each((_, edit session) => session.advance(now))
