@@ -6,6 +6,8 @@ pub Mac is Ordered
 
 pub Mac is Shown {
   fn text(self) -> Text {
+    claim result.is_ascii()
+
     [40, 32, 24, 16, 8, 0].map(shift => ((@bits >> shift) & 0xff).hex(2)).join(":")
   }
 }

@@ -64,3 +64,65 @@ test "any piece of an address finds it, however it's typed" (
   expect ranking.ids[..ranking.match_count].has(portal.sessions.id_at(0))
   expect ranking == rank(portal, digits[min(a, b)..=max(a, b)])
 }
+
+test "folding leaves plain ASCII as it is, so a key is the same with or without it" {
+  text = "a{Char(u8(each(0..128)))}Z"
+  expect search_key(text) == text_search.fold(plain_spelling(text).utf8_lossy())
+}
+
+// Each is spelled in some way, and stands for `plain`. Two of the letters are also hex digits.
+table Piece | spelled: Str | plain: Str {
+  a         | "a"          | "a"
+  capital_a | "A"          | "a"
+  b         | "b"          | "b"
+  z         | "z"          | "z"
+  accented  | "É"          | "e"
+  e         | "e"          | "e"
+  one       | "1"          | "1"
+  colon     | ":"          | ""
+  dot       | "."          | ""
+  space     | " "          | ""
+  slash     | "/"          | "/"
+  bang      | "!"          | "!"
+}
+
+type Typed = List<Piece> where it.size <= 3
+
+fn spelled(pieces: [Piece]) -> Text { pieces.map(piece => piece.spelled).join("") }
+
+fn plain(pieces: [Piece]) -> Text { pieces.map(piece => piece.plain).join("") }
+
+// A slow model, from the rule in NOTES.md.
+fn expected_closeness(name: Str, typed: Str) -> Closeness {
+  if name == typed { return :whole }
+  if name.contains(typed) { return :part }
+
+  var found = 0
+  for byte in name.bytes {
+    if typed.bytes.get(found) == byte { found += 1 }
+  }
+
+  if found == typed.size { :scattered } else { :no_match }
+}
+
+test "just the sessions that have the typed characters in order match, and the closest come first" (
+  names: List<List<Piece>>,
+  typed: Typed,
+) {
+  var lines = List<Text>(), expected = Map<Text, Int>()
+  for at, name in names {
+    digits = "0a1b00{at.hex(6)}"
+    lines.push(sign_in(0, digits, "-{spelled(name)}"))
+    fits = [digits, plain(name)].map(text => Int(expected_closeness(text, plain(typed))))
+    expected[digits] = min(fits[0], fits[1])
+  }
+
+  portal = portal_after(lines)
+  ranking = rank(portal, spelled(typed))
+  listed = ranking.ids.map(id => {
+    expected.get("{portal.mac(id)}".replace(":", "")) else panic("every address was noted")
+  })
+
+  expect listed.size == names.size and listed.is_sorted()
+  expect ranking.match_count == listed.count(fit => fit != Int(Closeness.no_match))
+}
