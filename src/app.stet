@@ -34,6 +34,9 @@ pub type App {
   claim every id in @ranking.ids { @replay.portal.sessions.has(id) }
   claim if @details is some(details) { @replay.portal.sessions.has(details.id) }
 
+  // The list is never stale: it has every session, and the matches for what's in the search box.
+  claim @ranking.finds(@replay.portal, @query)
+
   // Nobody is shown as online once one of their limits has passed.
   claim @replay.portal.is_up_to_date()
 

@@ -363,6 +363,29 @@ test "whatever keys and lines arrive, only devices that exist are shown" (moves:
   }
 }
 
+test "the largest limits and the furthest dates cut nobody off, and can be drawn" {
+  at = each("0000-01-01T00:00:00Z", "1969-12-31T23:59:59.5Z", "9999-12-31T23:59:59Z")
+  most = Int.max_value()
+  limits = "\"idle_after\":{most},\"idle_limit\":{most},\"time_limit\":{most}"
+  guest = "\"mac\":\"{laptop}\",\"user\":\"ann\",\"quota\":{Size.largest()}"
+  var desk = desk_after([
+    "\{\"at\":\"{at}\",\"event\":\"sign_in\",{guest},{limits}}\n",
+    "\{\"at\":\"9999-12-31T23:59:59Z\",\"event\":\"tick\"}\n",
+  ])
+  desk.press("\re1\r")
+  expect desk.shows("State active") and desk.shows("Added 1.0 MB.") and not desk.shows("Skipped")
+}
+
+test "the keys act on the device that was opened last, and on no other" {
+  var desk = desk_after([sign_in(0, laptop, "ann"), sign_in(0, phone, "ann")])
+
+  // Moving the highlight back to the laptop doesn't open it.
+  for keys in ["\r", "{down}\r", up, "e1\r", "xy"] { desk.press(keys) }
+  portal = desk.app.replay.portal
+  expect summaries(portal, portal.sessions.ids()) == ["ann {laptop} active", "ann {phone} expired"]
+  expect portal.sessions.values.map(session => session.quota) == [1000, 1000 + mb]
+}
+
 test "every screen can be drawn at any size" (columns: u8, rows: u8) {
   var desk = open_desk()
   desk.terminal.resize((Int(columns), Int(rows)))
