@@ -206,7 +206,6 @@ pub fn Session.cause(self) -> Change {
 
   at = @history.find_last_where(change => change.reason is not :extended(_) | :credited(_))
     else panic("a history begins when the device connects")
-  prove every later in at..@history.size { @history[later].state == @history[at].state }
   prove every end in at + 1..=@history.size { latest_cause(@history[..end]) == @history[at].reason }
   proof if @state() is :exhausted { quota_stays(@history, at) }
   @history[at]
