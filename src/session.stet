@@ -304,6 +304,11 @@ pub fn Session.count_traffic(edit self, now: Moment, sent: Size, received: Size)
     if @used_since_sign_in() < @quota { @state().is_online } else { @state() is :exhausted }
   }
 
+  // A limit that fell before this tick is why the session ended, whatever the report says.
+  claim if succeeds and (old self).state().is_online and not has_time_left(old self, now) {
+    @state() is :expired and not was_ended(self)
+  }
+
   // Sending restarts the idle limit, and receiving doesn't.
   claim if succeeds and @state().is_online and old @timers is some(was) {
     @timers == some(Timers { ..was, last_sent_at: if sent > 0 { now } else { was.last_sent_at } })
@@ -359,6 +364,14 @@ pub fn Session.end(edit self, now: Moment, ending: Ending) -> Bool {
   proved require @last_change().at <= now
 
   claim @last_change().at <= now
+  claim result == is_within_limits(old self, now)
+  claim if result {
+    @last_change() == Change { at: now, state: :expired, reason: :ended(ending) }
+  } else if (old self).state().is_online {
+    @state() is :expired and not was_ended(self)
+  } else {
+    self == old self
+  }
 
   @advance(now)
   if not @state().is_online { return false }
