@@ -3,15 +3,18 @@
 ## Rules that must always hold
 1. A guest who runs out of quota on the tick that their idle limit passes is told "quota-exhausted",
    and not "expired".
-2. An expired or exhausted session never comes back without a fresh sign-in, not even when its quota
-   is extended.
+2. An expired or exhausted session never comes back without a fresh sign-in by its own guest on its own
+   device, not even when its quota is extended.
 3. Byte counters only grow, across sign-ins too.
 4. Nobody is cut off early, and nobody stays online past their quota.
-5. A search finds the same sessions in any case, and with or without colons.
+5. A search finds every session whose address or username has the typed text, and finds the same
+   sessions in any case, and with or without colons.
 6. Every device shown belongs to a session that still exists.
 7. Extending or ending a session changes the one that the operator opened, and no other.
 8. The quota that a guest is told of is the one that their sign-in had, with its extensions, whatever
    they used before it.
+9. A history is in order of time, each reason fits its state, and the reason under the list explains
+   the present state.
 
 ## Other rules
 - A session is one guest on one device. When another guest signs in there, the first one's session

@@ -42,24 +42,61 @@ second, and its traffic is counted before its limits are. A line that can't be r
 of order, is skipped, and the screen says so.
 
 ## What's proved
-- A session that runs out of quota on the tick of its idle limit ends as quota-exhausted.
-- Nothing but a sign-in line changes the state of an expired or exhausted session.
-- Byte counters only grow, across sign-ins too.
+The proofs begin once a line has been parsed, and end before anything is put into words.
+
+**Being cut off**
+- A session whose quota is used up by the end of its idle limit's tick is quota-exhausted, unless its
+  time limit, a sign-out, another guest or the operator ended it first. That holds for any number of
+  reports in either direction, whatever comes between them. At any speed, the clock never runs ahead
+  of the lines that have been read.
+- No session is online once its quota is used up, or is listed as online once one of its limits has
+  passed. Traffic cuts one off only when it uses up the quota, and time does only after a limit.
+- An expired or exhausted session stays that way until the feed has a sign-in by its own guest on its
+  own device. No other line and no key brings it back.
+
+**Bytes**
+- Byte counters only grow, across sign-ins too, whatever lines arrive and whatever keys are pressed.
 - A sign-in's quota is what it granted, including bytes that were kept for it, plus extensions given
-  while it was online, whatever the guest used before. A reason for running out names that quota, and
-  nothing changes an earlier reason.
+  while it was online, whatever the guest used before. A reason for running out names that quota.
 - The bytes used since a sign-in start at 0, and count all of the session's traffic until the next.
-- No session is online once its quota is used up. Traffic cuts one off only then, and time does only
-  when one of its limits has passed.
+
+**Lines**
+- A sign-in makes its guest active on its device, unless their quota is 0. A report is counted in full
+  against the session that's online there, and a sign-out leaves none online. No line is applied to
+  another device's sessions.
+- A line that has been parsed is refused only if it's out of order or would overflow a counter, and
+  then it changes no session.
+- A session keeps its device and its guest, and is removed only by a `forget` line for that device.
+
+**The history**
+- It's in order of time, nothing in it is dated after the feed's time, and it's only ever added to.
+- Each reason fits its change of state. An expiry by a limit names the one that fell first, and is
+  dated at that limit.
+- The change that's picked to explain a session, for the line under the list, is the latest that
+  isn't an extension. Its state is the present one.
+
+**The search and the operator**
+- The list has every session once. If a session's address or username has the typed text in a row,
+  ignoring case, colons, dashes, dots and spaces, it's among the matches at the top. That's proved
+  where the typed text and that name are ASCII, and it stays true as the feed changes.
 - Two searches that differ only in colons or in the case of A to Z list the same sessions in the
   same order.
 - The search list, the open session and the list of a guest's devices hold only sessions that still
   exist.
-- Extending or ending a session leaves every other session as it was.
+- Extending or ending acts on the session that's open, and leaves every other as it was.
+
+## What's checked as it runs
+A sign-in's limits are longer than zero, and a session that's looked up by its id exists. The parser
+refuses a line with such a limit, so only a bug could fail either check.
 
 ## What's only tested
-Reading the feed, getting each line to the right session, going idle, and the history's times and
-which reason it gives are tested, much of that against a slow model. So are which sessions a search
-finds, the words and figures that the screens draw, and that a key acts on the session that's open.
+- Reading the file and parsing its lines, and that the replay applies every line, in order.
+- Which session gets a device's traffic while none is online there, that a guest who comes back to a
+  shared device gets their old session, and when an idle session wakes. These are tested against a
+  slow model.
+- Searches with accents, matches whose characters are scattered, that nothing else matches, and which
+  matches come first. These have a slow model too.
+- The words and figures that the screens draw, and which action each key asks for.
+
 A script runs the built program on a million lines for 20,000 devices. On a feed of that size it
-starts in about 2 seconds, uses about 70 MB, and takes about 25 ms for each key of a search.
+starts in under a second, uses about 70 MB, and takes about 10 ms for each key of a search.
