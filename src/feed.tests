@@ -21,6 +21,18 @@ test "a file that was cut short isn't read again, even once it has grown" {
   expect feed.read() is :broken(_)
 }
 
+test "a file that was overwritten between two reads isn't taken for more of the old one" {
+  io.save("feed", "one\n")
+  var feed = FeedFile.open("feed")
+  _ = feed.read()
+
+  // As `cp` does, this keeps the file and replaces what's in it.
+  file = io.open_to_write("feed")
+  file.resize(0)
+  file.add(each("two\n", "two\nthree\n"))
+  expect feed.read() is :broken(why) and why.contains("start the console again")
+}
+
 test "a file that was moved is read to its end, and then reported" {
   io.save("feed", "one\n")
   var feed = FeedFile.open("feed")
