@@ -1,4 +1,5 @@
 import system { FakeDisk }
+import ./feed_lines { tick }
 
 with Fs, Disk, FileInfo, FileControl = FakeDisk.new()
 
@@ -45,4 +46,34 @@ test "a file that was moved is read to its end, and then reported" {
 test "a folder isn't a feed" {
   io.make_folders("feed")
   expect FeedFile.open("feed") fails io.Error { reason: :not_file, .. }
+}
+
+type Step = adds(lines: u8) | cuts(bytes: u16) | reads
+
+test "the feed gives just what its file has, until any of that is taken back" (steps: List<Step>) {
+  io.save("feed", "")
+  file = io.open_to_write("feed")
+  var feed = FeedFile.open("feed"), given = List<u8>(), second = 0, is_lost = false
+  for step in steps.first_items(30) + [Step.reads] {
+    match step {
+      // The lines differ only in their times, so new ones often fall where old ones were.
+      :adds(lines) => {
+        file.add(List.filled_by(lines, at => tick(second + at)).join(""))
+        second += lines
+      }
+      :cuts(bytes) => file.resize(max(file.size() - bytes, 0))
+      :reads => {
+        contents = file.read_all()
+        is_lost = is_lost or not contents.starts_with(given)
+        match feed.read() {
+          :bytes(chunk) => {
+            given.extend(chunk)
+            expect not is_lost and not chunk.is_empty() and contents.starts_with(given)
+          }
+          :caught_up => expect not is_lost and given == contents
+          else => expect is_lost
+        }
+      }
+    }
+  }
 }
