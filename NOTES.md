@@ -46,5 +46,6 @@
 - The clock is the feed's, so it stops when the feed does. It never goes back, so after a line that's
   dated far in the future, the lines that follow are skipped, with a warning.
 - A last line isn't used until its line break arrives.
-- If the feed's file is cut short, moved or replaced, the console keeps what it has, and asks to be
-  started again.
+- If the feed's file is cut short, overwritten, moved or replaced, the console keeps what it has, and
+  asks to be started again. An edit in place isn't noticed if it leaves the last 4 KB that were read
+  just where they were.

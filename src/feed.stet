@@ -6,8 +6,18 @@ pub port Feed {
   read() within 5s -> bytes(List<u8>) | caught_up | broken(Text)
 }
 
+// Each line has its time, so no other feed has the same few dozen lines in the same place.
+const remembered_bytes = 4096
+
 // A file that the gateway may still be adding to.
-pub type FeedFile { path: Path, file: io.File, offset: Int = 0, was_cut: Bool = false }
+pub type FeedFile {
+  path: Path,
+  file: io.File,
+  offset: Int = 0,
+  // The bytes that were read from just before `offset`.
+  tail: List<u8> = [],
+  was_rewritten: Bool = false,
+}
 
 pub fn FeedFile.open(path: Path) -> FeedFile {
   file = io.open(path)
@@ -18,20 +28,23 @@ pub fn FeedFile.open(path: Path) -> FeedFile {
 }
 
 fn FeedFile.read_more(edit self) -> Feed.read {
-  // If it grew again after a cut, `offset` would be in the middle of unrelated lines.
-  opened = @file.stat()
-  if opened.size < @offset { @was_cut = true }
-  if @was_cut {
-    return :broken("its file was cut short, so start the console again")
+  var chunk = List<u8>()
+  has_more = @file.read_more(@offset, edit chunk)
+
+  // A file that was cut may have grown again, and then `offset` is among unrelated lines. This
+  // comes after the read, so that the file can't be rewritten unseen between the two.
+  if @file.read_exact(@offset - @tail.size, @tail.size) != @tail { @was_rewritten = true }
+  if @was_rewritten {
+    return :broken("its file was cut short or overwritten, so start the console again")
   }
 
-  var chunk = List<u8>()
-  if @file.read_more(@offset, edit chunk) {
+  if has_more {
     @offset += chunk.size
+    @tail = (@tail + chunk).last_items(remembered_bytes)
     return :bytes(chunk)
   }
 
-  if io.stat(@path) is some(named) and named.is_same_file(opened) { return :caught_up }
+  if io.stat(@path) is some(named) and named.is_same_file(@file.stat()) { return :caught_up }
   :broken("its file was moved or replaced, so start the console again")
 }
 
