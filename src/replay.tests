@@ -30,6 +30,15 @@ test "half a line waits for the rest" {
   expect replay.unfinished_line() is none and replay.skipped is none
 }
 
+test "a line that's waiting for its time isn't said to be waiting for a line break" {
+  // A long file is read in chunks, which end wherever they happen to.
+  last = tick(30)
+  Feed.send([tick(0) + tick(10) + tick(20) + last[..9], last[9..]])
+  var replay = Replay.new(speed: 1)
+  _ = replay.catch_up()
+  expect replay.portal.now == moment(0) and replay.unfinished_line() is none
+}
+
 test "bad lines are skipped and counted, and blank ones are ignored" {
   var replay = Replay.new()
   Feed.send([tick(5), "nonsense\n", " \r\n", sign_in(4, phone, "bob"), sign_in(5, laptop, "ann")])
