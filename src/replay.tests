@@ -147,6 +147,34 @@ test "each line is applied once and in order, however the feed is cut up and pac
   expect replay.portal.now == expected.now and replay.skipped is none
 }
 
+test "only a last line that has no line break is reported as unfinished, at any speed" (
+  steps: List<(Gap, Bool, Happening)>,
+  reads: List<(u8, u8?)>,
+  is_paced: Bool,
+) {
+  lines = feed_of(steps)
+  whole = lines.join("")
+  var replay = Replay.new(if is_paced { some(10) } else { none })
+  var sent = "", elapsed = 0s
+  for (size, pause) in reads {
+    chunk = whole[sent.size..].first_bytes(size)
+    if not chunk.is_empty() { Feed.send([chunk]) }
+    sent.add(chunk)
+
+    // With no pause, the next chunk is there before this one has been read.
+    elapsed += Duration.from_seconds(pause else continue)
+    _ = replay.catch_up(elapsed)
+    expect replay.unfinished_line() is none or replay.unfinished_line() == line_without_break(sent)
+  }
+
+  _ = replay.catch_up(elapsed + lines.size * 1h)
+  expect replay.unfinished_line() == line_without_break(sent)
+}
+
+fn line_without_break(feed: Str) -> Int? {
+  if feed.is_empty() or feed.ends_with("\n") { none } else { feed.count("\n") + 1 }
+}
+
 test "a quota wins the tie when the last report of the tick arrives much later" {
   var replay = Replay.new(each(none, some(60)))
   Feed.send([sign_in(0, laptop, "ann"), traffic(1800, laptop, 0, 500)])
