@@ -69,7 +69,8 @@ pub fn Replay.new(speed: Speed? = none) -> Replay { Replay { speed } }
 
 // Returns the number of the feed's last line, if that's still waiting for its line break.
 pub fn Replay.unfinished_line(self) -> Int? {
-  if @ends_mid_line { @lines.number + 1 } else { none }
+  // While a line waits for its time, the rest are unread, and a chunk can end anywhere in them.
+  if @ends_mid_line and @waiting is none { @lines.number + 1 } else { none }
 }
 
 // Applies every line that's due once the replay has run for `elapsed`. Returns false if nothing
