@@ -10,6 +10,7 @@ const up = "\x1b[A"
 const down = "\x1b[B"
 const escape = "\x1b"
 const mb = 1_000_000
+const reader = "44:65:0d:c1:9e:02"
 
 type Desk { app: App, terminal: ui.Session, frame: tui.Frame = tui.Frame.new((0, 0)) }
 
@@ -120,6 +121,22 @@ test "another of the guest's devices can be opened from there" {
   expect desk.shows("ann on {phone}") and desk.shows("Jan 7 09:30:20, unless it sends something")
   desk.press("{up}\r")
   expect desk.shows("ann on {laptop}")
+}
+
+test "the highlight stays on its device when another of the guest's is forgotten" {
+  var desk = desk_after([laptop, phone, tablet, reader].map(mac => sign_in(0, mac, "ann")))
+  desk.press("f099\r{down}{down}")
+  expect desk.highlights(reader)
+  desk.receive([forget(1, laptop)])
+  desk.press("\r")
+  expect desk.shows("ann on {reader}")
+}
+
+test "the highlight stays on the open device when a guest who has others signs in on it" {
+  var desk = open_desk()
+  desk.press("3c22\r")
+  desk.receive([sign_in(50, tablet, "ann")])
+  expect desk.shows(laptop) and desk.highlights(tablet)
 }
 
 test "a session that nobody has signed in to has just its own device" {
