@@ -380,6 +380,41 @@ test "whatever keys and lines arrive, only devices that exist are shown" (moves:
   }
 }
 
+type Slot = Int where 0 <= it < 4
+type News = signs_in | joins | is_forgotten
+data Turn { open_row: Slot?, highlighted_row: Slot, device: Slot, news: News }
+
+fn Desk.highlight(edit self, row: Slot) { @press(up.repeat(3) + down.repeat(row)) }
+
+test "on either screen, no line moves the highlight off a device that's still there" (
+  turns: List<Turn>,
+) {
+  macs = [laptop, phone, tablet, reader]
+  var desk = desk_after(macs.map(mac => sign_in(0, mac, "ann")))
+  for Turn { open_row, highlighted_row, device, news } in turns.first_items(20) {
+    desk.press(escape)
+    if open_row is some(row) {
+      desk.highlight(row)
+      desk.press("\r")
+    }
+
+    desk.highlight(highlighted_row)
+    (before, was_open) = (macs.find_where(mac => desk.highlights(mac)), desk.shows("History"))
+    desk.receive([
+      match news {
+        :signs_in => sign_in(0, macs[device], "ann")
+        :joins => connect(0, macs[device], "")
+        :is_forgotten => forget(0, macs[device])
+      },
+    ])
+
+    highlighted = before else continue
+    is_gone = news is :is_forgotten and device == highlighted
+    has_closed = was_open and not desk.shows("History")
+    expect is_gone or has_closed or desk.highlights(macs[highlighted])
+  }
+}
+
 test "the largest limits and the furthest dates cut nobody off, and can be drawn" {
   at = each("0000-01-01T00:00:00Z", "1969-12-31T23:59:59.5Z", "9999-12-31T23:59:59Z")
   most = Int.max_value()
