@@ -43,6 +43,9 @@
 - Usernames that are spelled differently, even just in case, are different guests.
 - A search also ignores dashes, dots, spaces and accents. Whole matches come first, then those that
   have the typed text in a row, and then those that only have its characters in order.
+- In both lists, the highlight stays on its session as the feed moves the rows. If that's forgotten,
+  it goes to the top of the search list, or to the open session among a guest's devices. A search
+  that had no matches highlights the first one to arrive.
 - The clock is the feed's, so it stops when the feed does. It never goes back, so after a line that's
   dated far in the future, the lines that follow are skipped, with a warning.
 - A last line isn't used until its line break arrives.

@@ -12,7 +12,8 @@ const already_offline = "This session isn't online, so there's nothing to end."
 // The session that the operator has opened.
 pub type Details {
   pub readonly id: SessionId,
-  pub readonly device_row: Size,
+  // The choice among the guest's devices. It isn't a row, since the feed moves those.
+  pub readonly highlighted: SessionId,
   pub readonly prompt: Prompt? = none,
 }
 
@@ -91,14 +92,12 @@ pub fn App.open(edit self, id: SessionId) {
 
   claim @details is some(details) and details.id == id and details.prompt is none
 
-  device_row =
-    @replay.portal.linked_sessions(id).find(id) else panic("a session is linked to itself")
-  @details = Details { id, device_row }
+  @details = Details { id, highlighted: id }
   @notice.clear()
 }
 
-pub fn App.select_device(edit self, row: Size) {
-  if edit @details is some(details) { details.device_row = row }
+pub fn App.highlight(edit self, id: SessionId) {
+  if edit @details is some(details) { details.highlighted = id }
 }
 
 pub fn App.close(edit self) { @details = none }

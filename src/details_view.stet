@@ -78,12 +78,13 @@ fn history(session: Session, local: Zone) {
 
 fn devices(edit app: App, details: Details) {
   ids = app.replay.portal.linked_sessions(details.id)
+  open_row = ids.find(details.id) else panic("a session is linked to itself")
 
   // The border and the headings take three rows.
   ui.panel("Devices", height: :fixed(min(ids.size, max_device_rows) + 3), () => {
     ui.autofocus("sessions")
-    row = session_table.show(app.replay.portal, ids, details.device_row)
-    app.select_device(row)
+    row = session_table.show(app.replay.portal, ids, ids.find(details.highlighted) else open_row)
+    app.highlight(ids[row])
     if ui.is_pressed(:enter, help: "open") { app.open(ids[row]) }
   })
 }
