@@ -28,6 +28,11 @@ test "part of a username is found, and the whole of one comes first" {
   expect matches(each("zoe", "ZOË")) == [laptop]
 }
 
+test "colons, dashes and dots are ignored when they aren't the ASCII ones" {
+  expect matches(each("aa：bb", "ＡＡ：ＢＢ", "aa–bb", "aa．bb")) == [laptop, printer]
+  expect matches("ann–lee") == [phone]
+}
+
 test "with nothing to look for, the sessions are in order of their guests" {
   expect matches(each("", ":")) == [tablet, phone, laptop, printer]
 }
