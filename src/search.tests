@@ -75,20 +75,30 @@ test "folding leaves plain ASCII as it is, so a key is the same with or without 
   expect search_key(text) == text_search.fold(plain_spelling(text).utf8_lossy())
 }
 
+test "every character is searched for just as the plain one that it stands for is" {
+  for code in 0..0x2_0000 {
+    text = "a{Char.of(u32(code)) else continue}z"
+    expect search_key(text) == search_key(text_search.fold(text))
+  }
+}
+
 // Each is spelled in some way, and stands for `plain`. Two of the letters are also hex digits.
-table Piece | spelled: Str | plain: Str {
-  a         | "a"          | "a"
-  capital_a | "A"          | "a"
-  b         | "b"          | "b"
-  z         | "z"          | "z"
-  accented  | "É"          | "e"
-  e         | "e"          | "e"
-  one       | "1"          | "1"
-  colon     | ":"          | ""
-  dot       | "."          | ""
-  space     | " "          | ""
-  slash     | "/"          | "/"
-  bang      | "!"          | "!"
+table Piece  | spelled: Str | plain: Str {
+  a          | "a"          | "a"
+  capital_a  | "A"          | "a"
+  b          | "b"          | "b"
+  z          | "z"          | "z"
+  accented   | "É"          | "e"
+  e          | "e"          | "e"
+  one        | "1"          | "1"
+  colon      | ":"          | ""
+  dot        | "."          | ""
+  space      | " "          | ""
+  wide_colon | "\u{ff1a}"   | ""
+  en_dash    | "\u{2013}"   | ""
+  hard_space | "\u{a0}"     | ""
+  slash      | "/"          | "/"
+  bang       | "!"          | "!"
 }
 
 type Typed = List<Piece> where it.size <= 3
