@@ -27,7 +27,10 @@ fn search_key(text: Str) -> Text {
   plain = plain_spelling(text).utf8_lossy()
 
   // Folding would leave plain ASCII as it is, but makes no claim to.
-  if text.is_ascii() { plain } else { text_search.fold(plain) }
+  if text.is_ascii() { return plain }
+
+  // Folding turns other colons, dashes, dots and spaces into ASCII's, so it leaves more to drop.
+  plain_spelling(text_search.fold(plain)).utf8_lossy()
 }
 
 fn plain_spelling(text: [u8]) -> List<u8> {
