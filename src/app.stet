@@ -162,3 +162,5 @@ expect ["500", " 1.5 gb ", "20m", "0.5", "7B"].map(parse_amount)
   == [500_000_000, 1_500_000_000, 20_000_000, 500_000, 7]
 
 expect parse_amount(each("", "0", "-5", "lots", "MB", "99999999999999999999")) is none
+
+expect parse_amount("500.") == 500_000_000
