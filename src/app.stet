@@ -164,3 +164,8 @@ expect ["500", " 1.5 gb ", "20m", "0.5", "7B"].map(parse_amount)
 expect parse_amount(each("", "0", "-5", "lots", "MB", "99999999999999999999")) is none
 
 expect parse_amount("500.") == 500_000_000
+
+test "any amount that has no unit is in megabytes" {
+  typed = each("", "0", "25") + each("", ".") + each("", "0", "5") + each("", " ")
+  expect parse_amount(typed) == parse_amount("{typed}MB")
+}
