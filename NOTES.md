@@ -28,6 +28,7 @@
   cut-off counts too, so the first figure can pass the second. The running counters are on a line of
   their own, "Total", which is the only one of the two for a session that has never signed in.
 - The lists' "Total" column is the running total, across sign-ins.
+- An extension that's typed with no unit is in megabytes.
 - An extension never puts a cut-off guest back online. The bytes are kept for that session's next
   sign-in.
 - Traffic is counted in every state, and in both directions against the quota. Only bytes that the

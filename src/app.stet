@@ -120,7 +120,7 @@ pub fn App.dismiss(edit self) {
 // A number by itself is in megabytes, since nobody means to give a guest 500 bytes.
 pub fn parse_amount(typed: Str) -> Extension? {
   amount = typed.trim().upper_ascii()
-  with_unit = if (try amount.bytes.last()).is_digit() { "{amount}MB" } else { amount }
+  with_unit = if (try amount.bytes.last()).is_letter() { amount } else { "{amount}MB" }
   Extension.of(try SizeBase.decimal.parse_size(with_unit))
 }
 
@@ -158,12 +158,10 @@ pub fn App.end_session(edit self) {
   @notice = if @replay.end(id) { "Ended the session." } else { already_offline }
 }
 
-expect ["500", " 1.5 gb ", "20m", "0.5", "7B"].map(parse_amount)
-  == [500_000_000, 1_500_000_000, 20_000_000, 500_000, 7]
+expect ["500", " 1.5 gb ", "20m", "0.5", "7B", "500."].map(parse_amount)
+  == [500_000_000, 1_500_000_000, 20_000_000, 500_000, 7, 500_000_000]
 
 expect parse_amount(each("", "0", "-5", "lots", "MB", "99999999999999999999")) is none
-
-expect parse_amount("500.") == 500_000_000
 
 test "any amount that has no unit is in megabytes" {
   typed = each("", "0", "25") + each("", ".") + each("", "0", "5") + each("", " ")
