@@ -29,7 +29,7 @@ The feed is a file with a JSON object on each line, in order of time:
 
 | `event` | Fields besides `at` | Meaning |
 |-|-|-|
-| `connect` | `mac`, and optionally `name` | A device joined, and is unauthenticated |
+| `connect` | `mac`, and optionally `name` | A device joined. A new one is unauthenticated, and a known one keeps its state |
 | `sign_in` | `mac`, `user`, `quota`, `idle_limit`, and optionally `idle_after` and `time_limit` | The session is active, with `quota` bytes to use |
 | `traffic` | `mac`, `sent`, `received` | The device's bytes since its last report |
 | `sign_out` | `mac` | The session expires |
@@ -42,7 +42,8 @@ second, and its traffic is counted before its limits are. A line that can't be r
 of order, is skipped, and the screen says so.
 
 ## What's proved
-The proofs begin once a line has been parsed, and end before anything is put into words.
+The proofs begin once a line has been parsed, and end before anything is put into words. They don't
+rule out a crash.
 
 **Being cut off**
 - A session whose quota is used up by the end of its idle limit's tick is quota-exhausted, unless its
@@ -90,13 +91,16 @@ A sign-in's limits are longer than zero, and a session that's looked up by its i
 refuses a line with such a limit, so only a bug could fail either check.
 
 ## What's only tested
-- Reading the file and parsing its lines, and that the replay applies every line, in order.
+- Reading the file, noticing that it has been cut or replaced, and the warnings about it.
+- Parsing its lines, and that a sign-in's quota and limits are just the ones on its line.
+- That the replay applies every line, in order, and no others.
 - Which session gets a device's traffic while none is online there, that a guest who comes back to a
   shared device gets their old session, and when an idle session wakes. These are tested against a
   slow model.
-- Searches with accents, matches whose characters are scattered, that nothing else matches, and which
-  matches come first. These have a slow model too.
-- The words and figures that the screens draw, and which action each key asks for.
+- Searches that aren't in ASCII, matches whose characters are scattered, that nothing else matches,
+  and which matches come first. These have a slow model too.
+- The words and figures that the screens draw, which row is highlighted, the amount that's typed for
+  an extension, and which action each key asks for.
 
 A script runs the built program on a million lines for 20,000 devices. On a feed of that size it
 starts in under a second, uses about 70 MB, and takes about 10 ms for each key of a search.
