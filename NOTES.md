@@ -1,5 +1,21 @@
 # Notes
 
+## Open questions
+- **Should one wrong date be able to stop the console?** After a line that's dated years ahead, every
+  guest is shown as expired and no later line is used, even after a restart, until the file is
+  mended. The console could refuse a jump of more than some length, but a real gap could be as long.
+- **Should a line that's a second or two late be used?** It's skipped, with a warning, so a guest
+  whose sign-in came late is shown as unauthenticated. It could count at the feed's time, but then
+  an old sign-in that's repeated could bring a session back.
+- **Whose is a shared device's traffic between guests?** After Ann signs out of the lobby PC, what
+  the next person uses before signing in is added to her figures, even after a new `connect`. That
+  line could start an unauthenticated session instead.
+- **Should Enter open anything when nothing matches?** It opens the highlighted row, which is some
+  other guest's, and the line under the list gives that guest's reason. It could wait for a match
+  or an arrow key.
+- **Is one decimal place enough for a quota?** One of 1,250 MB is told as "1.3 GB", and still is after
+  an extension of 5 MB. The exact figure is what's applied, and could be shown.
+
 ## Rules that must always hold
 1. A guest who runs out of quota on the tick that their idle limit passes is told "quota-exhausted",
    and not "expired".
@@ -48,7 +64,8 @@
   it goes to the top of the search list, or to the open session among a guest's devices. A search
   that had no matches highlights the first one to arrive.
 - The clock is the feed's, so it stops when the feed does. It never goes back, so after a line that's
-  dated far in the future, the lines that follow are skipped, with a warning.
+  dated far in the future, the lines that follow are skipped, with a warning. With `--speed`, the
+  replay first plays the whole gap up to that line, and gives no warning until then.
 - A last line isn't used until its line break arrives.
 - If the feed's file is cut short, overwritten, moved or replaced, the console keeps what it has, and
   asks to be started again. An edit in place isn't noticed if it leaves the last 4 KB that were read
