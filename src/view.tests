@@ -2,7 +2,9 @@
 import zone { Zone }
 import ./fake_feed { FakeFeed }
 import ./feed { Feed }
-import ./feed_lines { connect, forget, laptop, phone, sign_in, summaries, tablet, tick, traffic }
+import ./feed_lines {
+  connect, forget, laptop, phone, sign_in, sign_out, summaries, tablet, tick, traffic,
+}
 
 with Feed = FakeFeed.new()
 
@@ -98,6 +100,49 @@ test "trouble with the feed is shown" {
   Feed.read.answer_next(:broken("disk error"))
   desk.receive([])
   expect desk.shows("Can't read the feed: disk error")
+}
+
+test "a sign-in that's five seconds late is used at the feed's time" {
+  var desk = desk_after([connect(0, phone, ""), tick(65), sign_in(60, phone, "bob", 500 * mb)])
+  desk.press("\r")
+  expect desk.shows("State active") and not desk.shows("Skipped")
+  expect desk.shows("09:01:05 active Signed in, with 500.0 MB to use")
+  expect desk.shows("Expires Jan 7 09:31:05, unless it sends something")
+}
+
+test "a sign-in that's six seconds late is skipped" {
+  desk = desk_after([connect(0, phone, ""), tick(65), sign_in(59, phone, "bob", 500 * mb)])
+  expect desk.shows("- {phone} unauthenticated")
+  expect desk.shows("Skipped 1 feed line. Line 3: its time is before an earlier line's")
+}
+
+test "a late copy of a sign-in brings nobody back, even on a device that's forgotten" {
+  is_forgotten = each(false, true)
+  first = sign_in(0, laptop, "ann", 500 * mb)
+  leaving = if is_forgotten { forget(2, laptop) } else { sign_out(2, laptop) }
+  desk = desk_after([first, leaving, tick(3), first])
+  expect desk.shows(if is_forgotten { "0 sessions" } else { "ann {laptop} expired" })
+  expect desk.shows("Skipped 1 feed line. Line 4: its time is before an earlier line's")
+}
+
+test "a late report wins the tie while the idle limit's tick lasts" {
+  desk = desk_after([
+    sign_in(0, laptop, "ann", 500 * mb),
+    tick(1800),
+    traffic(1798, laptop, 0, 500 * mb),
+  ])
+  expect desk.shows("ann {laptop} quota-exhausted") and not desk.shows("Skipped")
+  expect desk.shows("09:30:00 Used up the quota of 500.0 MB")
+}
+
+test "a late report is skipped once a limit has expired its session" {
+  var desk = desk_after([sign_in(0, laptop, "ann", 500 * mb)])
+
+  // The limits are only checked between batches, which mustn't change the answer.
+  lines = [tick(1801), traffic(1798, laptop, 0, 500 * mb)]
+  for batch in lines.chunks(each(1, 2)) { desk.receive(batch) }
+  expect desk.shows("ann {laptop} expired 0 B") and desk.shows("09:30:00 Passed the idle limit")
+  expect desk.shows("Skipped 1 feed line. Line 3: its time is before an earlier line's")
 }
 
 test "an open session shows its history, each reason and the guest's devices" {
