@@ -16,9 +16,15 @@ pub fn connect(second: Int, mac: Str, name: Str) -> Text {
   line(second, "connect", ",\"mac\":\"{mac}\",\"name\":\"{name}\"")
 }
 
-// The session goes idle after 5 minutes, and expires after 30.
-pub fn sign_in(second: Int, mac: Str, user: Str, quota: Int = 1000) -> Text {
-  fields = ",\"mac\":\"{mac}\",\"user\":\"{user}\",\"quota\":{quota},\"idle_limit\":1800"
+// By default, the session goes idle after 5 minutes, and expires after 30.
+pub fn sign_in(
+  second: Int,
+  mac: Str,
+  user: Str,
+  quota: Int = 1000,
+  idle_limit: Int = 1800,
+) -> Text {
+  fields = ",\"mac\":\"{mac}\",\"user\":\"{user}\",\"quota\":{quota},\"idle_limit\":{idle_limit}"
   line(second, "sign_in", fields)
 }
 

@@ -1,0 +1,154 @@
+// Compares the replay of a disorderly feed with a slow model of which lines are used, and when. The
+// model remembers every line, and only gives its portal lines that are in order.
+import ./entry { Entry }
+import ./fake_feed { FakeFeed }
+import ./feed { Feed }
+import ./feed_lines { connect, forget, laptop, phone, sign_in, sign_out, summaries, tick, traffic }
+import ./portal { Portal }
+import ./replay { Replay, Skipped }
+
+with Feed = FakeFeed.new()
+
+// How a line's date differs from that of the line before.
+table Shift | seconds: Int {
+  same      | 0
+  on_1      | 1
+  on_2      | 2
+  on_4      | 4
+  back_1    | -1
+  back_2    | -2
+  back_5    | -5
+  back_6    | -6
+}
+
+type Happening =
+  | ticks
+  | connects
+  | signs_in(is_ann: Bool)
+  | sends_half
+  | receives_half
+  | signs_out
+  | is_forgotten
+
+type Step = line(Shift, is_laptop: Bool, Happening) | repeat(lines_back: u8) | nonsense
+
+// Limits are short, so that they often fall between a late line's date and the feed's time.
+fn line_of(second: Int, mac: Str, happening: Happening) -> Text {
+  match happening {
+    :ticks => tick(second)
+    :connects => connect(second, mac, "")
+    :signs_in(is_ann) => sign_in(second, mac, if is_ann { "ann" } else { "bob" }, idle_limit: 3)
+    :sends_half => traffic(second, mac, 500, 0)
+    :receives_half => traffic(second, mac, 0, 500)
+    :signs_out => sign_out(second, mac)
+    :is_forgotten => forget(second, mac)
+  }
+}
+
+fn feed_of(steps: [Step]) -> List<Text> {
+  var lines: List<Text> = [tick(0)], second = 0
+  for step in steps {
+    lines.push(match step {
+      :line(shift, is_laptop, happening) => {
+        second += shift.seconds
+        line_of(second, if is_laptop { laptop } else { phone }, happening)
+      }
+      :repeat(lines_back) => lines[lines.size - 1 - lines_back % lines.size]
+      :nonsense => "nonsense\n"
+    })
+  }
+
+  lines
+}
+
+fn device_of(line: Entry) -> Text? {
+  match line.event {
+    :connect(device) => "{device.mac}"
+    :sign_in(request) => "{request.mac}"
+    :traffic(report) => "{report.mac}"
+    :sign_out(device) | :forget(device) => "{device.mac}"
+    :tick => none
+  }
+}
+
+data Model {
+  portal: Portal = Portal.new(),
+  // These have the dates that were written on them.
+  used: List<Entry> = [],
+  skipped: Skipped? = none,
+}
+
+fn Model.skip(edit self, number: Size, reason: Str) {
+  @skipped = Skipped { count: (@skipped?.count else 0) + 1, last_line: number, last_reason: reason }
+}
+
+fn Model.is_overtaken(self, line: Entry) -> Bool {
+  device = device_of(line) else return false
+  @used.any(earlier => device_of(earlier) == device and line.at <= earlier.at)
+    or @portal.sessions.ids().any(id => {
+      "{@portal.mac(id)}" == device and @portal.sessions.at(id).history.any(change => {
+        change.reason is :idle_limit(_) | :time_limit(_) and change.at >= line.at
+      })
+    })
+}
+
+fn Model.judge(edit self, number: Size, line: Entry) {
+  now = @portal.now else line.at
+  if line.at < now and (line.at < now - 5s or @is_overtaken(line)) {
+    return @skip(number, "its time is before an earlier line's")
+  }
+
+  @portal.apply(Entry { ..line, at: max(line.at, now) })
+  @portal.check_limits()
+  @used.push(line)
+}
+
+fn model_after(lines: [Text]) -> Model {
+  var model = Model {}
+  for at, text in lines {
+    line = entry.parse(text) catch e {
+      model.skip(at + 1, "{e}")
+      continue
+    }
+
+    model.judge(at + 1, line)
+  }
+
+  model
+}
+
+fn expect_agreement(lines: [Text], batch_size: Int, is_paced: Bool) {
+  var replay = Replay.new(if is_paced { some(1) } else { none }), elapsed = 0s
+  for batch in lines.chunks(batch_size) {
+    Feed.send(batch)
+    _ = replay.catch_up(elapsed)
+    elapsed += 1s
+  }
+
+  _ = replay.catch_up(elapsed + 1h)
+  (actual, model) = (replay.portal, model_after(lines))
+  expect replay.skipped == model.skipped
+  expect actual.now == model.portal.now
+  expect everyone(actual) == everyone(model.portal)
+  expect actual.sessions.values == model.portal.sessions.values
+}
+
+fn everyone(portal: Portal) -> List<Text> { summaries(portal, portal.sessions.ids()) }
+
+test "any feed ends as the model says, at once or as it grows, and with or without a speed" (
+  steps: List<Step>,
+) {
+  lines = feed_of(steps)
+  for batch_size in [1, 3, lines.size] {
+    for is_paced in [false, true] { expect_agreement(lines, batch_size, is_paced) }
+  }
+}
+
+// A drawn feed seldom lands on the very second of a limit.
+test "a late line is judged as the model says, at each second around a limit and another line" {
+  happening = each(Happening.signs_in(true), :sends_half, :signs_out, :is_forgotten)
+  between = each(Happening.ticks, :receives_half, :signs_out, :is_forgotten)
+  start = [sign_in(0, laptop, "ann", idle_limit: 3), line_of(1, laptop, between), tick(each(2..9))]
+  late = line_of(each(0..6), laptop, happening)
+  expect_agreement(start + [late, late], each(1, 5), is_paced: false)
+}
