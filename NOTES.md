@@ -4,9 +4,6 @@
 - **Should one wrong date be able to stop the console?** After a line that's dated years ahead, every
   guest is shown as expired and no later line is used, even after a restart, until the file is
   mended. The console could refuse a jump of more than some length, but a real gap could be as long.
-- **Should a line that's a second or two late be used?** It's skipped, with a warning, so a guest
-  whose sign-in came late is shown as unauthenticated. It could count at the feed's time, but then
-  an old sign-in that's repeated could bring a session back.
 - **Whose is a shared device's traffic between guests?** After Ann signs out of the lobby PC, what
   the next person uses before signing in is added to her figures, even after a new `connect`. That
   line could start an unauthenticated session instead.
@@ -31,6 +28,7 @@
    they used before it.
 9. A history is in order of time, each reason fits its state, and the reason under the list explains
    the present state.
+10. A late copy of a line that was already used changes nothing.
 
 ## Other rules
 - A session is one guest on one device. When another guest signs in there, the first one's session
@@ -66,6 +64,8 @@
 - The clock is the feed's, so it stops when the feed does. It never goes back, so after a line that's
   dated far in the future, the lines that follow are skipped, with a warning. With `--speed`, the
   replay first plays the whole gap up to that line, and gives no warning until then.
+- A line that's dated at the feed's time isn't late, so it's used even if it repeats another.
+- A late sign-in that's used is a fresh one, even if the operator ended that session after its date.
 - A last line isn't used until its line break arrives.
 - If the feed's file is cut short, overwritten, moved or replaced, the console keeps what it has, and
   asks to be started again. An edit in place isn't noticed if it leaves the last 4 KB that were read

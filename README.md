@@ -38,8 +38,14 @@ The feed is a file with a JSON object on each line, in order of time:
 
 A session whose device sends nothing goes idle after `idle_after` seconds (300 by default), and
 expires after `idle_limit`. It also expires `time_limit` seconds after its sign-in. A tick is one
-second, and its traffic is counted before its limits are. A line that can't be read, or that's out
-of order, is skipped, and the screen says so.
+second, and its traffic is counted before its limits are. A line that can't be read is skipped, and
+the screen says so.
+
+**Late lines.** A line dated up to five seconds before the feed's time is used as if it were dated at
+the feed's time. It's skipped, with a warning, if it's older than that, or if its date is at or before
+either of these:
+- the date written on a line that was already used for its device, even a `forget`
+- the time at which a limit expired that device's session
 
 ## What's proved
 The proofs begin once a line has been parsed, and end before anything is put into words. They don't

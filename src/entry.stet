@@ -35,7 +35,7 @@ pub data Traffic { mac: Mac, sent: Size, received: Size }
 pub data DeviceEvent { mac: Mac }
 
 // Returns the device that an event is about.
-pub spec fn Event.mac(self) -> Mac? {
+pub fn Event.mac(self) -> Mac? {
   match self {
     :connect(device) => device.mac
     :sign_in(request) => request.mac

@@ -11,11 +11,14 @@ pub type SessionId = Id<Session>
 data Guest { username: Text }
 data Device { mac: Mac, name: Text = "" }
 
-// A line's time is before that of an earlier line.
+// How long before the feed's time a line can be dated, and still be used.
+pub const max_lateness = 5s
+
+// A line's time is before that of an earlier line, and it's too late to be used.
 pub data OutOfOrder {}
 
 pub type Portal {
-  // The time of the latest line, or none before the first.
+  // The latest time of any line that was used, or none before the first.
   pub readonly now: Moment? = none,
   pub readonly sessions: IdMap<Session> = IdMap.new(),
   guests: NamedIdMap<Text, Guest> = NamedIdMap.new(),
@@ -24,6 +27,9 @@ pub type Portal {
   by_guest: Groups<Guest, Session> = Groups.new(),
   // A device has a session for each guest who has used it. The last one gets its traffic.
   by_device: Groups<Device, Session> = Groups.new(),
+  // The date written on each device's latest line, for as long as a late line could be that old.
+  // It isn't a part of Device, since it has to outlast a `forget`.
+  recent_dates: Map<Mac, Moment> = Map(),
 }
   // No link leads to a guest, a device or a session that's gone.
   claim @by_guest.joins(@guests.by_id, @sessions)
@@ -146,7 +152,7 @@ spec fn Portal.has_counted(self, earlier: Portal, report: Traffic) -> Bool {
 }
 
 // Returns the session that gets a device's traffic.
-spec fn Portal.present_session(self, mac: Mac) -> SessionId? {
+fn Portal.present_session(self, mac: Mac) -> SessionId? {
   @by_device.members_of(try @devices.find(mac)).last()
 }
 
@@ -206,7 +212,21 @@ pub fn Portal.linked_sessions(self, id: SessionId) -> List<SessionId> {
   copy @by_guest.members_of(guest)
 }
 
+// A late line can't be put in before another of its device's, or before a limit that has expired
+// its session, since a history is never rewritten.
+fn Portal.is_too_late(self, line: Entry) -> Bool {
+  now = @now else return false
+  if line.at >= now { return false }
+  if line.at < now - max_lateness { return true }
+
+  mac = line.event.mac() else return false
+  if @recent_dates.get(mac) is some(latest) and line.at <= latest { return true }
+  id = @present_session(mac) else return false
+  @sessions.at(id).expiry_by_limit(now) is some(expiry) and line.at <= expiry
+}
+
 // Applies a line to the sessions that it's about. Call `check_limits` before showing any others.
+// A late line is applied as if it were dated at the feed's time.
 pub fn Portal.apply(edit self, line: Entry) {
   claim @follows(old self, [line.event])
   claim @changed_only(old self, line.event.mac())
@@ -235,10 +255,11 @@ pub fn Portal.apply(edit self, line: Entry) {
     }
   }
 
-  earlier = @now
-  if earlier is some(latest) and line.at < latest { fail OutOfOrder {} }
+  if @is_too_late(line) { fail OutOfOrder {} }
 
-  @now = line.at
+  earlier = @now
+  now = max(earlier else line.at, line.at)
+  @now = now
   match line.event {
     :connect(device) => @connect(device.mac, device.name)
     :sign_in(request) => @sign_in(request)
@@ -250,6 +271,9 @@ pub fn Portal.apply(edit self, line: Entry) {
     :forget(device) => @forget(device.mac)
     :tick => {}
   }
+
+  if earlier != now { @recent_dates.retain((_, at) => at >= now - max_lateness) }
+  if line.event.mac() is some(mac) { @recent_dates[mac] = line.at }
 }
 
 // Brings every session up to the feed's time. This visits them all, so it's done once for a batch

@@ -97,6 +97,19 @@ test "an old sign-in that arrives late doesn't bring a session back" {
   expect portal.everyone() == ["ann {laptop} exhausted"]
 }
 
+test "a device's dates are kept only while a late line could be that old" {
+  lines = [connect(0, laptop, ""), forget(1, laptop), connect(2, phone, "")]
+  expect portal_after(lines + [tick(6)]).recent_dates.size == 2
+  expect portal_after(lines + [tick(8)]).recent_dates.size == 0
+}
+
+test "a late report is counted for a session that the operator ended before its limit" {
+  var portal = portal_after([sign_in(0, laptop, "ann"), tick(1799)])
+  expect portal.end(portal.sessions.id_at(0))
+  for line in [tick(1802), traffic(1798, laptop, 7, 0)] { portal.apply(entry.parse(line)) }
+  expect portal.everyone() == ["ann {laptop} expired"] and portal.sessions.values[0].sent == 7
+}
+
 test "a line that's refused doesn't move the clock" {
   var portal = portal_after([traffic(0, laptop, Size.largest(), 0)])
   before = portal.now

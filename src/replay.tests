@@ -41,7 +41,7 @@ test "a line that's waiting for its time isn't said to be waiting for a line bre
 
 test "bad lines are skipped and counted, and blank ones are ignored" {
   var replay = Replay.new()
-  Feed.send([tick(5), "nonsense\n", " \r\n", sign_in(4, phone, "bob"), sign_in(5, laptop, "ann")])
+  Feed.send([tick(10), "nonsense\n", " \r\n", sign_in(4, phone, "bob"), sign_in(10, laptop, "ann")])
   _ = replay.catch_up()
   expect replay.everyone() == ["ann {laptop} active"]
   expect replay.skipped

@@ -211,6 +211,18 @@ pub fn Session.cause(self) -> Change {
   @history[at]
 }
 
+// Returns when a limit expired the session, if one has by `now`. The answer is the same whether or
+// not `advance` has been called.
+pub fn Session.expiry_by_limit(self, now: Moment) -> Moment? {
+  if @state().is_online and @timers is some(timers) {
+    (cutoff, _) = timers.cutoff()
+    return if cutoff < now { cutoff } else { none }
+  }
+
+  cause = @cause()
+  if cause.reason is :idle_limit(_) | :time_limit(_) { cause.at } else { none }
+}
+
 pub fn Session.state(self) -> State { @last_change().state }
 
 pub fn Session.used(self) -> Int { @sent + @received }
