@@ -5,6 +5,7 @@ import ./feed { Feed }
 import ./feed_lines {
   connect, forget, laptop, phone, sign_in, sign_out, summaries, tablet, tick, traffic,
 }
+import ./replay { Speed }
 
 with Feed = FakeFeed.new()
 
@@ -12,12 +13,17 @@ const up = "\x1b[A"
 const down = "\x1b[B"
 const escape = "\x1b"
 const mb = 1_000_000
+const day = 24 * 3600
 const reader = "44:65:0d:c1:9e:02"
 
 type Desk { app: App, terminal: ui.Session, frame: tui.Frame = tui.Frame.new((0, 0)) }
 
-fn desk_after(lines: [Text]) -> Desk {
-  var desk = Desk { app: App.new(Replay.new(), Zone.new_utc()), terminal: ui.Session.new((80, 24)) }
+fn desk_after(lines: [Text], speed: Speed? = none) -> Desk {
+  var desk = Desk {
+    app: App.new(Replay.new(speed), Zone.new_utc()),
+    terminal: ui.Session.new((80, 24)),
+  }
+
   desk.press("")
   desk.receive(lines)
   desk
@@ -100,6 +106,54 @@ test "trouble with the feed is shown" {
   Feed.read.answer_next(:broken("disk error"))
   desk.receive([])
   expect desk.shows("Can't read the feed: disk error")
+}
+
+const wrong_date_feed: List<Text> = [
+  sign_in(0, laptop, "ann", 500 * mb),
+  traffic(60, laptop, mb, 9 * mb),
+  `{"at":"2072-01-07T09:01:30Z","event":"tick"}` + "\n",
+  traffic(120, laptop, mb, 9 * mb),
+  sign_in(180, phone, "bob", 500 * mb),
+]
+
+fn Desk.has_passed_the_wrong_date(self) -> Bool {
+  @shows("ann {laptop} active 20.0 MB")
+    and @shows("bob {phone} active")
+    and @shows("Skipped 1 feed line. Line 3: it's dated too far ahead")
+    and not @shows("waits")
+}
+
+test "a line that's years ahead waits, and is skipped when the next disagrees" {
+  var desk = desk_after(wrong_date_feed[..3])
+  expect desk.shows("Feed time Jan 7 09:01:00") and desk.shows("ann {laptop} active")
+  expect desk.shows("Feed line 3 is more than a day ahead, and waits for the next")
+  desk.receive(wrong_date_feed[3..])
+  expect desk.has_passed_the_wrong_date()
+}
+
+test "a wrong date is skipped after a restart too" {
+  expect desk_after(wrong_date_feed).has_passed_the_wrong_date()
+}
+
+test "with a speed, the gap up to a wrong date isn't played" {
+  var desk = desk_after(wrong_date_feed, speed: 60)
+  for _ in 0..11 { desk.receive([]) }
+  expect desk.has_passed_the_wrong_date()
+}
+
+test "a gap of more than a day is believed once the next line agrees" {
+  var desk = desk_after([sign_in(0, laptop, "ann"), sign_in(day + 1, phone, "bob")])
+  expect desk.shows("1 session") and desk.shows("ann {laptop} active")
+  expect desk.shows("Feed line 2 is more than a day ahead, and waits for the next")
+  desk.receive([tick(day + 1)])
+  expect desk.shows("bob {phone} active") and desk.shows("ann {laptop} expired")
+  expect desk.shows("Jan 7 09:30:00 Passed the idle limit")
+  expect not desk.shows("waits") and not desk.shows("Skipped")
+}
+
+test "a gap of exactly a day is believed at once" {
+  desk = desk_after([sign_in(0, laptop, "ann"), sign_in(day, phone, "bob")])
+  expect desk.shows("bob {phone} active") and not desk.shows("waits")
 }
 
 test "a sign-in that's five seconds late is used at the feed's time" {
@@ -222,12 +276,11 @@ test "an exhausted session stays cut off after an extension, until the guest sig
 }
 
 test "a returning guest is told of the quota that she signed in with" {
-  next_day = 24 * 3600
   var desk = desk_after([
     sign_in(0, laptop, "ann", 500 * mb),
     traffic(60, laptop, 10 * mb, 390 * mb),
-    sign_in(next_day, laptop, "ann", 500 * mb),
-    traffic(next_day + 60, laptop, 10 * mb, 490 * mb),
+    sign_in(day, laptop, "ann", 500 * mb),
+    traffic(day + 60, laptop, 10 * mb, 490 * mb),
   ])
   expect desk.shows("Jan 8 09:01:00 Used up the quota of 500.0 MB")
   expect desk.shows("State Total │ │ann {laptop} quota-exhausted 900.0 MB")
