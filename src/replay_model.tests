@@ -9,6 +9,8 @@ import ./replay { Replay, Skipped }
 
 with Feed = FakeFeed.new()
 
+const day = 24 * 3600
+
 // How a line's date differs from that of the line before.
 table Shift | seconds: Int {
   same      | 0
@@ -30,7 +32,12 @@ type Happening =
   | signs_out
   | is_forgotten
 
-type Step = line(Shift, is_laptop: Bool, Happening) | repeat(lines_back: u8) | nonsense
+type Step =
+  | line(Shift, is_laptop: Bool, Happening)
+  // This is about a day ahead. If the gap isn't real, later lines go on from the one before it.
+  | jump(Shift, is_real: Bool, Happening)
+  | repeat(lines_back: u8)
+  | nonsense
 
 // Limits are short, so that they often fall between a late line's date and the feed's time.
 fn line_of(second: Int, mac: Str, happening: Happening) -> Text {
@@ -52,6 +59,11 @@ fn feed_of(steps: [Step]) -> List<Text> {
       :line(shift, is_laptop, happening) => {
         second += shift.seconds
         line_of(second, if is_laptop { laptop } else { phone }, happening)
+      }
+      :jump(shift, is_real, happening) => {
+        ahead = second + day + shift.seconds
+        if is_real { second = ahead }
+        line_of(ahead, laptop, happening)
       }
       :repeat(lines_back) => lines[lines.size - 1 - lines_back % lines.size]
       :nonsense => "nonsense\n"
@@ -76,6 +88,8 @@ data Model {
   // These have the dates that were written on them.
   used: List<Entry> = [],
   skipped: Skipped? = none,
+  // A line that's more than a day ahead, and its number.
+  waiting: (Size, Entry)? = none,
 }
 
 fn Model.skip(edit self, number: Size, reason: Str) {
@@ -111,7 +125,19 @@ fn model_after(lines: [Text]) -> Model {
       continue
     }
 
-    model.judge(at + 1, line)
+    if model.waiting.take() is some((number, ahead)) {
+      if line.at < ahead.at - 5s {
+        model.skip(number, "it's dated too far ahead")
+      } else {
+        model.judge(number, ahead)
+      }
+    }
+
+    if model.portal.now is some(now) and line.at > now + 24h {
+      model.waiting = (at + 1, line)
+    } else {
+      model.judge(at + 1, line)
+    }
   }
 
   model
@@ -125,7 +151,7 @@ fn expect_agreement(lines: [Text], batch_size: Int, is_paced: Bool) {
     elapsed += 1s
   }
 
-  _ = replay.catch_up(elapsed + 1h)
+  _ = replay.catch_up(elapsed + lines.size * 25h)
   (actual, model) = (replay.portal, model_after(lines))
   expect replay.skipped == model.skipped
   expect actual.now == model.portal.now
@@ -151,4 +177,17 @@ test "a late line is judged as the model says, at each second around a limit and
   start = [sign_in(0, laptop, "ann", idle_limit: 3), line_of(1, laptop, between), tick(each(2..9))]
   late = line_of(each(0..6), laptop, happening)
   expect_agreement(start + [late, late], each(1, 5), is_paced: false)
+}
+
+test "a jump is judged as the model says, at each second around a day and around the next line" {
+  jump = day + each(0, 1)
+  next = jump + each(-day, -6, -5, -1, 0, day, day + 1)
+  lines = [
+    sign_in(0, laptop, "ann"),
+    sign_in(jump, phone, "bob"),
+    "nonsense\n",
+    traffic(next, each(laptop, phone), 1, 0),
+    tick(each(1, next)),
+  ]
+  expect_agreement(lines, each(1, 5), is_paced: each(false, true))
 }
