@@ -1,9 +1,10 @@
 # Notes
 
 ## Open questions
-- **Should one wrong date be able to stop the console?** After a line that's dated years ahead, every
-  guest is shown as expired and no later line is used, even after a restart, until the file is
-  mended. The console could refuse a jump of more than some length, but a real gap could be as long.
+- **Should a line that's itself out of order settle one that's waiting?** The next line that can be
+  read decides, whatever it is. So if a copy of an old line comes just after a real gap of more than a
+  day, the first line after the gap is skipped, with a warning. That's the one way in which a late
+  copy matters. The waiting line could instead wait for a line that isn't late.
 - **Whose is a shared device's traffic between guests?** After Ann signs out of the lobby PC, what
   the next person uses before signing in is added to her figures, even after a new `connect`. That
   line could start an unauthenticated session instead.
@@ -29,6 +30,9 @@
 9. A history is in order of time, each reason fits its state, and the reason under the list explains
    the present state.
 10. A late copy of a line that was already used changes nothing.
+11. A line that's skipped, or still waiting, changes no session and doesn't move the clock.
+12. A feed ends in the same sessions and histories at any speed, and whether it's read at once or as it
+    grows.
 
 ## Other rules
 - A session is one guest on one device. When another guest signs in there, the first one's session
@@ -61,9 +65,8 @@
 - In both lists, the highlight stays on its session as the feed moves the rows. If that's forgotten,
   it goes to the top of the search list, or to the open session among a guest's devices. A search
   that had no matches highlights the first one to arrive.
-- The clock is the feed's, so it stops when the feed does. It never goes back, so after a line that's
-  dated far in the future, the lines that follow are skipped, with a warning. With `--speed`, the
-  replay first plays the whole gap up to that line, and gives no warning until then.
+- The clock is the feed's, so it stops when the feed does, and it never goes back.
+- With `--speed`, a gap of more than a day is played like any other, once the next line has agreed.
 - A line that's dated at the feed's time isn't late, so it's used even if it repeats another.
 - A late sign-in that's used is a fresh one, even if the operator ended that session after its date.
 - A last line isn't used until its line break arrives.

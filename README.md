@@ -47,6 +47,15 @@ either of these:
 - the date written on a line that was already used for its device, even a `forget`
 - the time at which a limit expired that device's session
 
+**Wrong dates.** A line dated more than 24 hours after the latest line used waits for the next line
+that can be read. Meanwhile the clock stays, and the screen says so. If that next line is dated more
+than five seconds before it, the waiting line is skipped. Otherwise the gap is real, and it's used.
+With `--speed`, the gap up to a line that's skipped or still waiting isn't played.
+
+That's a guess, and it has limits. A wrong first line, a jump of 24 hours or less, and a wrong line
+that the next agrees with are all believed. The clock never goes back, so the lines that follow are
+then skipped until their dates catch up.
+
 ## What's proved
 The proofs begin once a line has been parsed, and end before anything is put into words. They don't
 rule out a crash.

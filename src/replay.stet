@@ -3,11 +3,16 @@ import streams
 import system
 import ./entry { Entry }
 import ./feed { Feed }
-import ./portal { OutOfOrder, Portal, SessionId }
+import ./portal { OutOfOrder, Portal, SessionId, max_lateness }
 import ./session { Extension, TooManyBytes }
 
 // How many of the feed's seconds pass in each real one.
 pub type Speed = Int where it >= 1
+
+// How far a line can move the clock before the next one has agreed with it.
+const max_jump = 24h
+
+data Line { number: Size, entry: Entry }
 
 pub data Skipped { count: Int, last_line: Size, last_reason: Text }
 
@@ -22,12 +27,16 @@ pub type Replay {
   // With no speed, every line is applied as soon as it arrives.
   speed: Speed?,
   first_line_at: Moment? = none,
-  // A line that has been read, but whose time hasn't come.
-  waiting: Entry? = none,
-  // Every line that has been read from the feed, in order.
+  // A line that's more than `max_jump` ahead, and has no readable line after it yet.
+  far_ahead: Line? = none,
+  // The line that agreed with such a line. It's judged once that one has had its turn.
+  unjudged: Line? = none,
+  // A line whose date is believed, but whose time hasn't come.
+  waiting: Line? = none,
+  // Every line of the feed whose date has been believed, in order.
   entries: ProofOnly<List<Entry>> = proof_only([]),
 }
-  claim if @waiting is some(line) { @entries.last() == line }
+  claim if @waiting is some(line) { @entries.last() == line.entry }
 
   // The clock never runs ahead of the lines that have been read, at any speed. So a tick isn't over
   // while any of its lines are still to come, and those can still win a tie with a limit.
@@ -73,19 +82,22 @@ pub fn Replay.unfinished_line(self) -> Int? {
   if @ends_mid_line and @waiting is none { @lines.number + 1 } else { none }
 }
 
+// Returns the number of the line that's more than a day ahead, while that waits for the next.
+pub fn Replay.far_ahead_line(self) -> Int? { @far_ahead?.number }
+
 // Applies every line that's due once the replay has run for `elapsed`. Returns false if nothing
 // was applied.
 pub fn Replay.catch_up(edit self, elapsed: Duration = 0s) -> Bool {
   claim result or identical(@portal, old @portal)
 
   var has_applied = false
-  while (@waiting.take() else @next_entry()) is some(line) {
+  while (@waiting.take() else @next_believed()) is some(line) {
     invariant @follows(old self)
 
     has_applied = true
-    if @position(line, elapsed) is some(now) and now < line.at {
+    if @position(line.entry, elapsed) is some(now) and now < line.entry.at {
       // Sessions go idle and expire in the gaps between lines too.
-      @apply(Entry { at: entry.whole_second(now), event: :tick })
+      @apply(Line { ..line, entry: Entry { at: entry.whole_second(now), event: :tick } })
       @waiting = line
       break
     }
@@ -118,25 +130,45 @@ fn Replay.position(edit self, next: Entry, elapsed: Duration) -> Moment? {
   start + elapsed * speed
 }
 
-fn Replay.next_entry(edit self) -> Entry? {
+// Returns the next line whose date is believed. The clock never goes back, so a wrong date that
+// moved it would shut out every line after it.
+fn Replay.next_believed(edit self) -> Line? {
   proved require @waiting is none
 
-  claim if result is some(line) {
-    @entries == old @entries + [line] and last entry.parse returned line
-  } else {
-    @entries == old @entries
-  }
+  while (@unjudged.take() else @next_readable()) is some(line) {
+    if @far_ahead.take() is some(ahead) {
+      if line.entry.at >= ahead.entry.at - max_lateness {
+        @unjudged = line
+        @entries = proof_only(@entries + [ahead.entry])
+        return ahead
+      }
 
-  while @next_line() {
-    line = @lines.line()
-    if line.trim().is_empty() { continue }
-    parsed = entry.parse(line) catch e {
-      @skip("{e}")
+      @skip(ahead.number, "it's dated too far ahead")
+    }
+
+    if @portal.now is some(now) and line.entry.at > now + max_jump {
+      @far_ahead = line
       continue
     }
 
-    @entries = proof_only(@entries + [parsed])
-    return parsed
+    @entries = proof_only(@entries + [line.entry])
+    return line
+  }
+
+  none
+}
+
+fn Replay.next_readable(edit self) -> Line? {
+  while @next_line() {
+    number = @lines.number
+    text = @lines.line()
+    if text.trim().is_empty() { continue }
+    parsed = entry.parse(text) catch e {
+      @skip(number, "{e}")
+      continue
+    }
+
+    return Line { number, entry: parsed }
   }
 
   none
@@ -170,11 +202,11 @@ fn Replay.read_feed(edit self) -> Bool {
   false
 }
 
-fn Replay.apply(edit self, line: Entry) {
-  proved require @entries.last() is some(latest) and line.at <= latest.at
+fn Replay.apply(edit self, line: Line) {
+  proved require @entries.last() is some(latest) and line.entry.at <= latest.at
 
-  @portal.apply(line) catch e {
-    @skip(match e {
+  @portal.apply(line.entry) catch e {
+    @skip(line.number, match e {
       OutOfOrder(_) => "its time is before an earlier line's"
       TooManyBytes(_) => "it has more bytes than a counter can hold"
     })
@@ -182,7 +214,7 @@ fn Replay.apply(edit self, line: Entry) {
 }
 
 // One bad line mustn't hide all the guests after it, so it's skipped and counted.
-fn Replay.skip(edit self, reason: Str) {
+fn Replay.skip(edit self, number: Size, reason: Str) {
   count = (@skipped?.count else 0) + 1
-  @skipped = Skipped { count, last_line: @lines.number, last_reason: reason }
+  @skipped = Skipped { count, last_line: number, last_reason: reason }
 }

@@ -154,6 +154,7 @@ fn expect_agreement(lines: [Text], batch_size: Int, is_paced: Bool) {
   _ = replay.catch_up(elapsed + lines.size * 25h)
   (actual, model) = (replay.portal, model_after(lines))
   expect replay.skipped == model.skipped
+  expect replay.far_ahead_line() == model.waiting?.0
   expect actual.now == model.portal.now
   expect everyone(actual) == everyone(model.portal)
   expect actual.sessions.values == model.portal.sessions.values

@@ -112,6 +112,10 @@ fn feed_warnings(replay: Replay) {
     ui.label("Skipped {count}. Line {skipped.last_line}: {skipped.last_reason}", style: warning)
   }
 
+  if replay.far_ahead_line() is some(number) {
+    ui.label("Feed line {number} is more than a day ahead, and waits for the next", style: warning)
+  }
+
   if replay.unfinished_line() is some(number) {
     ui.label("Waiting for the line break after feed line {number}", style: warning)
   }

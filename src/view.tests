@@ -518,10 +518,13 @@ test "the largest limits and the furthest dates cut nobody off, and can be drawn
   most = Int.max_value()
   limits = "\"idle_after\":{most},\"idle_limit\":{most},\"time_limit\":{most}"
   guest = "\"mac\":\"{laptop}\",\"user\":\"ann\",\"quota\":{Size.largest()}"
+  last_tick = "\{\"at\":\"9999-12-31T23:59:59Z\",\"event\":\"tick\"}\n"
   var desk = desk_after([
     "\{\"at\":\"{at}\",\"event\":\"sign_in\",{guest},{limits}}\n",
-    "\{\"at\":\"9999-12-31T23:59:59Z\",\"event\":\"tick\"}\n",
+    last_tick,
+    last_tick,
   ])
+  expect desk.shows("Feed time Dec 31 23:59:59") and not desk.shows("waits")
   desk.press("\re1\r")
   expect desk.shows("State active") and desk.shows("Added 1.0 MB.") and not desk.shows("Skipped")
 }
