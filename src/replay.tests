@@ -55,6 +55,19 @@ test "a line that would overflow a counter is skipped" {
   expect replay.skipped?.last_reason == "it has more bytes than a counter can hold"
 }
 
+test "with a speed, the gap up to a line that would overflow isn't played" {
+  var replay = Replay.new(speed: 60)
+  Feed.send([
+    traffic(0, laptop, Size.largest(), 0),
+    sign_in(0, phone, "bob"),
+    traffic(7200, laptop, 1, 0),
+    traffic(60, phone, 1, 0),
+  ])
+  for elapsed in [0s, 1m, 1h] { _ = replay.catch_up(elapsed) }
+  expect replay.portal.now == moment(60) and replay.skipped?.count == 1
+  expect replay.everyone()[1] == "bob {phone} active"
+}
+
 test "an outage is reported until the feed answers again, and no line is lost" {
   var replay = Replay.new()
   Feed.send([sign_in(0, laptop, "ann")])
