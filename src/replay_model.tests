@@ -29,6 +29,7 @@ type Happening =
   | signs_in(is_ann: Bool)
   | sends_half
   | receives_half
+  | fills_counter
   | signs_out
   | is_forgotten
 
@@ -47,13 +48,14 @@ fn line_of(second: Int, mac: Str, happening: Happening) -> Text {
     :signs_in(is_ann) => sign_in(second, mac, if is_ann { "ann" } else { "bob" }, idle_limit: 3)
     :sends_half => traffic(second, mac, 500, 0)
     :receives_half => traffic(second, mac, 0, 500)
+    :fills_counter => traffic(second, mac, Size.largest(), 0)
     :signs_out => sign_out(second, mac)
     :is_forgotten => forget(second, mac)
   }
 }
 
 fn feed_of(steps: [Step]) -> List<Text> {
-  var lines: List<Text> = [tick(0)], second = 0
+  var lines: List<Text> = [traffic(0, phone, 1, 0)], second = 0
   for step in steps {
     lines.push(match step {
       :line(shift, is_laptop, happening) => {
@@ -112,7 +114,10 @@ fn Model.judge(edit self, number: Size, line: Entry) {
     return @skip(number, "its time is before an earlier line's")
   }
 
-  @portal.apply(Entry { ..line, at: max(line.at, now) })
+  @portal.apply(Entry { ..line, at: max(line.at, now) }) catch _ {
+    return @skip(number, "it has more bytes than a counter can hold")
+  }
+
   @portal.check_limits()
   @used.push(line)
 }
@@ -151,7 +156,12 @@ fn expect_agreement(lines: [Text], batch_size: Int, is_paced: Bool) {
     elapsed += 1s
   }
 
-  _ = replay.catch_up(elapsed + lines.size * 25h)
+  // It's looked at in the gaps too, since that's when a speed moves the clock.
+  for pause in List.filled(lines.size * 4, 1s) + List.filled(lines.size * 4, 7h) {
+    elapsed += pause
+    _ = replay.catch_up(elapsed)
+  }
+
   (actual, model) = (replay.portal, model_after(lines))
   expect replay.skipped == model.skipped
   expect replay.far_ahead_line() == model.waiting?.0
