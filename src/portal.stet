@@ -156,7 +156,7 @@ fn Portal.present_session(self, mac: Mac) -> SessionId? {
   @by_device.members_of(try @devices.find(mac)).last()
 }
 
-spec fn Portal.would_overflow(self, report: Traffic) -> Bool {
+pub fn Portal.would_overflow(self, report: Traffic) -> Bool {
   id = @present_session(report.mac) else return false
   session = @sessions.get(id) else return false
   max(session.sent + report.sent, session.received + report.received) > Size.largest()

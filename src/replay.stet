@@ -95,7 +95,9 @@ pub fn Replay.catch_up(edit self, elapsed: Duration = 0s) -> Bool {
     invariant @follows(old self)
 
     has_applied = true
-    if @position(line.entry, elapsed) is some(now) and now < line.entry.at {
+    if @position(line.entry, elapsed) is some(now)
+        and now < line.entry.at
+        and not @will_be_skipped(line.entry) {
       // Sessions go idle and expire in the gaps between lines too.
       @apply(Line { ..line, entry: Entry { at: entry.whole_second(now), event: :tick } })
       @waiting = line
@@ -120,6 +122,12 @@ pub fn Replay.end(edit self, id: SessionId) -> Bool {
   require @portal.sessions.has(id)
 
   @portal.end(id)
+}
+
+// Whether a line that's ahead of the clock is sure to be refused, so that the gap up to it isn't
+// played. Nothing that happens in a gap changes a counter.
+fn Replay.will_be_skipped(self, line: Entry) -> Bool {
+  line.event is :traffic(report) and @portal.would_overflow(report)
 }
 
 // Returns how far into the feed a replay that has a speed has got.
