@@ -98,6 +98,21 @@ test "a session that arrives during a search is matched too" {
   expect desk.shows("1 match") and desk.shows("Total │ │bob {tablet}") and desk.highlights(tablet)
 }
 
+test "a search that matches nothing offers no session, until a match arrives" {
+  var desk = desk_after([sign_in(0, laptop, "ann"), sign_in(0, phone, "bob")])
+  desk.press("zzz")
+  expect ui.highlighted_text(desk.frame).is_empty()
+  expect desk.shows("No session matches") and not desk.shows("Signed in")
+  expect desk.shows("ann {laptop} active") and desk.shows("bob {phone} active")
+  desk.press("{down}\r")
+  expect ui.highlighted_text(desk.frame).is_empty() and not desk.shows("History")
+
+  desk.receive([sign_in(1, tablet, "zzz")])
+  expect desk.highlights("zzz") and not desk.shows("No session matches")
+  desk.press("\r")
+  expect desk.shows("zzz on {tablet}")
+}
+
 test "trouble with the feed is shown" {
   var desk = open_desk()
   desk.receive([tick(0), "\{"])
