@@ -493,6 +493,43 @@ test "whatever keys and lines arrive, only devices that exist are shown" (moves:
   }
 }
 
+// No address has either of these letters.
+type Initial = y | z
+
+type Search =
+  | types(Initial)
+  | erases
+  | moves_down
+  | signs_in(Device, Initial)
+  | is_forgotten(Device)
+
+test "whatever is typed and whoever comes and goes, a session is offered only if one matches" (
+  steps: List<Search>,
+) {
+  macs = [laptop, phone, tablet]
+  var desk = desk_after([sign_in(0, laptop, "y"), sign_in(0, phone, "ann")])
+  for step in steps.first_items(30) {
+    match step {
+      :types(initial) => desk.press(initial.name)
+      :erases => desk.press("\x7f")
+      :moves_down => desk.press(down)
+      :signs_in(device, initial) => desk.receive([sign_in(0, macs[device], initial.name)])
+      :is_forgotten(device) => desk.receive([forget(0, macs[device])])
+    }
+
+    (portal, typed) = (desk.app.replay.portal, desk.app.query)
+    has_match = portal.sessions.ids().any(id => typed.is_empty() or portal.username(id) == typed)
+    expect ui.highlighted_text(desk.frame).is_empty() == not has_match
+    expect desk.shows("No session matches") == (not has_match and not typed.is_empty())
+    expect (desk.shows("Signed in") or desk.shows("Another guest")) == has_match
+
+    before = desk.frame.runs()
+    desk.press(if has_match { "\r" } else { "{down}\r{up}\r" })
+    expect desk.shows("History") == has_match
+    if has_match { desk.press(escape) } else { expect desk.frame.runs() == before }
+  }
+}
+
 type Slot = Int where 0 <= it < 4
 type News = signs_in | joins | is_forgotten
 data Turn { open_row: Slot?, highlighted_row: Slot, device: Slot, news: News }
