@@ -8,9 +8,6 @@
 - **Whose is a shared device's traffic between guests?** After Ann signs out of the lobby PC, what
   the next person uses before signing in is added to her figures, even after a new `connect`. That
   line could start an unauthenticated session instead.
-- **Should Enter open anything when nothing matches?** It opens the highlighted row, which is some
-  other guest's, and the line under the list gives that guest's reason. It could wait for a match
-  or an arrow key.
 - **Is one decimal place enough for a quota?** One of 1,250 MB is told as "1.3 GB", and still is after
   an extension of 5 MB. The exact figure is what's applied, and could be shown.
 
@@ -65,6 +62,8 @@
 - In both lists, the highlight stays on its session as the feed moves the rows. If that's forgotten,
   it goes to the top of the search list, or to the open session among a guest's devices. A search
   that had no matches highlights the first one to arrive.
+- While a search matches nothing, no session is highlighted, explained or opened. Page Up and Page
+  Down still scroll the dimmed rows.
 - The clock is the feed's, so it stops when the feed does, and it never goes back.
 - With `--speed`, a gap of more than a day is played like any other, once the next line has agreed.
 - A line that's dated at the feed's time isn't late, so it's used even if it repeats another.

@@ -8,7 +8,8 @@ you can find a guest's session and tell them why it was cut off.
     tmp/main sample.jsonl --speed 60   # plays it from the start, a minute each second
 
 Type part of a MAC address or a username, such as `AABB`, `aa:bb` or `ann`. The matches rise to the
-top, and the rest are dimmed. Times are shown in your own time zone.
+top, and the rest are dimmed. If nothing matches, the line under the list says so, no row is
+highlighted, and Enter, Up and Down do nothing. Times are shown in your own time zone.
 
 | Screen | Keys |
 |-|-|

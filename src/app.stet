@@ -61,7 +61,12 @@ pub fn App.new(take replay: Replay, take zone: Zone) -> App {
   App { replay, zone }
 }
 
-pub fn App.selected_session(self) -> SessionId? { @ranking.ids.get(@selected) }
+pub fn App.matches_nothing(self) -> Bool { not @query.is_empty() and @ranking.match_count == 0 }
+
+// If a search matches nothing, every row is some other guest's, so none is selected.
+pub fn App.selected_session(self) -> SessionId? {
+  if @matches_nothing() { none } else { @ranking.ids.get(@selected) }
+}
 
 // The selection stays on its session when rows come and go above it. But if nothing matched, it
 // goes to the first session that does.

@@ -45,6 +45,24 @@ pub fn show(
   )
 }
 
+// Draws the same table, dimmed and with nothing to select. `ui.table_list` always highlights a row.
+pub fn show_unmatched(portal: Portal, ids: [SessionId]) {
+  ui.row(() => {
+    table_row(column => ui.label(column.title, style: Style { bold: true }, align: column.align))
+    ui.label(" ")  // The list keeps this column for its scrollbar.
+  })
+
+  ui.scroll_list("unmatched", ids.size, takes_focus: false, row => {
+    table_row(column => cell(portal, ids[row], column, is_dim: true))
+  })
+}
+
+fn table_row(draw: fn(Column)) {
+  ui.row(width: :fill, gap: 1, () => {
+    for column in Column.all { ui.column(width: column.width, () => draw(column)) }
+  })
+}
+
 fn cell(portal: Portal, id: SessionId, column: Column, is_dim: Bool) {
   session = portal.sessions.at(id)
   text: Text = match column {

@@ -74,6 +74,13 @@ fn search_screen(edit app: App) {
     if not app.query.is_empty() and ui.is_pressed(:escape, help: "clear") { app.search_for("") }
 
     ui.separator()
+    if app.matches_nothing() {
+      session_table.show_unmatched(app.replay.portal, app.ranking.ids)
+      ui.separator()
+      ui.label("No session matches")
+      return
+    }
+
     app.selected = session_table.show(
       app.replay.portal,
       app.ranking.ids,

@@ -113,6 +113,21 @@ test "a search that matches nothing offers no session, until a match arrives" {
   expect desk.shows("zzz on {tablet}")
 }
 
+test "the rows stay where they were when nothing matches, and are dimmed" {
+  macs = List.filled_by(each(2, 40), device => "02{device.hex(10)}")
+  var desk = desk_after(macs.map(mac => connect(0, mac, "A long name for a guest's laptop")))
+  desk.terminal.resize((each(60, 80, 131), 24))
+  desk.press("")
+  before = desk.frame.text()
+  desk.press("zzz")
+  expect desk.frame.text().lines()[4..20] == before.lines()[4..20]
+  expect desk.frame.runs()[5].any(run => run.style.dim and run.text.contains("02:00"))
+
+  page_down = "\x1b[6~"
+  desk.press(page_down.repeat(3))
+  expect desk.shows("00:{(macs.size - 1).hex(2)} A") and ui.highlighted_text(desk.frame).is_empty()
+}
+
 test "trouble with the feed is shown" {
   var desk = open_desk()
   desk.receive([tick(0), "\{"])
