@@ -405,6 +405,30 @@ test "guests who share a device are each shown their own figures" {
   expect desk.shows("Used 50.0 MB of 200.0 MB since sign-in") and desk.shows("Total 50.0 MB")
 }
 
+test "a quota of more than a gigabyte is told to the megabyte, with what's left while online" {
+  var desk = desk_after([sign_in(0, laptop, "ann", 1250 * mb)])
+  expect desk.shows("Signed in, with 1.25 GB to use")
+  desk.press("\re5\r")
+  desk.receive([traffic(10, laptop, 0, 1215 * mb)])
+  expect desk.shows("Used 1.215 GB of 1.255 GB since sign-in, 40.0 MB left │")
+  expect desk.shows("Total 1.215 GB (0 B sent, 1.215 GB received)")
+  expect desk.shows("ann {laptop} active 1.2 GB")
+  desk.press(escape)
+  expect desk.shows("ann {laptop} active 1.2 GB")
+
+  desk.receive([traffic(20, laptop, 0, 40 * mb)])
+  expect desk.shows("Used up the quota of 1.255 GB")
+  desk.press("\r")
+  expect desk.shows("Used 1.255 GB of 1.255 GB since sign-in │")
+}
+
+test "what's left comes from the exact bytes" {
+  var desk = desk_after([sign_in(0, laptop, "ann", 500 * mb), traffic(10, laptop, 0, 499_996_000)])
+  desk.press("\r")
+  expect desk.shows("State active")
+  expect desk.shows("Used 500.0 MB of 500.0 MB since sign-in, 4.0 kB left │")
+}
+
 // Amounts under 1 kB are shown to the byte.
 test "both screens give this sign-in's figures, whatever was used before" (
   used_before: u8,
