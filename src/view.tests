@@ -459,6 +459,30 @@ test "both screens give this sign-in's figures, whatever was used before" (
   expect desk.shows("09:00:01 Used up the quota of {quota} B")
 }
 
+type Leaving = stays | goes_idle | times_out | signs_out
+
+test "the Used line says exactly what's left if, and only if, the session is online" (
+  gigabytes: u8,
+  left: u8,
+  leaving: Leaving,
+) {
+  quota = Int(gigabytes) * 1000 * mb + 500 * mb
+  var desk = desk_after([
+    traffic(0, laptop, 0, 40 * mb),
+    sign_in(0, laptop, "ann", quota),
+    traffic(0, laptop, 0, quota - left),
+    match leaving {
+      :stays => tick(1)
+      :goes_idle => tick(301)
+      :times_out => tick(1801)
+      :signs_out => sign_out(1, laptop)
+    },
+  ])
+  desk.press("\r")
+  is_online = left > 0 and leaving is :stays | :goes_idle
+  expect desk.shows(if is_online { "since sign-in, {left} B left │" } else { "since sign-in │" })
+}
+
 test "an amount that makes no sense adds nothing" {
   var desk = open_desk()
   desk.press("f099\re{each("", "0", "-1", "lots")}\r")
