@@ -8,8 +8,6 @@
 - **Whose is a shared device's traffic between guests?** After Ann signs out of the lobby PC, what
   the next person uses before signing in is added to her figures, even after a new `connect`. That
   line could start an unauthenticated session instead.
-- **Is one decimal place enough for a quota?** One of 1,250 MB is told as "1.3 GB", and still is after
-  an extension of 5 MB. The exact figure is what's applied, and could be shown.
 
 ## Rules that must always hold
 1. A guest who runs out of quota on the tick that their idle limit passes is told "quota-exhausted",
@@ -43,6 +41,7 @@
   cut-off counts too, so the first figure can pass the second. The running counters are on a line of
   their own, "Total", which is the only one of the two for a session that has never signed in.
 - The lists' "Total" column is the running total, across sign-ins.
+- A size from 1 GB up that's halfway between two thousandths is rounded up.
 - An extension that's typed with no unit is in megabytes.
 - An extension never puts a cut-off guest back online. The bytes are kept for that session's next
   sign-in.

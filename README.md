@@ -18,7 +18,9 @@ highlighted, and Enter, Up and Down do nothing. Times are shown in your own time
 | Both | Ctrl-Q quits |
 
 An open session's "Used" line has the bytes used since its latest sign-in, against that sign-in's
-quota. "Total", there and in the lists, is all that the session has ever used.
+quota, and ends with what's left while the session is online. "Total", there and in the lists, is all
+that the session has ever used. Sizes from 1 GB up have as many as three decimals, except in the lists'
+"Total" column.
 
 **Extending or ending a session changes only this console.** The gateway isn't told, and nothing is
 saved.

@@ -48,8 +48,9 @@ fn summary(session: Session, local: Zone) {
   field("State", state.label, Style { ..state_style(state), bold: true })
 
   if session.timers is not none {
-    used = wording.size(session.used_since_sign_in())
-    field("Used", "{used} of {wording.size(session.quota)} since sign-in")
+    (used, quota) = (session.used_since_sign_in(), session.quota)
+    left = if state.is_online { ", {wording.size(quota - used)} left" } else { "" }
+    field("Used", "{wording.size(used)} of {wording.size(quota)} since sign-in{left}")
   }
 
   directions = "{wording.size(session.sent)} sent, {wording.size(session.received)} received"

@@ -70,7 +70,7 @@ fn cell(portal: Portal, id: SessionId, column: Column, is_dim: Bool) {
     :mac => "{portal.mac(id)}"
     :device => portal.device_name(id)
     :state => session.state().label
-    :total => wording.size(session.used())
+    :total => wording.short_size(session.used())
   }
 
   style = if column is :state { state_style(session.state()) } else { Style {} }

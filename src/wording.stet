@@ -4,7 +4,24 @@ import zone { Zone }
 import ./portal { Portal, SessionId }
 import ./session { Ending, Reason }
 
-pub fn size(bytes: Int) -> Text { printf.format_size(bytes, :decimal) }
+// Has one decimal at most, to fit a narrow column.
+pub fn short_size(bytes: Int) -> Text { printf.format_size(bytes, :decimal) }
+
+// From 1 GB up, this has as many as three decimals, since one would misstate a quota of 1,250 MB.
+pub fn size(bytes: Int) -> Text {
+  if bytes < 1_000_000_000 { return short_size(bytes) }
+
+  for at, unit in ["GB", "TB", "PB", "EB"] {
+    thousandths = bytes.mul_div(1, 1000.pow(at + 2), :half_up) else panic("it's less than bytes")
+    if thousandths >= 1_000_000 { continue }
+
+    var decimals = (thousandths % 1000).zero_pad(3)
+    while decimals.size > 1 and decimals.ends_with("0") { _ = decimals.pop() }
+    return "{thousandths / 1000}.{decimals} {unit}"
+  }
+
+  panic("an Int is less than 10 EB")
+}
 
 pub fn time(at: Moment, local: Zone) -> Text { local.format("%b %e %H:%M:%S", at) }
 
