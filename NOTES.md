@@ -5,9 +5,6 @@
   read decides, whatever it is. So if a copy of an old line comes just after a real gap of more than a
   day, the first line after the gap is skipped, with a warning. That's the one way in which a late
   copy matters. The waiting line could instead wait for a line that isn't late.
-- **Whose is a shared device's traffic between guests?** After Ann signs out of the lobby PC, what
-  the next person uses before signing in is added to her figures, even after a new `connect`. That
-  line could start an unauthenticated session instead.
 
 ## Rules that must always hold
 1. A guest who runs out of quota on the tick that their idle limit passes is told "quota-exhausted",

@@ -44,6 +44,9 @@ expires after `idle_limit`. It also expires `time_limit` seconds after its sign-
 second, and its traffic is counted before its limits are. A line that can't be read is skipped, and
 the screen says so.
 
+**Shared devices.** A device's traffic between guests goes on the last guest's figures, even after a
+`connect`, since the feed can't say who is using it.
+
 **Late lines.** A line dated up to five seconds before the feed's time is used as if it were dated at
 the feed's time. It's skipped, with a warning, if it's older than that, or if its date is at or before
 either of these:

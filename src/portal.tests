@@ -67,6 +67,18 @@ test "guests who share a device keep their own sessions" {
   expect portal.sessions.values[1].last_change().reason == :ended(:other_guest)
 }
 
+test "traffic between guests is the last guest's, even after the device connects again" {
+  portal = portal_after([
+    sign_in(0, laptop, "ann"),
+    sign_out(1, laptop),
+    connect(2, laptop, ""),
+    traffic(3, laptop, 20, 0),
+    sign_in(4, laptop, "bob"),
+  ])
+  expect portal.everyone() == ["ann {laptop} expired", "bob {laptop} active"]
+  expect portal.sessions.values.map(session => session.sent) == [20, 0]
+}
+
 test "a sign-in doesn't bring back the guest's other devices, or the device's other guests" {
   portal = portal_after([
     sign_in(0, phone, "ann"),
