@@ -3,7 +3,8 @@ import idmap { Groups, Id, IdMap, NamedIdMap }
 import ./entry { Entry, Event, SignIn, Traffic }
 import ./mac { Mac }
 import ./session {
-  Extension, Session, State, Timers, expired_early, has_time_left, is_within_limits, was_ended,
+  Extension, Session, State, Timers, expired_early, has_time_left, is_within_limits,
+  ran_out_of_time, was_ended,
 }
 
 pub type SessionId = Id<Session>
@@ -30,6 +31,8 @@ pub type Portal {
   // The date written on each device's latest line, for as long as a late line could be that old.
   // It isn't a part of Device, since it has to outlast a `forget`.
   recent_dates: Map<Mac, Moment> = Map(),
+  // Every line that has been used, with the date that was written on it.
+  used: ProofOnly<List<Entry>> = proof_only([]),
 }
   // No link leads to a guest, a device or a session that's gone.
   claim @by_guest.joins(@guests.by_id, @sessions)
@@ -77,6 +80,20 @@ pub type Portal {
         and session.used_since_sign_in() >= session.quota {
       session.state() is :exhausted or was_ended(session)
     }
+  }
+
+  // The recent dates come from lines that were used, and none that's still needed has been dropped.
+  claim every mac: Mac {
+    if @recent_dates.get(mac) is some(latest) {
+      any line in @used { line.event.mac() == mac and line.at == latest }
+    }
+  }
+  claim every line in @used {
+    @now is some(now)
+      and line.at <= now
+      and if line.event.mac() is some(mac) and line.at >= now - 5s {
+        @recent_dates.get(mac) is some(latest) and line.at <= latest
+      }
   }
 
   // Only a line can remove a session or bring one back.
@@ -151,6 +168,19 @@ spec fn Portal.has_counted(self, earlier: Portal, report: Traffic) -> Bool {
   }
 }
 
+// Whether a line is more than five seconds late, or is late and isn't dated after all that has been
+// settled about its device.
+spec fn Portal.has_overtaken(self, line: Entry) -> Bool {
+  @now is some(now)
+    and line.at < now
+    and (line.at < now - 5s
+      or line.event.mac() is some(mac)
+        and ((any earlier in @used { earlier.event.mac() == mac and line.at <= earlier.at })
+          or @present_session(mac) is some(id)
+            and @sessions.get(id) is some(session)
+            and ran_out_of_time(session, line.at, now)))
+}
+
 // Returns the session that gets a device's traffic.
 fn Portal.present_session(self, mac: Mac) -> SessionId? {
   @by_device.members_of(try @devices.find(mac)).last()
@@ -215,6 +245,8 @@ pub fn Portal.linked_sessions(self, id: SessionId) -> List<SessionId> {
 // A late line can't be put in before another of its device's, or before a limit that has expired
 // its session, since a history is never rewritten.
 fn Portal.is_too_late(self, line: Entry) -> Bool {
+  claim result == @has_overtaken(line)
+
   now = @now else return false
   if line.at >= now { return false }
   if line.at < now - max_lateness { return true }
@@ -222,7 +254,7 @@ fn Portal.is_too_late(self, line: Entry) -> Bool {
   mac = line.event.mac() else return false
   if @recent_dates.get(mac) is some(latest) and line.at <= latest { return true }
   id = @present_session(mac) else return false
-  @sessions.at(id).expiry_by_limit(now) is some(expiry) and line.at <= expiry
+  @sessions.at(id).has_timed_out(since: line.at, now: now)
 }
 
 // Applies a line to the sessions that it's about. Call `check_limits` before showing any others.
@@ -231,15 +263,21 @@ pub fn Portal.apply(edit self, line: Entry) {
   claim @follows(old self, [line.event])
   claim @changed_only(old self, line.event.mac())
 
-  // A line is refused only if it's out of order or its traffic won't fit, and then it changes
+  // A line is refused only if it's too late or its traffic won't fit, and then it changes
   // nothing.
   claim fails
-    == (old @now is some(latest) and line.at < latest
+    == ((old self).has_overtaken(line)
       or line.event is :traffic(report) and (old self).would_overflow(report))
 
-  claim if succeeds { @now == line.at } else { @now == old @now }
+  claim @now == if succeeds { some(max((old @now) else line.at, line.at)) } else { old @now }
+  claim @used == if succeeds { old @used + [line] } else { old @used }
   claim if fails {
     every id: SessionId { @sessions.get(id) == (old @sessions).get(id) }
+  }
+
+  // A late copy of a line that was already used changes nothing.
+  claim if (old @used).has(line) and old @now is some(latest) and line.at < latest {
+    @now == latest and every id: SessionId { @sessions.get(id) == (old @sessions).get(id) }
   }
 
   claim if succeeds and line.event is :sign_in(request) { @has_just_signed_in(request) }
@@ -274,6 +312,7 @@ pub fn Portal.apply(edit self, line: Entry) {
 
   if earlier != now { @recent_dates.retain((_, at) => at >= now - max_lateness) }
   if line.event.mac() is some(mac) { @recent_dates[mac] = line.at }
+  @used = proof_only(@used + [line])
 }
 
 // Brings every session up to the feed's time. This visits them all, so it's done once for a batch

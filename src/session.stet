@@ -181,6 +181,14 @@ pub spec fn expired_early(session: Session, now: Moment) -> Bool {
   session.state() is :expired and not was_ended(session) and has_time_left(session, now)
 }
 
+// Whether a session had time left at `since` and has none now, and nothing else has ended it.
+pub spec fn ran_out_of_time(session: Session, since: Moment, now: Moment) -> Bool {
+  has_time_left(session, since)
+    and not has_time_left(session, now)
+    and session.state() is not :exhausted
+    and not was_ended(session)
+}
+
 pub fn Session.new(now: Moment) -> Session {
   Session { history: [Change { at: now, state: :unauthenticated, reason: :connected }] }
 }
@@ -211,16 +219,14 @@ pub fn Session.cause(self) -> Change {
   @history[at]
 }
 
-// Returns when a limit expired the session, if one has by `now`. The answer is the same whether or
+// Whether a limit has expired the session at or after `since`. The answer is the same whether or
 // not `advance` has been called.
-pub fn Session.expiry_by_limit(self, now: Moment) -> Moment? {
-  if @state().is_online and @timers is some(timers) {
-    (cutoff, _) = timers.cutoff()
-    return if cutoff < now { cutoff } else { none }
-  }
+pub fn Session.has_timed_out(self, since: Moment, now: Moment) -> Bool {
+  claim result == ran_out_of_time(self, since, now)
 
-  cause = @cause()
-  if cause.reason is :idle_limit(_) | :time_limit(_) { cause.at } else { none }
+  timers = @timers else return false
+  (cutoff, _) = timers.cutoff()
+  since <= cutoff < now and @cause().reason is not :quota_used(_) | :ended(_)
 }
 
 pub fn Session.state(self) -> State { @last_change().state }
