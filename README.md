@@ -70,7 +70,7 @@ rule out a crash.
 - A session whose quota is used up by the end of its idle limit's tick is quota-exhausted, unless its
   time limit, a sign-out, another guest or the operator ended it first. That holds for any number of
   reports in either direction, whatever comes between them. At any speed, the clock never runs ahead
-  of the lines that have been read.
+  of the lines whose dates have been believed.
 - No session is online once its quota is used up, or is listed as online once one of its limits has
   passed. Traffic cuts one off only when it uses up the quota, and time does only after a limit.
 - An expired or exhausted session stays that way until the feed has a sign-in by its own guest on its
@@ -86,8 +86,12 @@ rule out a crash.
 - A sign-in makes its guest active on its device, unless their quota is 0. A report is counted in full
   against the session that's online there, and a sign-out leaves none online. No line is applied to
   another device's sessions.
-- A line that has been parsed is refused only if it's out of order or would overflow a counter, and
-  then it changes no session.
+- A line that's more than a day ahead is believed only if the next readable line agrees with it. A line
+  that isn't believed changes no session, and doesn't move the clock.
+- A line whose date is believed is refused if, and only if, it's too late by the rules above or would
+  overflow a counter. Trying it then changes no session, and doesn't move the clock.
+- A late line that's used leaves the clock where it was. A late copy of a line that was already used
+  changes no session either, though a line that's waiting for the next is skipped because of it.
 - A session keeps its device and its guest, and is removed only by a `forget` line for that device.
 
 **The history**
@@ -105,6 +109,7 @@ rule out a crash.
   same order.
 - The search list, the open session and the list of a guest's devices hold only sessions that still
   exist.
+- While a search has no matches, its screen opens no session.
 - Extending or ending acts on the session that's open, and leaves every other as it was.
 
 ## What's checked as it runs
@@ -114,7 +119,9 @@ refuses a line with such a limit, so only a bug could fail either check.
 ## What's only tested
 - Reading the file, noticing that it has been cut or replaced, and the warnings about it.
 - Parsing its lines, and that a sign-in's quota and limits are just the ones on its line.
-- That the replay applies every line, in order, and no others.
+- That the replay applies every line that it should, in order, and no others, that `--speed` plays no
+  gap up to a report that would overflow, and that a feed ends the same at any speed and however it
+  arrives. These are tested against a slow model, on feeds with late lines, copies and wrong dates.
 - Which session gets a device's traffic while none is online there, that a guest who comes back to a
   shared device gets their old session, and when an idle session wakes. These are tested against a
   slow model.

@@ -33,13 +33,18 @@ pub type Replay {
   unjudged: Line? = none,
   // A line whose date is believed, but whose time hasn't come.
   waiting: Line? = none,
-  // Every line of the feed whose date has been believed, in order.
+  // Every line that has been parsed, in order.
+  parsed: ProofOnly<List<Entry>> = proof_only([]),
+  // Those whose dates have been believed.
   entries: ProofOnly<List<Entry>> = proof_only([]),
 }
+  claim every line in @entries { @parsed.has(line) }
+  claim if @far_ahead is some(line) { @parsed.last() == line.entry and @unjudged is none }
+  claim if @unjudged is some(line) { @parsed.last() == line.entry }
   claim if @waiting is some(line) { @entries.last() == line.entry }
 
-  // The clock never runs ahead of the lines that have been read, at any speed. So a tick isn't over
-  // while any of its lines are still to come, and those can still win a tie with a limit.
+  // The clock never runs ahead of the lines that have been believed, at any speed. So a tick isn't
+  // over while any of its lines are still to come, and those can still win a tie with a limit.
   claim if @portal.now is some(now) {
     any line in @entries { now <= line.at }
   }
@@ -89,6 +94,9 @@ pub fn Replay.far_ahead_line(self) -> Int? { @far_ahead?.number }
 // was applied.
 pub fn Replay.catch_up(edit self, elapsed: Duration = 0s) -> Bool {
   claim result or identical(@portal, old @portal)
+
+  // A line that can't be read, or whose date isn't believed, changes no session and not the clock.
+  claim if old @waiting is none and @entries == old @entries { identical(@portal, old @portal) }
 
   var has_applied = false
   while (@waiting.take() else @next_believed()) is some(line) {
@@ -143,8 +151,22 @@ fn Replay.position(edit self, next: Entry, elapsed: Duration) -> Moment? {
 fn Replay.next_believed(edit self) -> Line? {
   proved require @waiting is none
 
+  claim if result is some(line) {
+    @entries == old @entries + [line.entry]
+  } else {
+    @entries == old @entries
+  }
+
+  // No line moves the clock by more than a day, unless the very next one agrees with it.
+  claim if result is some(line) and @portal.now is some(now) and line.entry.at > now + 24h {
+    @parsed.size >= 2
+      and @parsed[@parsed.size - 2] == line.entry
+      and @parsed[@parsed.size - 1].at >= line.entry.at - 5s
+  }
+
+  var held = @far_ahead.take()
   while (@unjudged.take() else @next_readable()) is some(line) {
-    if @far_ahead.take() is some(ahead) {
+    if held.take() is some(ahead) {
       if line.entry.at >= ahead.entry.at - max_lateness {
         @unjudged = line
         @entries = proof_only(@entries + [ahead.entry])
@@ -155,7 +177,7 @@ fn Replay.next_believed(edit self) -> Line? {
     }
 
     if @portal.now is some(now) and line.entry.at > now + max_jump {
-      @far_ahead = line
+      held = line
       continue
     }
 
@@ -163,10 +185,19 @@ fn Replay.next_believed(edit self) -> Line? {
     return line
   }
 
+  @far_ahead = held
   none
 }
 
 fn Replay.next_readable(edit self) -> Line? {
+  proved require @far_ahead is none and @unjudged is none
+
+  claim if result is some(line) {
+    @parsed == old @parsed + [line.entry] and last entry.parse returned line.entry
+  } else {
+    @parsed == old @parsed
+  }
+
   while @next_line() {
     number = @lines.number
     text = @lines.line()
@@ -176,6 +207,7 @@ fn Replay.next_readable(edit self) -> Line? {
       continue
     }
 
+    @parsed = proof_only(@parsed + [parsed])
     return Line { number, entry: parsed }
   }
 

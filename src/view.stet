@@ -61,6 +61,11 @@ fn title_bar(app: App) {
 fn search_screen(edit app: App) {
   claim identical(app.replay, (old app).replay)
 
+  // A search that matches nothing opens nobody's session.
+  claim before App.open(searched, _) {
+    searched.query.is_empty() or searched.ranking.match_count > 0
+  }
+
   ui.panel(list_title(app), () => {
     ui.row(gap: 1, () => {
       ui.label("Find", style: bold)
