@@ -55,7 +55,9 @@ fn main() {
   terminal = Exec.stream(child, :input) else panic("it has no terminal")
   var screen = tui.Pane.new(80, 24, 0)
   wait_for(terminal, edit screen, "20,000 sessions")
-  terminal.add("GUEST9999".bytes)
+  terminal.add("zzz".bytes)
+  wait_for(terminal, edit screen, "No session matches")
+  terminal.add("\r\x7f\x7f\x7fGUEST9999".bytes)
   wait_for(terminal, edit screen, "2 matches")
   terminal.add("\r".bytes)
   wait_for(terminal, edit screen, "guest9999 on 02:00:00:00:4e:1e")
@@ -68,6 +70,15 @@ fn main() {
   terms = `"user":"guest9999","quota":2000000,"idle_limit":1800`
   io.append_lines("feed.jsonl", line(30_001, "sign_in", 19_998, terms))
   wait_for(terminal, edit screen, "0 B of 2.0 MB since sign-in")
+
+  // A date that's decades ahead is followed by a report that's a few seconds late.
+  report = `"sent":0,"received":500000`
+  io.append_lines("feed.jsonl", line(30_005, "traffic", 0, report))
+  io.append_lines("feed.jsonl", line(1_000_000_000, "traffic", 0, report))
+  wait_for(terminal, edit screen, "Feed line 1020004 is more than a day ahead")
+  io.append_lines("feed.jsonl", line(30_002, "traffic", 19_998, report))
+  wait_for(terminal, edit screen, "500.0 kB of 2.0 MB since sign-in, 1.5 MB left")
+  wait_for(terminal, edit screen, "Skipped 1 feed line. Line 1020004: it's dated too far ahead")
   terminal.add("\x11".bytes)
 
   // Read to the end, since it can't end while the terminal's buffer is full.
