@@ -21,7 +21,7 @@
    they used before it.
 9. A history is in order of time, each reason fits its state, and the reason under the list explains
    the present state.
-10. A late copy of a line that was already used changes nothing.
+10. A late copy of a line that was already used changes nothing, except as the open question says.
 11. A line that's skipped, or still waiting, changes no session and doesn't move the clock.
 12. A feed ends in the same sessions and histories at any speed, and whether it's read at once or as it
     grows.

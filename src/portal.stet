@@ -263,8 +263,7 @@ pub fn Portal.apply(edit self, line: Entry) {
   claim @follows(old self, [line.event])
   claim @changed_only(old self, line.event.mac())
 
-  // A line is refused only if it's too late or its traffic won't fit, and then it changes
-  // nothing.
+  // A line is refused only if it's too late or its traffic won't fit, and then it changes nothing.
   claim fails
     == ((old self).has_overtaken(line)
       or line.event is :traffic(report) and (old self).would_overflow(report))

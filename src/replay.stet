@@ -95,7 +95,7 @@ pub fn Replay.far_ahead_line(self) -> Int? { @far_ahead?.number }
 pub fn Replay.catch_up(edit self, elapsed: Duration = 0s) -> Bool {
   claim result or identical(@portal, old @portal)
 
-  // A line that can't be read, or whose date isn't believed, changes no session and not the clock.
+  // A line that can't be read, or whose date isn't believed, leaves the portal as it was.
   claim if old @waiting is none and @entries == old @entries { identical(@portal, old @portal) }
 
   var has_applied = false
