@@ -1,10 +1,9 @@
 # Notes
 
 ## Open questions
-- **Should a line that's itself out of order settle one that's waiting?** The next line that can be
-  read decides, whatever it is. So if a copy of an old line comes just after a real gap of more than a
-  day, the first line after the gap is skipped, with a warning. That's the one way in which a late
-  copy matters. The waiting line could instead wait for a line that isn't late.
+- **Should an extension show on the line under the list?** The ticket says that the history and that
+  line give who and why. But rule 9 has that line explain the present state, which an extension
+  doesn't. So it names the operator only for an ending, and extensions are in the history alone.
 
 ## Rules that must always hold
 1. A guest who runs out of quota on the tick that their idle limit passes is told "quota-exhausted",
@@ -21,10 +20,15 @@
    they used before it.
 9. A history is in order of time, each reason fits its state, and the reason under the list explains
    the present state.
-10. A late copy of a line that was already used changes nothing, except as the open question says.
+10. A late copy of a line that was already used changes nothing.
 11. A line that's skipped, or still waiting, changes no session and doesn't move the clock.
 12. A feed ends in the same sessions and histories at any speed, and whether it's read at once or as it
     grows.
+13. A restart on the same feed and actions file shows exactly the sessions, figures and histories that
+    the last console showed, or would have shown with the lines added since, even if it was killed. So
+    does the end of a replay at any speed.
+14. With an actions file, an action is shown as done only if it's saved, and is never taken twice.
+15. A complete line in the actions file is never changed or removed.
 
 ## Other rules
 - A session is one guest on one device. When another guest signs in there, the first one's session
@@ -44,8 +48,18 @@
   sign-in.
 - Traffic is counted in every state, and in both directions against the quota. Only bytes that the
   device sends are activity, and an extension isn't.
-- The operator's actions change only this console, and are gone when it quits. Both dialogs say that
-  the gateway doesn't change.
+- Without `--actions`, the operator's actions change only this console, and are gone when it quits.
+  Both dialogs say that the gateway doesn't change.
+- `--operator` needs `--actions` even with `--speed`, where the name isn't used.
+- A line of the actions file isn't an action if it's blank, has a field that actions don't have, or is
+  an ending with `bytes`.
+- Nothing is saved while another program has added to the actions file, cut it or put another in its
+  place, since a restart would show something else. Saving goes on if the file is moved back. An edit
+  in place that keeps its size may not be noticed.
+- If the disk fails just as a line is confirmed, the line is taken back and the action isn't taken.
+  If the disk refuses that too, a restart before the next action can find the line, and take it.
+- The warning about saved actions that don't fit begins when the feed has first been read to its end,
+  or played to it with `--speed`. Its count falls if their lines arrive later.
 - The feed's format is the one in README.md.
 - A session that signs out or that the operator ends is "expired", and its history says why. One that
   isn't online can't be ended.
@@ -62,7 +76,8 @@
   Down still scroll the dimmed rows.
 - The clock is the feed's, so it stops when the feed does, and it never goes back.
 - With `--speed`, a gap of more than a day is played like any other, once the next line has agreed.
-- A line that's dated at the feed's time isn't late, so it's used even if it repeats another.
+- A line that's dated at the feed's time isn't late, so it's used even if it repeats another, and it
+  settles a line that's waiting.
 - A late sign-in that's used is a fresh one, even if the operator ended that session after its date.
 - A last line isn't used until its line break arrives.
 - If the feed's file is cut short, overwritten, moved or replaced, the console keeps what it has, and
