@@ -54,9 +54,10 @@ either of these:
 - the time at which a limit expired that device's session
 
 **Wrong dates.** A line dated more than 24 hours after the latest line used waits for the next line
-that can be read. Meanwhile the clock stays, and the screen says so. If that next line is dated more
-than five seconds before it, the waiting line is skipped. Otherwise the gap is real, and it's used.
-With `--speed`, the gap up to a line that's skipped or still waiting isn't played.
+that can be read and isn't late. Meanwhile the clock stays, the screen says so, and late lines are used
+or skipped as usual. If that next line is dated more than five seconds before it, the waiting line is
+skipped. Otherwise the gap is real, and it's used. With `--speed`, the gap up to a line that's skipped
+or still waiting isn't played.
 
 That's a guess, and it has limits. A wrong first line, a jump of 24 hours or less, and a wrong line
 that the next agrees with are all believed. The clock never goes back, so the lines that follow are
@@ -86,12 +87,12 @@ rule out a crash.
 - A sign-in makes its guest active on its device, unless their quota is 0. A report is counted in full
   against the session that's online there, and a sign-out leaves none online. No line is applied to
   another device's sessions.
-- A line that's more than a day ahead is believed only if the next readable line agrees with it. A line
-  that isn't believed changes no session, and doesn't move the clock.
+- A line that's more than a day ahead is believed only if the next readable line that isn't late
+  agrees with it. A line that isn't believed changes no session, and doesn't move the clock.
 - A line whose date is believed is refused if, and only if, it's too late by the rules above or would
   overflow a counter. Trying it then changes no session, and doesn't move the clock.
 - A late line that's used leaves the clock where it was. A late copy of a line that was already used
-  changes no session either, though a line that's waiting for the next is skipped because of it.
+  changes no session either.
 - A session keeps its device and its guest, and is removed only by a `forget` line for that device.
 
 **The history**

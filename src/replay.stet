@@ -27,7 +27,7 @@ pub type Replay {
   // With no speed, every line is applied as soon as it arrives.
   speed: Speed?,
   first_line_at: Moment? = none,
-  // A line that's more than `max_jump` ahead, and has no readable line after it yet.
+  // A line that's more than `max_jump` ahead, and has only late lines after it so far.
   far_ahead: Line? = none,
   // The line that agreed with such a line. It's judged once that one has had its turn.
   unjudged: Line? = none,
@@ -39,7 +39,9 @@ pub type Replay {
   entries: ProofOnly<List<Entry>> = proof_only([]),
 }
   claim every line in @entries { @parsed.has(line) }
-  claim if @far_ahead is some(line) { @parsed.last() == line.entry and @unjudged is none }
+  claim if @far_ahead is some(line) {
+    @unjudged is none and @portal.now is some(now) and last_on_time(@parsed, now) == line.entry
+  }
   claim if @unjudged is some(line) { @parsed.last() == line.entry }
   claim if @waiting is some(line) { @entries.last() == line.entry }
 
@@ -53,6 +55,12 @@ pub type Replay {
   claim every pub method {
     if (old @portal).is_up_to_date() { @portal.is_up_to_date() }
   }
+
+// Returns the last of these lines that isn't dated before `now`.
+spec fn last_on_time(lines: [Entry], now: Moment) -> Entry? {
+  last = try lines.last()
+  if last.at >= now { last } else { last_on_time(lines[..lines.size - 1], now) }
+}
 
 // Whether the portal has kept its rules of change since `earlier`, given the lines played since
 // then.
@@ -157,16 +165,18 @@ fn Replay.next_believed(edit self) -> Line? {
     @entries == old @entries
   }
 
-  // No line moves the clock by more than a day, unless the very next one agrees with it.
+  // No line moves the clock by more than a day, unless the next that isn't late agrees with it.
   claim if result is some(line) and @portal.now is some(now) and line.entry.at > now + 24h {
     @parsed.size >= 2
-      and @parsed[@parsed.size - 2] == line.entry
+      and last_on_time(@parsed[..@parsed.size - 1], now) == line.entry
       and @parsed[@parsed.size - 1].at >= line.entry.at - 5s
   }
 
   var held = @far_ahead.take()
   while (@unjudged.take() else @next_readable()) is some(line) {
-    if held.take() is some(ahead) {
+    // A late line is out of order itself, so it can't say whether a gap is real.
+    is_late = @portal.now is some(now) and line.entry.at < now
+    if not is_late and held.take() is some(ahead) {
       if line.entry.at >= ahead.entry.at - max_lateness {
         @unjudged = line
         @entries = proof_only(@entries + [ahead.entry])
@@ -181,6 +191,7 @@ fn Replay.next_believed(edit self) -> Line? {
       continue
     }
 
+    @far_ahead = held
     @entries = proof_only(@entries + [line.entry])
     return line
   }

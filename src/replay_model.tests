@@ -130,6 +130,11 @@ fn model_after(lines: [Text]) -> Model {
       continue
     }
 
+    if model.portal.now is some(now) and line.at < now {
+      model.judge(at + 1, line)
+      continue
+    }
+
     if model.waiting.take() is some((number, ahead)) {
       if line.at < ahead.at - 5s {
         model.skip(number, "it's dated too far ahead")
@@ -201,4 +206,15 @@ test "a jump is judged as the model says, at each second around a day and around
     tick(each(1, next)),
   ]
   expect_agreement(lines, each(1, 5), is_paced: each(false, true))
+}
+
+test "a line is judged as the model says, at each second around the feed's time while one waits" {
+  lines = [
+    sign_in(0, laptop, "ann"),
+    tick(10),
+    sign_in(2 * day, phone, "bob"),
+    traffic(each(4..12), laptop, 1, 0),
+    tick(each(10, 2 * day)),
+  ]
+  expect_agreement(lines[..each(4, 5)], each(1, 5), is_paced: each(false, true))
 }

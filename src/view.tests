@@ -181,6 +181,16 @@ test "a gap of more than a day is believed once the next line agrees" {
   expect not desk.shows("waits") and not desk.shows("Skipped")
 }
 
+test "a late line is used or skipped, and the line that's far ahead goes on waiting" {
+  first = sign_in(0, laptop, "ann")
+  var desk = desk_after([first, tick(60), sign_in(3 * day, phone, "bob")])
+  desk.receive([first, traffic(59, laptop, 7, 0)])
+  expect desk.shows("Skipped 1 feed line. Line 4: its time is before an earlier line's")
+  expect desk.shows("ann {laptop} active 7 B") and desk.shows("Feed line 3 is more than a day")
+  desk.receive([tick(3 * day)])
+  expect desk.shows("bob {phone} active") and desk.shows("Skipped 1") and not desk.shows("waits")
+}
+
 test "a gap of exactly a day is believed at once" {
   desk = desk_after([sign_in(0, laptop, "ann"), sign_in(day, phone, "bob")])
   expect desk.shows("bob {phone} active") and not desk.shows("waits")
