@@ -72,7 +72,7 @@ fn history(session: Session, local: Zone) {
     ui.row(gap: 2, () => {
       ui.label(wording.time(change.at, local))
       ui.label(change.state.label, style: state_style(change.state), width: :fixed(15))
-      ui.text(wording.reason(change.reason), width: :fill)
+      ui.text(wording.explanation(session, row), width: :fill)
     })
   })
 }

@@ -3,7 +3,7 @@ import idmap { Groups, Id, IdMap, NamedIdMap }
 import ./entry { Entry, Event, SignIn, Traffic }
 import ./mac { Mac }
 import ./session {
-  Extension, Session, State, Timers, expired_early, has_time_left, is_within_limits,
+  Extension, Session, Signature, State, Timers, expired_early, has_time_left, is_within_limits,
   ran_out_of_time, was_ended,
 }
 
@@ -330,7 +330,7 @@ pub fn Portal.check_limits(edit self) {
   @sessions.each((_, edit session) => session.advance(now))
 }
 
-pub fn Portal.extend(edit self, id: SessionId, bytes: Extension) {
+pub fn Portal.extend(edit self, id: SessionId, bytes: Extension, signature: Signature? = none) {
   require @sessions.has(id)
 
   claim every other: SessionId {
@@ -338,11 +338,11 @@ pub fn Portal.extend(edit self, id: SessionId, bytes: Extension) {
   }
 
   now = @time()
-  @sessions.at(id).extend(now, bytes)
+  @sessions.at(id).extend(now, bytes, signature)
 }
 
 // Returns false if the session wasn't online.
-pub fn Portal.end(edit self, id: SessionId) -> Bool {
+pub fn Portal.end(edit self, id: SessionId, signature: Signature? = none) -> Bool {
   require @sessions.has(id)
 
   claim not @sessions.at(id).state().is_online
@@ -351,7 +351,7 @@ pub fn Portal.end(edit self, id: SessionId) -> Bool {
   }
 
   now = @time()
-  @sessions.at(id).end(now, :operator)
+  @sessions.at(id).end(now, :operator, signature)
 }
 
 // Every change is made at the feed's time, even the operator's, so a history is always in order.

@@ -41,12 +41,18 @@ pub type Reason =
 // `state` is what the session was after this change.
 pub data Change { at: Moment, state: State, reason: Reason }
 
+// Who took an action that's saved, and why. The note is empty if they didn't say.
+pub data Signature { by: Text, note: Text }
+
 // A counter can't hold that many bytes.
 pub data TooManyBytes {}
 
 pub type Session {
   // The oldest comes first, and the last has the present state.
   pub readonly history: List<Change>,
+  // These are keyed by their places in the history. Histories take most of the program's memory,
+  // and a field in every Change would nearly double it.
+  pub readonly signatures: Map<Int, Signature> = Map(),
   pub readonly sent: Size = 0,
   pub readonly received: Size = 0,
   // What `used()` was at the latest sign-in, since the counters never start again.
@@ -74,6 +80,11 @@ pub type Session {
   claim @history[0].reason is :connected and @history[0].state is :unauthenticated
   claim every at in 1..@history.size {
     reason_fits(@history[at].reason, @history[at - 1].state, @history[at].state)
+  }
+
+  // Only the operator's changes are signed.
+  claim every at, _ in @signatures {
+    @history.get(at)?.reason is some(:extended(_) | :credited(_) | :ended(:operator))
   }
 
   // A history is in order of time, and no limit that's still to be applied falls before its end.
@@ -105,6 +116,7 @@ pub spec fn Session.continues(self, earlier: Session) -> Bool {
   @sent >= earlier.sent
     and @received >= earlier.received
     and every at, change in earlier.history { @history.get(at) == change }
+    and every at in 0..earlier.history.size { @signatures.get(at) == earlier.signatures.get(at) }
 }
 
 // Whether `reason` can be why a session went from one state to the other.
@@ -212,11 +224,15 @@ pub fn Session.cause(self) -> Change {
   claim (result.reason == :quota_used(@quota)) == (@state() is :exhausted)
   claim (result.reason is :idle_limit(_) | :time_limit(_) | :ended(_)) == (@state() is :expired)
 
-  at = @history.find_last_where(change => change.reason is not :extended(_) | :credited(_))
-    else panic("a history begins when the device connects")
+  at = @place_of_cause()
   prove every end in at + 1..=@history.size { latest_cause(@history[..end]) == @history[at].reason }
   proof if @state() is :exhausted { quota_stays(@history, at) }
   @history[at]
+}
+
+pub fn Session.place_of_cause(self) -> Size {
+  @history.find_last_where(change => change.reason is not :extended(_) | :credited(_))
+    else panic("a history begins when the device connects")
 }
 
 // Whether a limit has expired the session at or after `since`. The answer is the same whether or
@@ -351,7 +367,7 @@ pub fn Session.count_traffic(edit self, now: Moment, sent: Size, received: Size)
 }
 
 // A session that's offline stays that way, and gets the bytes at its next sign-in.
-pub fn Session.extend(edit self, now: Moment, bytes: Extension) {
+pub fn Session.extend(edit self, now: Moment, bytes: Extension, signature: Signature? = none) {
   proved require @last_change().at <= now
 
   claim @last_change().at <= now
@@ -375,11 +391,14 @@ pub fn Session.extend(edit self, now: Moment, bytes: Extension) {
     @credit = Size.of(@credit + bytes) else fail TooManyBytes {}
     @history.push(Change { at: now, state, reason: :credited(bytes) })
   }
+
+  if signature is some(given) { @signatures[@history.size - 1] = given }
 }
 
 // Returns false if the session wasn't online, so that it keeps the reason that it first ended for.
-pub fn Session.end(edit self, now: Moment, ending: Ending) -> Bool {
+pub fn Session.end(edit self, now: Moment, ending: Ending, signature: Signature? = none) -> Bool {
   proved require @last_change().at <= now
+  proved require signature is none or ending is :operator
 
   claim @last_change().at <= now
   claim result == is_within_limits(old self, now)
@@ -394,5 +413,6 @@ pub fn Session.end(edit self, now: Moment, ending: Ending) -> Bool {
   @advance(now)
   if not @state().is_online { return false }
   @history.push(Change { at: now, state: :expired, reason: :ended(ending) })
+  if signature is some(given) { @signatures[@history.size - 1] = given }
   true
 }

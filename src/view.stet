@@ -95,9 +95,10 @@ fn search_screen(edit app: App) {
     )
 
     if app.selected_session() is some(id) {
-      change = app.replay.portal.sessions.at(id).cause()
+      session = app.replay.portal.sessions.at(id)
+      why = wording.explanation(session, session.place_of_cause())
       ui.separator()
-      ui.label("{wording.time(change.at, app.zone)}  {wording.reason(change.reason)}")
+      ui.label("{wording.time(session.cause().at, app.zone)}  {why}")
     }
   })
 }

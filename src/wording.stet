@@ -2,7 +2,7 @@
 import printf
 import zone { Zone }
 import ./portal { Portal, SessionId }
-import ./session { Ending, Reason }
+import ./session { Ending, Reason, Session }
 
 // Has one decimal at most, to fit a narrow column.
 pub fn short_size(bytes: Int) -> Text { printf.format_size(bytes, :decimal) }
@@ -39,13 +39,21 @@ fn duration(length: Duration) -> Text {
   seconds.with_noun("second", "seconds")
 }
 
-table ending(cause: Ending) -> Str {
-  :signed_out  => "Signed out"
-  :other_guest => "Another guest signed in on this device"
-  :operator    => "Ended by the operator"
+table ending(cause: Ending, operator: Str?) -> Text {
+  :signed_out  | _ => "Signed out"
+  :other_guest | _ => "Another guest signed in on this device"
+  :operator    | _ => "Ended by {operator else "the operator"}"
 }
 
-pub fn reason(why: Reason) -> Text {
+// Gives the reason for the change at a place in the history, and who made it and why if it's saved.
+pub fn explanation(session: Session, place: Size) -> Text {
+  why = session.history[place].reason
+  signature = session.signatures.get(place) else return reason(why)
+  text = reason(why, signature.by)
+  if signature.note.is_empty() { text } else { "{text}: {signature.note}" }
+}
+
+fn reason(why: Reason, operator: Str? = none) -> Text {
   match why {
     :connected => "Joined the network"
     :signed_in(quota) => "Signed in, with {size(quota)} to use"
@@ -54,9 +62,9 @@ pub fn reason(why: Reason) -> Text {
     :idle_limit(length) => "Passed the idle limit of {duration(length)}"
     :time_limit(length) => "Passed the time limit of {duration(length)}"
     :quota_used(quota) => "Used up the quota of {size(quota)}"
-    :ended(cause) => ending(cause)
-    :extended(bytes) => "The operator added {size(bytes)}"
-    :credited(bytes) => "The operator added {size(bytes)} for the next sign-in"
+    :ended(cause) => ending(cause, operator)
+    :extended(bytes) => "{operator else "The operator"} added {size(bytes)}"
+    :credited(bytes) => "{operator else "The operator"} added {size(bytes)} for the next sign-in"
   }
 }
 

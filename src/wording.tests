@@ -1,4 +1,5 @@
 import settings { SizeBase }
+import ./session { Signature, Terms }
 
 test size {
   999_949_999     => "999.9 MB"
@@ -35,4 +36,35 @@ type Small = Int where 0 <= it < 1_000_000_000
 
 test "a smaller size has the library's one decimal" (bytes: Small) {
   expect size(bytes) == printf.format_size(bytes, :decimal)
+}
+
+// Extends a session, ends it, and extends it again.
+fn explanations(signature: Signature?) -> List<Text> {
+  now = Moment.epoch()
+  var session = Session.new(now)
+  session.sign_in(now, Terms { quota: 9, idle_after: 1m, idle_limit: 1m })
+  session.extend(now, 5, signature)
+  _ = session.end(now, :operator, signature)
+  session.extend(now, 7, signature)
+  List.filled_by(session.history.size, place => explanation(session, place))
+}
+
+test "a saved action says who took it, and why if they said" {
+  expect explanations(Signature { by: "desk1", note: "sorry" }) == [
+    "Joined the network",
+    "Signed in, with 9 B to use",
+    "desk1 added 5 B: sorry",
+    "Ended by desk1: sorry",
+    "desk1 added 7 B for the next sign-in: sorry",
+  ]
+  expect explanations(Signature { by: "desk1", note: "" })[2..]
+    == ["desk1 added 5 B", "Ended by desk1", "desk1 added 7 B for the next sign-in"]
+}
+
+test "an action that isn't saved is the operator's" {
+  expect explanations(none)[2..] == [
+    "The operator added 5 B",
+    "Ended by the operator",
+    "The operator added 7 B for the next sign-in",
+  ]
 }
