@@ -1,0 +1,64 @@
+// One line of the actions file, which is a JSON object. README.md describes the format.
+import json { Json }
+import ./entry { Username }
+import ./mac { Mac }
+import ./session { Extension, Signature }
+
+pub type Kind = extend | end
+pub type Operator = Text where not it.is_blank(), "can't be blank"
+pub type LineNumber = Size where it >= 1
+
+pub data Action {
+  at: FeedTime,
+  // The feed line that had been used most recently.
+  after_line: LineNumber,
+  action: Kind,
+  mac: Mac,
+  user: Username? = none,
+  bytes: Extension? = none,
+  by: Operator,
+  note: Text? = none,
+} where (action is :extend) == (bytes is not none), "an extension has bytes, and an ending doesn't"
+
+pub Action is Json { is_saved = true }
+
+// A Moment by itself would be written with ".000". A time.Timestamp can't hold every time that the
+// feed can, since an offset can take one past the year 9999.
+pub data FeedTime { moment: Moment }
+
+pub FeedTime is Shown {
+  fn text(self) -> Text { "{@moment}".replace(".000Z", "Z") }
+}
+
+pub FeedTime is FromText {
+  misfit = "must be a time"
+
+  fn read(text: Str) -> FeedTime? {
+    FeedTime { moment: try json.try_decode<Moment>(json.quote(text)) }
+  }
+}
+
+pub fn Action.signature(self) -> Signature { Signature { by: @by, note: @note else "" } }
+
+// The line has no line break, even if the note does.
+pub fn Action.line(self) -> Text { json.encode(self) }
+
+pub data NotAnAction { line_number: Int, reason: Text }
+
+pub NotAnAction is Shown {
+  fn text(self) -> Text { "line {@line_number} isn't an action: {@reason}" }
+}
+
+// A last line that has no line break was never confirmed, so it's ignored.
+pub fn parse_all(contents: [u8]) -> List<Action> {
+  var actions = List<Action>(), rest = contents
+  while rest.cut('\n') is (line, some(after)) {
+    actions.push(json.decode_saved<Action>(line) catch e {
+      fail NotAnAction { line_number: actions.size + 1, reason: "{e}" }
+    })
+
+    rest = after
+  }
+
+  actions
+}
