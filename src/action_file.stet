@@ -1,0 +1,48 @@
+// Where the operator's actions are saved.
+import io
+import ./action { Action }
+
+// It's locked until it's dropped or the program ends, so only one console saves to it.
+pub type ActionFile {
+  log: io.Appender,
+  // Where the last confirmed line ends.
+  end: Size,
+}
+
+// Also returns the actions that the file has. Fails with `busy` if another console has it.
+pub fn ActionFile.open(path: Path) -> (ActionFile, List<Action>) {
+  var log = io.open_appender(path, wait: 0s)
+  contents = log.file.read_all()
+  saved = action.parse_all(contents)
+
+  // The last console may have been killed before its last line reached the disk.
+  log.sync()
+  (ActionFile { log, end: (contents.find_last('\n') else -1) + 1 }, saved)
+}
+
+// Returns a file's actions without locking, creating or changing it.
+pub fn read(path: Path) -> List<Action> {
+  // Reading a pipe or a device might never end.
+  if io.stat(path) is some(found) and found.kind is not :file { fail io.error(path, :not_file) }
+  action.parse_all(io.read(path))
+}
+
+// Once this returns, the action survives a power cut. If it fails, a restart won't find the action,
+// unless the disk also refused to take it back.
+pub fn ActionFile.save(edit self, new: Action) {
+  // A crash or a failed save may have left part of a line.
+  @log.cut_to(@end)
+  {
+    // The line break confirms the line, so it mustn't reach the disk first. After a power cut, that
+    // could leave a whole line with holes in it, and no console would start.
+    @log.add(new.line())
+    @log.sync()
+    @log.add("\n")
+    @log.sync()
+  } catch e {
+    @log.cut_to(@end) catch _ {}  // If this fails too, the next save tries again.
+    fail e
+  }
+
+  @end = @log.size
+}
