@@ -186,6 +186,15 @@ fn Portal.present_session(self, mac: Mac) -> SessionId? {
   @by_device.members_of(try @devices.find(mac)).last()
 }
 
+// Returns a guest's session on a device, or with no username, the one that has no guest.
+pub fn Portal.find(self, mac: Mac, username: Str?) -> SessionId? {
+  claim if result is some(id) {
+    @sessions.has(id) and @mac(id) == mac and @username(id) == username
+  }
+
+  @by_device.members_of(try @devices.find(mac)).first_where(id => @username(id) == username)
+}
+
 pub fn Portal.would_overflow(self, report: Traffic) -> Bool {
   id = @present_session(report.mac) else return false
   session = @sessions.get(id) else return false

@@ -1,6 +1,7 @@
-// Plays the feed into a portal, and keeps track of what couldn't be read.
+// Plays the feed and the saved actions into a portal, and keeps track of what couldn't be read.
 import streams
 import system
+import ./action { Action }
 import ./entry { Entry }
 import ./feed { Feed }
 import ./portal { OutOfOrder, Portal, SessionId, max_lateness }
@@ -33,6 +34,11 @@ pub type Replay {
   unjudged: Line? = none,
   // A line whose date is believed, but whose time hasn't come.
   waiting: Line? = none,
+  // The saved actions whose feed lines haven't been used, by the number of that line.
+  saved: Map<Int, List<Action>> = Map(),
+  // How many saved actions haven't been taken, whether or not they've been tried.
+  untaken: Int = 0,
+  has_reached_end: Bool = false,
   // Every line that has been parsed, in order.
   parsed: ProofOnly<List<Entry>> = proof_only([]),
   // Those whose dates have been believed.
@@ -87,7 +93,16 @@ pub proof fn follows_in_turn(first: Replay, second: Replay, third: Replay) {
 // Returns how many lines have had their turn.
 spec fn Replay.played(self) -> Int { max(@entries.size - Int(@waiting is not none), 0) }
 
-pub fn Replay.new(speed: Speed? = none) -> Replay { Replay { speed } }
+pub fn Replay.new(speed: Speed? = none, take actions: List<Action> = []) -> Replay {
+  var replay = Replay { speed, untaken: actions.size }
+  for saved in take actions { replay.saved.get_or_insert(saved.after_line, []).push(saved) }
+  replay
+}
+
+// Returns how many saved actions don't fit this feed. Until its end, any of them still might.
+pub fn Replay.misfits(self) -> Int {
+  if @has_reached_end { @untaken } else { 0 }
+}
 
 // Returns the number of the feed's last line, if that's still waiting for its line break.
 pub fn Replay.unfinished_line(self) -> Int? {
@@ -115,12 +130,12 @@ pub fn Replay.catch_up(edit self, elapsed: Duration = 0s) -> Bool {
         and now < line.entry.at
         and not @will_be_skipped(line.entry) {
       // Sessions go idle and expire in the gaps between lines too.
-      @apply(Line { ..line, entry: Entry { at: entry.whole_second(now), event: :tick } })
+      _ = @apply(Line { ..line, entry: Entry { at: entry.whole_second(now), event: :tick } })
       @waiting = line
       break
     }
 
-    @apply(line)
+    if @apply(line) { @restore(line.number) }
   }
 
   if has_applied { @portal.check_limits() }
@@ -245,7 +260,7 @@ fn Replay.read_feed(edit self) -> Bool {
       @unread.append(chunk)
       return true
     }
-    :caught_up | :cut_short(:caught_up) => {}
+    :caught_up | :cut_short(:caught_up) => @has_reached_end = true
     :broken(why) | :cut_short(:broken(why)) => @outage = why
     :timed_out | :canceled | :malformed => @outage = "it didn't answer"
   }
@@ -253,7 +268,8 @@ fn Replay.read_feed(edit self) -> Bool {
   false
 }
 
-fn Replay.apply(edit self, line: Line) {
+// Returns false if the line was skipped.
+fn Replay.apply(edit self, line: Line) -> Bool {
   proved require @entries.last() is some(latest) and line.entry.at <= latest.at
 
   @portal.apply(line.entry) catch e {
@@ -261,7 +277,27 @@ fn Replay.apply(edit self, line: Line) {
       OutOfOrder(_) => "its time is before an earlier line's"
       TooManyBytes(_) => "it has more bytes than a counter can hold"
     })
+
+    return false
   }
+
+  true
+}
+
+// Takes the actions that were saved just after a line.
+fn Replay.restore(edit self, line_number: Size) {
+  for saved in @saved.swap_remove(line_number) else return {
+    if @take_again(saved) { @untaken -= 1 }
+  }
+}
+
+// Returns false if the action doesn't fit, as when it was saved with another feed.
+fn Replay.take_again(edit self, saved: Action) -> Bool {
+  if @portal.now != saved.at.moment { return false }
+  id = @portal.find(saved.mac, saved.user) else return false
+  bytes = saved.bytes else return @portal.end(id, saved.signature())
+  @portal.extend(id, bytes, saved.signature()) catch TooManyBytes(_) { return false }
+  true
 }
 
 // One bad line mustn't hide all the guests after it, so it's skipped and counted.

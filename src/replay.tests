@@ -1,7 +1,9 @@
+import ./action_lines { saved }
 import ./fake_feed { FakeFeed }
 import ./feed_lines {
   forget, laptop, moment, phone, portal_after, sign_in, sign_out, summaries, tick, traffic,
 }
+import ./wording
 
 with Feed = FakeFeed.new()
 
@@ -213,4 +215,94 @@ test "a quota wins the tie when the last report of the tick arrives much later" 
   Feed.send([traffic(1800, laptop, 500, 0), tick(1801)])
   _ = replay.catch_up(2h)
   expect replay.everyone() == ["ann {laptop} exhausted"]
+}
+
+fn restoring(actions: [Text], speed: Speed? = none) -> Replay {
+  Replay.new(speed, action.parse_all(actions.join("")))
+}
+
+fn Replay.quotas(self) -> List<Int> { @portal.sessions.values.map(session => session.quota) }
+
+fn Replay.reasons(self) -> List<Text> {
+  session = @portal.sessions.values[0]
+  List.filled_by(session.history.size, place => wording.explanation(session, place))
+}
+
+test "a saved action is taken just after its line, even among lines of the same second" {
+  Feed.send([sign_in(0, laptop, "ann"), traffic(0, laptop, 0, 900), traffic(0, laptop, 0, 200)])
+  after_line = each(2, 3)
+  var replay = restoring([saved(0, after_line, 500)], each(none, some(60)))
+  for _ in 0..2 { _ = replay.catch_up() }
+  expect replay.everyone()
+    == ["ann {laptop} {if after_line == 2 { "active" } else { "exhausted" }}"]
+  expect replay.quotas() == [if after_line == 2 { 1500 } else { 1000 }] and replay.misfits() == 0
+}
+
+test "the actions for one line go in the file's order, wherever they are in it" {
+  Feed.send([sign_in(0, laptop, "ann"), tick(1)])
+  var replay = restoring([
+    saved(1, 2, 3, by: "a"),
+    saved(0, 1, 4, by: "b"),
+    saved(1, 2, none, by: "c"),
+    saved(1, 2, 5),
+  ])
+  _ = replay.catch_up()
+  expect replay.reasons()[2..]
+    == ["b added 4 B", "a added 3 B", "Ended by c", "desk1 added 5 B for the next sign-in"]
+}
+
+test "a saved action finds its own guest's session on a shared device" {
+  Feed.send([sign_in(0, laptop, "ann"), sign_in(0, laptop, "bob"), sign_in(0, laptop, "ann")])
+  var replay = restoring([saved(0, 2, 1), saved(0, 2, 20, user: "bob")])
+  _ = replay.catch_up()
+  expect replay.quotas() == [1001, 1020] and replay.misfits() == 0
+}
+
+test "a saved action that doesn't fit is counted, and changes nothing" {
+  lines = [sign_in(0, laptop, "ann"), tick(10), tick(1), sign_out(10, laptop)]
+  Feed.send(lines + ["nonsense\n", "\n"])
+  misfit = each(
+    saved(9, 2, 5),
+    saved(10, 2, 5, mac: phone),
+    saved(10, 2, 5, user: "Ann"),
+    saved(10, 2, 5, user: none),
+    saved(10, 4, none),
+    // These lines are skipped, unreadable, blank and missing.
+    saved(10, each(3, 5, 6, 7), 5),
+  )
+  var replay = restoring([misfit])
+  _ = replay.catch_up()
+  expected = portal_after(lines[..2] + lines[3..])
+  expect replay.misfits() == 1 and replay.portal.sessions.values == expected.sessions.values
+}
+
+test "a saved extension that would overflow doesn't fit" {
+  Feed.send([traffic(0, laptop, 0, 0)])
+  var replay = restoring([Size.largest(), 1].map(bytes => saved(0, 1, bytes, user: none)))
+  _ = replay.catch_up()
+  expect replay.misfits() == 1 and replay.portal.sessions.values[0].credit == Size.largest()
+}
+
+test "a saved action is taken when its line arrives, and stops being counted" {
+  Feed.send([sign_in(0, laptop, "ann")])
+  var replay = restoring([saved(60, 2, 5)])
+  Feed.read.answer_next(:broken("disk error"))
+  _ = replay.catch_up()
+  expect replay.misfits() == 0
+  _ = replay.catch_up()
+  expect replay.misfits() == 1
+  Feed.send([tick(60)])
+  _ = replay.catch_up()
+  expect replay.misfits() == 0 and replay.quotas() == [1005]
+}
+
+test "with a speed, an action waits for its line, and none is counted before the end" {
+  Feed.send([sign_in(0, laptop, "ann"), tick(60), tick(120)])
+
+  // The clock passes the second one's time in the gap before its line.
+  var replay = restoring([saved(60, 2, 5), saved(30, 2, 70)], speed: 60)
+  for (elapsed, quota, misfits) in [(500ms, 1000, 0), (1s, 1005, 0), (2s, 1005, 1)] {
+    _ = replay.catch_up(elapsed)
+    expect replay.quotas() == [quota] and replay.misfits() == misfits
+  }
 }

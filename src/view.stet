@@ -125,6 +125,11 @@ fn feed_warnings(replay: Replay) {
     ui.label("Skipped {count}. Line {skipped.last_line}: {skipped.last_reason}", style: warning)
   }
 
+  if replay.misfits() > 0 {
+    count = replay.misfits().with_noun("saved action doesn't", "saved actions don't")
+    ui.label("{count} fit this feed", style: warning)
+  }
+
   if replay.far_ahead_line() is some(number) {
     ui.label("Feed line {number} is more than a day ahead, and waits for the next", style: warning)
   }
