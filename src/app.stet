@@ -1,10 +1,14 @@
 // The state of the console, and what the operator can do to it.
+import io
 import settings { SizeBase }
+import unicode
 import zone { Zone }
+import ./action { Action, FeedTime, Operator }
+import ./action_file { ActionFile }
 import ./portal { SessionId }
 import ./replay { Replay }
 import ./search { Ranking }
-import ./session { Extension }
+import ./session { Extension, Signature }
 import ./wording
 
 const already_offline = "This session isn't online, so there's nothing to end."
@@ -19,16 +23,21 @@ pub type Details {
 
 // An action that's waiting for the operator's answer. It's a part of Details, so it can't outlast
 // its session or pass to another.
-pub type Prompt = extend | end
+pub type Prompt = extend | end | why_extend(Extension) | why_end
+
+// What becomes of the operator's actions.
+pub type Saving = off | on(file: ActionFile, operator: Operator)
 
 pub type App {
   pub readonly replay: Replay,
   pub readonly zone: Zone,
+  saving: Saving,
   pub readonly query: Text = "",
   pub readonly ranking: Ranking = Ranking {},
   pub selected: Size = 0,
   pub readonly details: Details? = none,
   pub typed_amount: Text = "",
+  pub typed_note: Text = "",
   pub notice: Text = "",
 }
   // Every session that's listed or open still exists.
@@ -55,11 +64,13 @@ pub type App {
     }
   }
 
-pub fn App.new(take replay: Replay, take zone: Zone) -> App {
+pub fn App.new(take replay: Replay, take zone: Zone, take saving: Saving = :off) -> App {
   proved require replay.portal.sessions.size() == 0
 
-  App { replay, zone }
+  App { replay, zone, saving }
 }
+
+pub fn App.saves_actions(self) -> Bool { @saving is :on(_, _) }
 
 pub fn App.matches_nothing(self) -> Bool { not @query.is_empty() and @ranking.match_count == 0 }
 
@@ -116,6 +127,7 @@ pub fn App.ask(edit self, prompt: Prompt) {
 
   details.prompt = prompt
   @typed_amount.clear()
+  @typed_note.clear()
 }
 
 pub fn App.dismiss(edit self) {
@@ -129,22 +141,60 @@ pub fn parse_amount(typed: Str) -> Extension? {
   Extension.of(try SizeBase.decimal.parse_size(with_unit))
 }
 
+// Saves an action, if this console saves them, and returns who took it and why. With no bytes, it's
+// an ending.
+fn App.save(edit self, id: SessionId, bytes: Extension?) -> Signature? {
+  :on(file, operator) = edit @saving else return none
+  note = unicode.trim(@typed_note)
+  action = Action {
+    at: FeedTime { moment: @replay.portal.time() },
+    after_line: @replay.last_used,
+    action: if bytes is none { :end } else { :extend },
+    mac: @replay.portal.mac(id),
+    user: @replay.portal.username(id),
+    bytes,
+    by: operator,
+    note: if note.is_empty() { none } else { note },
+  }
+
+  file.save(action)
+  action.signature()
+}
+
+fn not_saved(error: io.Error) -> Text {
+  why: Text = if error.reason is :changed {
+    "{error.path} was moved, removed or changed by another program"
+  } else {
+    error.unquoted()
+  }
+
+  "Not saved, so nothing changed: {why}"
+}
+
 pub fn App.extend_quota(edit self, bytes: Extension) {
-  // The open session gets the bytes, now or for its next sign-in, unless they won't fit.
+  // The open session gets the bytes, now or for its next sign-in, unless they won't fit or
+  // can't be saved.
   claim if old @details is some(details) {
     was = (old @replay).portal.sessions.at(details.id)
     session = @replay.portal.sessions.at(details.id)
     session.quota + session.credit == was.quota + was.credit + bytes
       or max(was.quota, was.credit) + bytes > Size.largest()
+      or ActionFile.save failed
   }
 
   id = @details?.id else return
   @dismiss()
-  @replay.extend(id, bytes) catch _ {
+  if not @replay.portal.sessions.at(id).has_room_for(bytes) {
     @notice = "Nothing was added, because the quota can't be that large."
     return
   }
 
+  signature = @save(id, bytes) catch e {
+    @notice = not_saved(e)
+    return
+  }
+
+  @replay.extend(id, bytes, signature) catch _ { panic("the session has room") }
   @notice = if @replay.portal.sessions.at(id).state().is_online {
     "Added {wording.size(bytes)}."
   } else {
@@ -155,12 +205,23 @@ pub fn App.extend_quota(edit self, bytes: Extension) {
 // The session may have gone offline by itself while the operator was being asked.
 pub fn App.end_session(edit self) {
   claim if old @details is some(details) {
-    not @replay.portal.sessions.at(details.id).state().is_online
+    not @replay.portal.sessions.at(details.id).state().is_online or ActionFile.save failed
   }
 
   id = @details?.id else return
   @dismiss()
-  @notice = if @replay.end(id) { "Ended the session." } else { already_offline }
+  if not @replay.portal.sessions.at(id).state().is_online {
+    @notice = already_offline
+    return
+  }
+
+  signature = @save(id, bytes: none) catch e {
+    @notice = not_saved(e)
+    return
+  }
+
+  _ = @replay.end(id, signature)
+  @notice = "Ended the session."
 }
 
 expect ["500", " 1.5 gb ", "20m", "0.5", "7B", "500."].map(parse_amount)

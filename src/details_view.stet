@@ -3,12 +3,11 @@ import zone { Zone }
 import extra/term_ui as ui
 import extra/tui { Style }
 import ./app { App, Details, parse_amount }
-import ./session { Session }
+import ./session { Extension, Session }
 import ./session_table { state_style }
 import ./wording
 
 const max_device_rows = 5
-const replay_only = "Only this console changes, not the gateway."
 
 pub fn show(edit app: App, details: Details) {
   // No key on this screen brings anyone back, lowers a counter or reads the feed.
@@ -31,6 +30,8 @@ pub fn show(edit app: App, details: Details) {
     match details.prompt {
       some(:extend) => extend_dialog(edit app, title)
       some(:end) => end_dialog(edit app, title)
+      some(:why_extend(bytes)) => why_dialog(edit app, title, bytes)
+      some(:why_end) => why_dialog(edit app, title, bytes: none)
       none => {}
     }
   })
@@ -90,14 +91,26 @@ fn devices(edit app: App, details: Details) {
   })
 }
 
+fn caveat(app: App) {
+  text = if app.saves_actions() {
+    "This is saved, but the gateway isn't told."
+  } else {
+    "Only this console changes, not the gateway."
+  }
+
+  ui.text(text, style: Style { dim: true })
+}
+
 fn extend_dialog(edit app: App, title: Str) {
   ui.dialog("extend", "Extend the quota", gap: 1, () => {
     ui.text(title)
-    ui.text(replay_only, style: Style { dim: true })
+    caveat(app)
     is_entered = ui.text_input("amount", edit app.typed_amount, placeholder: "How much?")
     if parse_amount(app.typed_amount) is some(bytes) {
       ui.label("Enter adds {wording.size(bytes)}, and Esc cancels.")
-      if is_entered { app.extend_quota(bytes) }
+      if is_entered {
+        if app.saves_actions() { app.ask(:why_extend(bytes)) } else { app.extend_quota(bytes) }
+      }
     } else {
       ui.label("Type an amount, such as 500 MB or 2 GB.")
     }
@@ -110,9 +123,30 @@ fn extend_dialog(edit app: App, title: Str) {
 fn end_dialog(edit app: App, title: Str) {
   ui.dialog("end", "End this session?", gap: 1, () => {
     ui.text(title)
-    ui.text(replay_only, style: Style { dim: true })
+    caveat(app)
     ui.label("Press y to end it, or n to keep it.")
-    if ui.is_pressed(:char('y')) { app.end_session() }
+    if ui.is_pressed(:char('y')) {
+      if app.saves_actions() { app.ask(:why_end) } else { app.end_session() }
+    }
+
     if ui.is_pressed(:char('n')) or ui.is_pressed(:escape) { app.dismiss() }
+  })
+}
+
+// With no bytes, it's about an ending.
+fn why_dialog(edit app: App, title: Str, bytes: Extension?) {
+  ui.dialog("why", "Why?", gap: 1, () => {
+    ui.text(title)
+    caveat(app)
+    is_entered = ui.text_input("note", edit app.typed_note, placeholder: "A note, if you like")
+    if bytes is some(amount) {
+      ui.label("Enter adds {wording.size(amount)}, and Esc cancels.")
+      if is_entered { app.extend_quota(amount) }
+    } else {
+      ui.label("Enter ends the session, and Esc cancels.")
+      if is_entered { app.end_session() }
+    }
+
+    if ui.is_pressed(:escape) { app.dismiss() }
   })
 }

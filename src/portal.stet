@@ -364,7 +364,7 @@ pub fn Portal.end(edit self, id: SessionId, signature: Signature? = none) -> Boo
 }
 
 // Every change is made at the feed's time, even the operator's, so a history is always in order.
-fn Portal.time(self) -> Moment { @now else panic("a session comes from a line of the feed") }
+pub fn Portal.time(self) -> Moment { @now else panic("a session comes from a line of the feed") }
 
 // Returns a device and its present session. A feed can begin partway through a visit, so any line
 // may be the first to mention a device.

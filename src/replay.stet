@@ -5,7 +5,7 @@ import ./action { Action }
 import ./entry { Entry }
 import ./feed { Feed }
 import ./portal { OutOfOrder, Portal, SessionId, max_lateness }
-import ./session { Extension, TooManyBytes }
+import ./session { Extension, Signature, TooManyBytes }
 
 // How many of the feed's seconds pass in each real one.
 pub type Speed = Int where it >= 1
@@ -22,6 +22,8 @@ pub type Replay {
   pub readonly skipped: Skipped? = none,
   // Why the feed couldn't be read, the last time that was tried.
   pub readonly outage: Text? = none,
+  // The number of the line that was used most recently. A line that waited is used out of order.
+  pub readonly last_used: Size = 0,
   lines: streams.LineReader = streams.LineReader.new(system.no_limit),
   unread: List<u8> = [],
   ends_mid_line: Bool = false,
@@ -135,24 +137,27 @@ pub fn Replay.catch_up(edit self, elapsed: Duration = 0s) -> Bool {
       break
     }
 
-    if @apply(line) { @restore(line.number) }
+    if @apply(line) {
+      @last_used = line.number
+      @restore()
+    }
   }
 
   if has_applied { @portal.check_limits() }
   has_applied
 }
 
-pub fn Replay.extend(edit self, id: SessionId, bytes: Extension) {
+pub fn Replay.extend(edit self, id: SessionId, bytes: Extension, signature: Signature?) {
   require @portal.sessions.has(id)
 
-  @portal.extend(id, bytes)
+  @portal.extend(id, bytes, signature)
 }
 
 // Returns false if the session wasn't online.
-pub fn Replay.end(edit self, id: SessionId) -> Bool {
+pub fn Replay.end(edit self, id: SessionId, signature: Signature?) -> Bool {
   require @portal.sessions.has(id)
 
-  @portal.end(id)
+  @portal.end(id, signature)
 }
 
 // Whether a line that's ahead of the clock is sure to be refused, so that the gap up to it isn't
@@ -284,9 +289,9 @@ fn Replay.apply(edit self, line: Line) -> Bool {
   true
 }
 
-// Takes the actions that were saved just after a line.
-fn Replay.restore(edit self, line_number: Size) {
-  for saved in @saved.swap_remove(line_number) else return {
+// Takes the actions that were saved just after the line that has just been used.
+fn Replay.restore(edit self) {
+  for saved in @saved.swap_remove(@last_used) else return {
     if @take_again(saved) { @untaken -= 1 }
   }
 }

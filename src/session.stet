@@ -366,6 +366,15 @@ pub fn Session.count_traffic(edit self, now: Moment, sent: Size, received: Size)
   }
 }
 
+// Whether an extension would fit. Call `advance` first.
+pub fn Session.has_room_for(self, bytes: Extension) -> Bool {
+  if @state().is_online {
+    @quota <= Int.max_value() - bytes
+  } else {
+    @credit + bytes <= Size.largest()
+  }
+}
+
 // A session that's offline stays that way, and gets the bytes at its next sign-in.
 pub fn Session.extend(edit self, now: Moment, bytes: Extension, signature: Signature? = none) {
   proved require @last_change().at <= now

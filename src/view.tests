@@ -1,5 +1,9 @@
 // A ui.Session runs the view with no terminal, and a fake feed stands in for the gateway.
+import io
+import system { FakeDisk }
 import zone { Zone }
+import ./action_file { ActionFile }
+import ./action_lines { saved, video_call }
 import ./fake_feed { FakeFeed }
 import ./feed { Feed }
 import ./feed_lines {
@@ -7,7 +11,7 @@ import ./feed_lines {
 }
 import ./replay { Speed }
 
-with Feed = FakeFeed.new()
+with Feed = FakeFeed.new(), Fs, Disk, FileInfo, FileControl = FakeDisk.new()
 
 const up = "\x1b[A"
 const down = "\x1b[B"
@@ -19,11 +23,11 @@ const reader = "44:65:0d:c1:9e:02"
 type Desk { app: App, terminal: ui.Session, frame: tui.Frame = tui.Frame.new((0, 0)) }
 
 fn desk_after(lines: [Text], speed: Speed? = none) -> Desk {
-  var desk = Desk {
-    app: App.new(Replay.new(speed), Zone.new_utc()),
-    terminal: ui.Session.new((80, 24)),
-  }
+  desk_of(App.new(Replay.new(speed), Zone.new_utc()), lines)
+}
 
+fn desk_of(take app: App, lines: [Text]) -> Desk {
+  var desk = Desk { app, terminal: ui.Session.new((80, 24)) }
   desk.press("")
   desk.receive(lines)
   desk
@@ -668,4 +672,177 @@ test "every screen can be drawn at any size" (columns: u8, rows: u8) {
   var desk = open_desk()
   desk.terminal.resize((Int(columns), Int(rows)))
   for keys in ["f0", "\r", "e", "1\r", "x", "y"] { desk.press(keys) }
+}
+
+fn saving_desk(lines: [Text]) -> Desk {
+  (file, actions) = ActionFile.open("actions")
+  desk_of(App.new(Replay.new(none, actions), Zone.new_utc(), :on(file, "desk1")), lines)
+}
+
+// Drops the console, and opens the first session in a new one.
+fn restarted(take desk: Desk, lines: [Text]) -> Desk {
+  _ = take desk
+  var next = saving_desk(lines)
+  next.press("\r")
+  next
+}
+
+const ann_near_quota: List<Text> = [
+  sign_in(0, laptop, "ann", 500 * mb),
+  traffic(60, laptop, 0, 490 * mb),
+]
+
+test "an extension is saved with its trimmed note, once the operator has been asked why" {
+  var desk = saving_desk(ann_near_quota)
+  desk.press("\re200\r")
+  expect desk.shows("Why?") and desk.shows("Enter adds 200.0 MB") and io.read_text("actions") == ""
+  desk.press(" video call \r")
+  expect io.read_text("actions") == video_call
+  expect desk.shows("09:01:00 active desk1 added 200.0 MB: video call") and not desk.shows("Why?")
+}
+
+test "every dialog says that the action is saved" {
+  var desk = saving_desk(ann_near_quota)
+  desk.press("\r{each("e", "x", "e1\r", "xy")}")
+  expect desk.shows("This is saved, but the gateway isn't told.")
+}
+
+test "an extension comes before a later report of the same second, after a restart too" {
+  report = traffic(60, laptop, 0, 20 * mb)
+  var desk = saving_desk(ann_near_quota)
+  desk.press("\re200\r\r")
+  desk.receive([report])
+  if each(false, true) { desk = restarted(desk, ann_near_quota + [report]) }
+  expect desk.shows("State active") and desk.shows("190.0 MB left")
+}
+
+test "an extension comes after a report that arrives while the operator is asked why" {
+  report = traffic(60, laptop, 0, 20 * mb)
+  var desk = saving_desk(ann_near_quota)
+  desk.press("\re200\r")
+  desk.receive([report])
+  desk.press("\r")
+  expect io.read_text("actions") == saved(60, 3, 200 * mb)
+
+  if each(false, true) { desk = restarted(desk, ann_near_quota + [report]) }
+  expect desk.shows("State quota-exhausted")
+  expect desk.shows("desk1 added 200.0 MB for the next sign-in")
+  desk.receive([sign_in(70, laptop, "ann", 500 * mb)])
+  expect desk.shows("Signed in, with 700.0 MB to use")
+}
+
+test "Esc at Why? cancels the action, and its note isn't kept for the next" {
+  var desk = saving_desk([sign_in(0, phone, "bob", 500 * mb), tick(300)])
+  for keys in ["\r", each("xy", "e5\r"), "oops", escape] { desk.press(keys) }
+  expect desk.shows("State active") and desk.shows("of 500.0 MB") and not desk.shows("Why?")
+  expect io.read_text("actions") == ""
+  desk.press("xy  \r")
+  expect io.read_text("actions") == saved(300, 2, none, phone, "bob")
+}
+
+test "an ending says who and why under the list, and stays before a sign-in of the same second" {
+  lines = [sign_in(0, phone, "bob", 500 * mb), tick(300), sign_in(300, phone, "bob", 500 * mb)]
+  var desk = saving_desk(lines[..2])
+  for keys in ["\rxysaid \"adiós\"\r", escape] { desk.press(keys) }
+  expect desk.shows(`09:05:00 Ended by desk1: said "adiós" │`)
+
+  desk.receive(lines[2..])
+  desk = restarted(desk, lines)
+  expect desk.shows("State active")
+  expect desk.shows(`expired Ended by desk1: said "adiós" │ │Jan 7 09:05:00 active Signed in`)
+}
+
+test "a session that signs out while the operator is asked why has nothing to end" {
+  var desk = saving_desk([sign_in(0, phone, "bob"), tick(300)])
+  desk.press("\rxy")
+  desk.receive([sign_out(300, phone)])
+  desk.press("\r")
+  expect desk.shows("nothing to end") and desk.shows("Signed out") and io.read_text("actions") == ""
+}
+
+test "an extension that's too large, or whose device is forgotten meanwhile, isn't saved" {
+  var desk = saving_desk([connect(0, laptop, "")])
+  desk.press("\re{Size.largest()}B\r\re1\r")
+  is_forgotten = each(false, true)
+  if is_forgotten { desk.receive([forget(1, laptop), connect(1, laptop, "")]) }
+  desk.press("\r")
+  expect is_forgotten or desk.shows("Nothing was added")
+  expect io.read_text("actions") == saved(0, 1, Size.largest(), user: none)
+}
+
+test "bytes for a device with no guest go to its first sign-in, and are forgotten with it" {
+  lines = [
+    connect(0, laptop, ""),
+    sign_in(60, laptop, "ann", 500 * mb),
+    forget(120, laptop),
+    sign_in(180, laptop, "ann", 500 * mb),
+  ]
+  var desk = saving_desk(lines[..1])
+  desk.press("\re50\r\r")
+  expect io.read_text("actions") == saved(0, 1, 50 * mb, user: none)
+  desk.receive(lines[1..2])
+  expect desk.shows("Signed in, with 550.0 MB to use")
+  desk = restarted(desk, lines[..2])
+  expect desk.shows("Signed in, with 550.0 MB to use")
+
+  desk.receive(lines[2..])
+  desk = restarted(desk, lines)
+  expect desk.shows("Signed in, with 500.0 MB to use")
+  expect not desk.shows("added") and not desk.shows("fit this feed")
+}
+
+test "another feed's action is counted and kept, and new ones are saved after it" {
+  io.save("actions", video_call)
+  lines = [sign_in(day, laptop, "ann", 500 * mb), traffic(day + 60, laptop, 0, 490 * mb)]
+  warning_text = "1 saved action doesn't fit this feed"
+  var desk = saving_desk(lines[..1])
+  expect desk.shows(warning_text)
+  desk.receive(lines[1..])
+  desk.press("\r")
+  expect desk.shows(warning_text) and desk.shows("490.0 MB of 500.0 MB")
+
+  desk.press("e30\r\r")
+  desk = restarted(desk, lines)
+  expect desk.shows(warning_text) and desk.shows("490.0 MB of 530.0 MB")
+  expect io.read_text("actions") == video_call + saved(day + 60, 2, 30 * mb)
+  expect restarted(desk, []).shows("2 saved actions don't fit this feed")
+}
+
+test "an action that can't be saved changes nothing, and the screen says why" {
+  var desk = saving_desk(ann_near_quota)
+  before = copy desk.app.replay.portal.sessions.values
+  is_full = each(false, true)
+  if is_full { Fs.free_bytes = 0 } else { io.rename("actions", "elsewhere") }
+  desk.press("\r{each("e10\r", "xy")}\r")
+  why = if is_full { "actions: the disk is full" } else { "actions was moved, removed or changed" }
+  expect desk.shows("Not saved, so nothing changed: {why}")
+  expect desk.app.replay.portal.sessions.values == before
+}
+
+test "an action that's taken while a line waits is saved after the line that was used" {
+  lines = [
+    sign_in(0, laptop, "ann", 500 * mb),
+    traffic(60, laptop, mb, 0),
+    sign_in(3 * day, phone, "bob", 500 * mb),
+    sign_in(0, laptop, "ann", 500 * mb),
+    tick(3 * day),
+  ]
+  var desk = saving_desk(lines[..3])
+  desk.press("\re5\r\r")
+  expect io.read_text("actions") == saved(60, 2, 5 * mb)
+  desk.receive(lines[3..4])
+  expect desk.shows("Line 4: its time is before an earlier line's")
+  expect desk.shows("Feed line 3 is more than a day ahead")
+
+  desk.receive(lines[4..])
+  if each(false, true) { desk = restarted(desk, lines) }
+  expect desk.shows("Jan 7 09:31:00 expired") and desk.shows("1.0 MB of 505.0 MB")
+  desk.press(escape)
+  expect desk.shows("bob {phone} active") and not desk.shows("fit this feed")
+}
+
+test "Ctrl-Q at Why? quits, and saves nothing" {
+  var desk = saving_desk(ann_near_quota)
+  desk.press("\r{each("e1\r", "xy")}\x11")
+  expect desk.terminal.has_quit() and io.read_text("actions") == ""
 }
