@@ -26,7 +26,7 @@ pub type Details {
 pub type Prompt = extend | end | why_extend(Extension) | why_end
 
 // What becomes of the operator's actions.
-pub type Saving = off | on(file: ActionFile, operator: Operator)
+pub type Saving = off | on(file: ActionFile, operator: Operator) | read_only
 
 pub type App {
   pub readonly replay: Replay,
@@ -120,6 +120,11 @@ pub fn App.close(edit self) { @details = none }
 
 pub fn App.ask(edit self, prompt: Prompt) {
   edit details = @details else return
+  if @saving is :read_only {
+    @notice = "A replay can't save actions."
+    return
+  }
+
   if prompt is :end and not @replay.portal.sessions.at(details.id).state().is_online {
     @notice = already_offline
     return

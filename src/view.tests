@@ -10,6 +10,7 @@ import ./feed_lines {
   connect, forget, laptop, phone, sign_in, sign_out, summaries, tablet, tick, traffic,
 }
 import ./replay { Speed }
+import ./action
 
 with Feed = FakeFeed.new(), Fs, Disk, FileInfo, FileControl = FakeDisk.new()
 
@@ -845,4 +846,13 @@ test "Ctrl-Q at Why? quits, and saves nothing" {
   var desk = saving_desk(ann_near_quota)
   desk.press("\r{each("e1\r", "xy")}\x11")
   expect desk.terminal.has_quit() and io.read_text("actions") == ""
+}
+
+test "in a replay of saved actions, e and x only say that it can't save" {
+  replay = Replay.new(60, action.parse_all(video_call))
+  var desk = desk_of(App.new(replay, Zone.new_utc(), :read_only), ann_near_quota)
+  desk.press("\r{each("e", "x")}")
+  expect desk.shows("A replay can't save actions.") and not desk.shows("gateway")
+  desk.press("5y\r\r")
+  expect desk.shows("State active") and desk.shows("0 B of 500.0 MB")
 }
