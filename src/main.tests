@@ -11,7 +11,7 @@ fn disk_with_feed() -> FakeDisk {
 }
 
 with Env = FakeEnv { vars: Map.of_pairs([("TZ", "JST-9")]), arguments: ["feed.jsonl"] },
-  Fs, Disk, FileInfo = disk_with_feed(),
+  Fs, Disk, FileInfo, FileControl = disk_with_feed(),
   Log = FakeLog.new(),
   Signals = FakeSignals.new(),
   Stdin = FakeStdin { input: [], stays_open: true },
