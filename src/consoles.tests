@@ -134,3 +134,22 @@ test "the options come together, and the name isn't blank" with scenarios {
     expect read_file("log") is none
   })
 }
+
+test "whatever fails, a restart has each action that was shown as done, once" with scenarios {
+  with_feed(near_quota, () => {
+    write_file("log", video_call + each("", torn))
+    first = start("--actions log --operator desk1")
+    simulate(() => {
+      first.type_text("e10\r\r")
+      wait(1s)
+    })
+
+    shown = screen(first)
+    first.signal(:kill)
+    restored = screen(start("--actions log --operator night"))
+    expect read_file("log")?.starts_with(video_call) == true and not restored.contains("fit this")
+    expect restored.contains("of 700.0 MB") or restored.contains("of 710.0 MB")
+    if shown.contains("of 710.0 MB") { expect restored.contains("of 710.0 MB") }
+    if shown.contains("Not saved") { expect restored.contains("of 700.0 MB") }
+  })
+}

@@ -1,13 +1,22 @@
 // Compares the replay of a disorderly feed with a slow model of which lines are used, and when. The
 // model remembers every line, and only gives its portal lines that are in order.
+import io
+import system { FakeDisk }
+import zone { Zone }
+import ./action { Action }
+import ./action_file { ActionFile }
+import ./action_lines { saved }
+import ./app { App }
 import ./entry { Entry }
 import ./fake_feed { FakeFeed }
 import ./feed { Feed }
-import ./feed_lines { connect, forget, laptop, phone, sign_in, sign_out, summaries, tick, traffic }
+import ./feed_lines {
+  connect, forget, laptop, moment, phone, sign_in, sign_out, summaries, tick, traffic,
+}
 import ./portal { Portal }
 import ./replay { Replay, Skipped }
 
-with Feed = FakeFeed.new()
+with Feed = FakeFeed.new(), Fs, Disk, FileInfo, FileControl = FakeDisk.new()
 
 const day = 24 * 3600
 
@@ -92,6 +101,8 @@ data Model {
   skipped: Skipped? = none,
   // A line that's more than a day ahead, and its number.
   waiting: (Size, Entry)? = none,
+  saved: List<Action> = [],
+  taken: Int = 0,
 }
 
 fn Model.skip(edit self, number: Size, reason: Str) {
@@ -120,10 +131,26 @@ fn Model.judge(edit self, number: Size, line: Entry) {
 
   @portal.check_limits()
   @used.push(line)
+  for action in @saved.filter(action => action.after_line == number) { @take_again(action) }
 }
 
-fn model_after(lines: [Text]) -> Model {
-  var model = Model {}
+fn Model.take_again(edit self, action: Action) {
+  id = @portal.sessions.ids().first_where(id => {
+    @portal.mac(id) == action.mac and @portal.username(id) == action.user
+  }) else return
+
+  if action.at.moment != @portal.now { return }
+  if action.bytes is some(bytes) {
+    @portal.extend(id, bytes, action.signature()) catch _ { return }
+  } else if not @portal.end(id, action.signature()) {
+    return
+  }
+
+  @taken += 1
+}
+
+fn model_after(lines: [Text], actions: [Action]) -> Model {
+  var model = Model { saved: actions }
   for at, text in lines {
     line = entry.parse(text) catch e {
       model.skip(at + 1, "{e}")
@@ -153,8 +180,8 @@ fn model_after(lines: [Text]) -> Model {
   model
 }
 
-fn expect_agreement(lines: [Text], batch_size: Int, is_paced: Bool) {
-  var replay = Replay.new(if is_paced { some(1) } else { none }), elapsed = 0s
+fn expect_agreement(lines: [Text], batch_size: Int, is_paced: Bool, actions: [Action] = []) {
+  var replay = Replay.new(if is_paced { some(1) } else { none }, actions), elapsed = 0s
   for batch in lines.chunks(batch_size) {
     Feed.send(batch)
     _ = replay.catch_up(elapsed)
@@ -167,7 +194,8 @@ fn expect_agreement(lines: [Text], batch_size: Int, is_paced: Bool) {
     _ = replay.catch_up(elapsed)
   }
 
-  (actual, model) = (replay.portal, model_after(lines))
+  (actual, model) = (replay.portal, model_after(lines, actions))
+  expect replay.misfits() == actions.size - model.taken
   expect replay.skipped == model.skipped
   expect replay.far_ahead_line() == model.waiting?.0
   expect actual.now == model.portal.now
@@ -217,4 +245,100 @@ test "a line is judged as the model says, at each second around the feed's time 
     tick(each(10, 2 * day)),
   ]
   expect_agreement(lines[..each(4, 5)], each(1, 5), is_paced: each(false, true))
+}
+
+type Whose = ann | bob | nobody
+type Deed = extends | extends_most | ends
+
+table bytes_of(deed: Deed) -> Int? {
+  :extends      => 500
+  :extends_most => Size.largest()
+  :ends         => none
+}
+
+// It's dated about when its line is, so that it often fits and often doesn't.
+data Guess { line: u8, is_exact: Bool, shift: Shift, is_laptop: Bool, whose: Whose, deed: Deed }
+
+fn action_of(guess: Guess, lines: [Text], by: Str) -> Text {
+  at = guess.line % (lines.size + 1)
+  written = entry.parse(lines.get(at) else tick(0)) catch _ { entry.parse(tick(0)) }
+  second = (written.at - moment(0)).seconds() + if guess.is_exact { 0 } else { guess.shift.seconds }
+  user = if guess.whose is :nobody { none } else { some(guess.whose.name) }
+  saved(
+    second,
+    at + 1,
+    bytes_of(guess.deed),
+    if guess.is_laptop { laptop } else { phone },
+    user,
+    by,
+  )
+}
+
+test "any saved actions are taken or counted as the model says, with or without a speed" (
+  steps: List<Step>,
+  guesses: List<Guess>,
+) {
+  lines = feed_of(steps)
+  file = List.filled_by(guesses.size, at => action_of(guesses[at], lines, "desk{at}")).join("")
+  for batch_size in [1, lines.size] {
+    for is_paced in [false, true] {
+      expect_agreement(lines, batch_size, is_paced, action.parse_all(file))
+    }
+  }
+}
+
+fn console_after(lines: [Text], operator: Str) -> App {
+  (file, actions) = ActionFile.open("actions")
+  var console = App.new(Replay.new(none, actions), Zone.new_utc(), :on(file, operator))
+  Feed.send(lines)
+  console.read_feed(0s)
+  console
+}
+
+type Move = acts(row: u8, Deed, note: Text) | finds_disk_full(row: u8, Deed) | restarts
+
+fn act(edit console: App, row: u8, deed: Deed, note: Str) {
+  if console.ranking.ids.is_empty() { return }
+  console.open(console.ranking.ids[row % console.ranking.ids.size])
+  console.typed_note = note
+  if bytes_of(deed) is some(bytes) { console.extend_quota(bytes) } else { console.end_session() }
+}
+
+test "whatever the operator does, a restart or a replay shows what the console did" (
+  turns: List<(Step, List<Move>)>,
+) {
+  lines = feed_of(turns.map(((step, _)) => step))
+  var console = console_after(lines[..1], "desk"), file = ""
+  for at, (_, moves) in turns {
+    Feed.send([lines[at + 1]])
+    console.read_feed(0s)
+    for move in moves.first_items(3) {
+      before = copy console.replay.portal
+      match move {
+        :acts(row, deed, note) => act(edit console, row, deed, note)
+        :finds_disk_full(row, deed) => {
+          room = replace(edit Fs.free_bytes, 0)
+          act(edit console, row, deed, "")
+          Fs.free_bytes = room
+        }
+        :restarts => {
+          _ = take console
+          console = console_after(lines[..at + 2], "desk{at}")
+          expect everyone(console.replay.portal) == everyone(before)
+        }
+      }
+
+      // A session changes if, and only if, a line is added.
+      earlier = replace(edit file, io.read_text("actions"))
+      has_changed = console.replay.portal.sessions.values != before.sessions.values
+      expect file.starts_with(earlier)
+        and file.count("\n") == earlier.count("\n") + Int(has_changed)
+    }
+  }
+
+  actions = action_file.read("actions")
+  model = model_after(lines, actions)
+  expect console.replay.portal.sessions.values == model.portal.sessions.values
+  expect model.taken == actions.size and console.replay.misfits() == 0
+  for is_paced in [false, true] { expect_agreement(lines, lines.size, is_paced, actions) }
 }
