@@ -30,6 +30,13 @@ pub fn read(path: Path) -> List<Action> {
 // Once this returns, the action survives a power cut. If it fails, a restart won't find the action,
 // unless the disk also refused to take it back.
 pub fn ActionFile.save(edit self, new: Action) {
+  // It never cuts into a line that was confirmed.
+  claim before io.Appender.cut_to(_, size) { size == old @end }
+  claim if succeeds { @end == old @end + new.line().size + 1 } else { @end == old @end }
+
+  // The whole line has been synced.
+  claim if succeeds { @log.synced_size == @end }
+
   // A crash or a failed save may have left part of a line.
   @log.cut_to(@end)
   {

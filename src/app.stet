@@ -47,6 +47,9 @@ pub type App {
   // The list is never stale: it has every session, and the matches for what's in the search box.
   claim @ranking.finds(@replay.portal, @query)
 
+  // A replay of saved actions never offers to take another.
+  claim if @saving is :read_only { @details?.prompt is none }
+
   // Nobody is shown as online once one of their limits has passed.
   claim @replay.portal.is_up_to_date()
 
@@ -149,6 +152,20 @@ pub fn parse_amount(typed: Str) -> Extension? {
 // Saves an action, if this console saves them, and returns who took it and why. With no bytes, it's
 // an ending.
 fn App.save(edit self, id: SessionId, bytes: Extension?) -> Signature? {
+  claim if succeeds and (old self).saves_actions() { ActionFile.save returned _ }
+  claim ActionFile.save.calls.size <= 1
+
+  // The line names this session, as it is now, and has the signature that the history will.
+  claim before ActionFile.save(_, action) {
+    action.mac == (old @replay).portal.mac(id)
+      and action.user == (old @replay).portal.username(id)
+      and action.at.moment == (old @replay).portal.now
+      and action.after_line == (old @replay).last_used
+      and action.bytes == bytes
+  }
+
+  claim every ActionFile.save(_, action) returned _ { succeeds and result == action.signature() }
+
   :on(file, operator) = edit @saving else return none
   note = unicode.trim(@typed_note)
   action = Action {
@@ -187,6 +204,17 @@ pub fn App.extend_quota(edit self, bytes: Extension) {
       or ActionFile.save failed
   }
 
+  // If actions are saved, nothing changes unless this one is. It's saved only if it can be taken.
+  claim before Replay.extend(_, id, added, signature) {
+    last App.save(_, id, some(added)) returned signature
+  }
+
+  claim if (old self).saves_actions() {
+    ActionFile.save returned _ or identical(@replay, old @replay)
+  }
+
+  claim after ActionFile.save(_, _) returned _ { Replay.extend returned _ }
+
   id = @details?.id else return
   @dismiss()
   if not @replay.portal.sessions.at(id).has_room_for(bytes) {
@@ -212,6 +240,14 @@ pub fn App.end_session(edit self) {
   claim if old @details is some(details) {
     not @replay.portal.sessions.at(details.id).state().is_online or ActionFile.save failed
   }
+
+  // If actions are saved, nothing changes unless this one is. It's saved only if it can be taken.
+  claim before Replay.end(_, id, signature) { last App.save(_, id, none) returned signature }
+  claim if (old self).saves_actions() {
+    ActionFile.save returned _ or identical(@replay, old @replay)
+  }
+
+  claim after ActionFile.save(_, _) returned _ { Replay.end returned true }
 
   id = @details?.id else return
   @dismiss()

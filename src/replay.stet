@@ -50,8 +50,13 @@ pub type Replay {
   claim if @far_ahead is some(line) {
     @unjudged is none and @portal.now is some(now) and last_on_time(@parsed, now) == line.entry
   }
+  claim if @far_ahead is not none and @waiting is some(line) { @is_late(line.entry) }
   claim if @unjudged is some(line) { @parsed.last() == line.entry }
   claim if @waiting is some(line) { @entries.last() == line.entry }
+
+  claim every number, actions in @saved {
+    every saved in actions { saved.after_line == number }
+  }
 
   // The clock never runs ahead of the lines that have been believed, at any speed. So a tick isn't
   // over while any of its lines are still to come, and those can still win a tie with a limit.
@@ -59,10 +64,19 @@ pub type Replay {
     any line in @entries { now <= line.at }
   }
 
+  // No saved action comes back once it has been tried.
+  claim every method {
+    every number: Int {
+      not @saved.has(number) or @saved.get(number) == (old @saved).get(number)
+    }
+  }
+
   claim every pub method { @follows(old self) }
   claim every pub method {
     if (old @portal).is_up_to_date() { @portal.is_up_to_date() }
   }
+
+spec fn Replay.is_late(self, line: Entry) -> Bool { @portal.now is some(now) and line.at < now }
 
 // Returns the last of these lines that isn't dated before `now`.
 spec fn last_on_time(lines: [Entry], now: Moment) -> Entry? {
@@ -137,10 +151,7 @@ pub fn Replay.catch_up(edit self, elapsed: Duration = 0s) -> Bool {
       break
     }
 
-    if @apply(line) {
-      @last_used = line.number
-      @restore()
-    }
+    @play(line)
   }
 
   if has_applied { @portal.check_limits() }
@@ -191,6 +202,13 @@ fn Replay.next_believed(edit self) -> Line? {
       and last_on_time(@parsed[..@parsed.size - 1], now) == line.entry
       and @parsed[@parsed.size - 1].at >= line.entry.at - 5s
   }
+
+  // Late lines don't settle one that's far ahead, and they're the only ones that pass it.
+  claim if old @far_ahead is some(ahead) and @far_ahead != ahead {
+    any at in (old @parsed).size..@parsed.size { not @is_late(@parsed[at]) }
+  }
+
+  claim if result is some(line) and @far_ahead is not none { @is_late(line.entry) }
 
   var held = @far_ahead.take()
   while (@unjudged.take() else @next_readable()) is some(line) {
@@ -273,9 +291,25 @@ fn Replay.read_feed(edit self) -> Bool {
   false
 }
 
+// Uses a line unless it's skipped, and then takes the actions that were saved just after it.
+fn Replay.play(edit self, line: Line) {
+  proved require @entries.last() == line.entry
+  proved require @far_ahead is none or @is_late(line.entry)
+
+  claim @portal.follows(old @portal, [line.entry.event])
+  claim before Replay.restore(replay) {
+    last Replay.apply(_, line) returned true and replay.last_used == line.number
+  }
+
+  if not @apply(line) { return }
+  @last_used = line.number
+  @restore()
+}
+
 // Returns false if the line was skipped.
 fn Replay.apply(edit self, line: Line) -> Bool {
   proved require @entries.last() is some(latest) and line.entry.at <= latest.at
+  proved require @far_ahead is none or @is_late(line.entry)
 
   @portal.apply(line.entry) catch e {
     @skip(line.number, match e {
@@ -289,8 +323,16 @@ fn Replay.apply(edit self, line: Line) -> Bool {
   true
 }
 
-// Takes the actions that were saved just after the line that has just been used.
 fn Replay.restore(edit self) {
+  claim @portal.follows(old @portal, []) and @portal.now == old @portal.now
+
+  // Each is tried just after its own line, and is then gone, so it can't be taken again.
+  claim before Replay.take_again(_, saved) { saved.after_line == old @last_used }
+  claim Replay.take_again.calls.size == ((old @saved).get(@last_used)?.size else 0)
+  claim every number: Int {
+    @saved.get(number) == if number == @last_used { none } else { (old @saved).get(number) }
+  }
+
   for saved in @saved.swap_remove(@last_used) else return {
     if @take_again(saved) { @untaken -= 1 }
   }
@@ -298,6 +340,18 @@ fn Replay.restore(edit self) {
 
 // Returns false if the action doesn't fit, as when it was saved with another feed.
 fn Replay.take_again(edit self, saved: Action) -> Bool {
+  claim @portal.follows(old @portal, []) and @portal.now == old @portal.now
+
+  // It changes only the session that it names, and only at the time that it gives.
+  claim every id: SessionId {
+    if (old @portal).sessions.has(id)
+        and @portal.sessions.get(id) != (old @portal).sessions.get(id) {
+      @portal.now == saved.at.moment
+        and @portal.mac(id) == saved.mac
+        and @portal.username(id) == saved.user
+    }
+  }
+
   if @portal.now != saved.at.moment { return false }
   id = @portal.find(saved.mac, saved.user) else return false
   bytes = saved.bytes else return @portal.end(id, saved.signature())

@@ -388,6 +388,11 @@ pub fn Session.extend(edit self, now: Moment, bytes: Extension, signature: Signa
     @quota == old @quota and @credit == old @credit + bytes
   }
 
+  claim if succeeds { @signatures.get(@history.size - 1) == signature }
+  claim if (old self).state().is_online == is_within_limits(old self, now) {
+    succeeds == (old self).has_room_for(bytes)
+  }
+
   claim if fails { @quota == old @quota and @credit == old @credit }
   claim if fails { max(old @quota, old @credit) + bytes > Size.largest() }
 
@@ -411,6 +416,7 @@ pub fn Session.end(edit self, now: Moment, ending: Ending, signature: Signature?
 
   claim @last_change().at <= now
   claim result == is_within_limits(old self, now)
+  claim if result { @signatures.get(@history.size - 1) == signature }
   claim if result {
     @last_change() == Change { at: now, state: :expired, reason: :ended(ending) }
   } else if (old self).state().is_online {
