@@ -52,6 +52,22 @@ pub type Portal {
     if @guests.find(username) is some(guest) { @guests.at(guest).username == username }
   }
 
+  claim every guest: Id<Guest> {
+    if @guests.get(guest) is some(found) { @guests.find(found.username) == guest }
+  }
+
+  // No two sessions have the same device and guest, so a saved action can't find the wrong one. A
+  // session that has no guest is its device's only one.
+  claim every id: SessionId {
+    every other: SessionId {
+      if @sessions.has(id)
+          and other != id
+          and @by_device.owner_of(other) == @by_device.owner_of(id) {
+        @by_guest.owner_of(id) is some(guest) and @by_guest.owner_of(other) != guest
+      }
+    }
+  }
+
   // Only a device's present session can be online, so no other is online and missing its traffic.
   claim every id: SessionId {
     if @sessions.get(id) is some(session)
@@ -190,6 +206,10 @@ fn Portal.present_session(self, mac: Mac) -> SessionId? {
 pub fn Portal.find(self, mac: Mac, username: Str?) -> SessionId? {
   claim if result is some(id) {
     @sessions.has(id) and @mac(id) == mac and @username(id) == username
+  }
+
+  claim every id: SessionId {
+    if @sessions.has(id) and @mac(id) == mac and @username(id) == username { result == id }
   }
 
   @by_device.members_of(try @devices.find(mac)).first_where(id => @username(id) == username)
@@ -374,8 +394,13 @@ fn Portal.find_or_start(edit self, mac: Mac) -> (Id<Device>, SessionId) {
   (device, id)
 }
 
-fn Portal.start_session(edit self, device: Id<Device>) -> SessionId {
+fn Portal.start_session(edit self, device: Id<Device>, guest: Id<Guest>? = none) -> SessionId {
   proved require @devices.has(device)
+  proved require if guest is some(new) { @guests.has(new) }
+  proved require every other in @by_device.members_of(device) {
+    guest is not none and @by_guest.owner_of(other) is some(holder) and guest != holder
+  }
+
   proved require if @by_device.members_of(device).last() is some(present) {
     not @sessions.at(present).state().is_online
   }
@@ -384,6 +409,7 @@ fn Portal.start_session(edit self, device: Id<Device>) -> SessionId {
 
   id = @sessions.add(Session.new(@time()))
   @by_device.put(device, id)
+  if guest is some(new) { @by_guest.put(new, id) }
   id
 }
 
@@ -428,7 +454,7 @@ fn Portal.hand_over(
     now = @time()
     _ = @sessions.at(present).end(now, :other_guest)
     earlier = @by_device.members_of(device).first_where(other => @by_guest.owner_of(other) == guest)
-    id = earlier else @start_session(device)
+    id = earlier else @start_session(device, guest)
     move_last(edit @by_device, device, id)
   }
 
