@@ -5,7 +5,7 @@
 import exec
 import io
 import net
-import settings
+import system
 import tasks
 import extra/tui
 
@@ -40,18 +40,81 @@ fn wait_for(terminal: net.Conn, edit screen: tui.Pane, text: Str) {
   }
 }
 
-fn main() {
-  program = settings.program("PROGRAM") else panic("PROGRAM isn't set")
+// Every device is given a byte after each of its first five reports.
+fn write_actions() {
+  io.save_with("actions.jsonl", add => {
+    for report in 0..5 * devices {
+      (at, device) = (Moment.from_seconds(1_799_280_000 + report * 600 / devices), report % devices)
+      add("\{\"at\":\"{at}\",\"after_line\":{devices + report + 1},\"action\":\"extend\",")
+      add(
+        "\"mac\":\"02{device.hex(10)}\",\"user\":\"guest{device / 2}\",\"bytes\":1,\"by\":\"day\"}\n"
+      )
+    }
+  })
+}
+
+fn start(command: exec.Command) -> exec.Child {
   options = exec.Start {
     input: :terminal,
     output: :terminal,
+    error: :terminal,
     rows: 24,
     columns: 80,
     input_permit: exec.any_input(),
   }
 
-  write_feed()
-  :started(child) = exec.start("{program} feed.jsonl", options) else panic("it didn't start")
+  :started(child) = exec.start(command, options) else panic("it didn't start")
+  child
+}
+
+fn expect_exit(child: exec.Child, terminal: net.Conn, code: Int) {
+  // Read to the end, since it can't end while the terminal's buffer is full.
+  while tasks.limit_waits(10s, () => terminal.next()) is not none {}
+  if exec.wait_for_end(child) != :exited(code) { panic("it didn't exit with {code}") }
+}
+
+// Opens the session that the other checks act on, and waits for it to show `text`.
+fn wait_for_guest(terminal: net.Conn, edit screen: tui.Pane, text: Str) {
+  wait_for(terminal, edit screen, "20,000 sessions")
+  terminal.add("guest9999\r".bytes)
+  wait_for(terminal, edit screen, text)
+}
+
+fn check_saving(program: system.Setting) {
+  saved = "desk1 added 5.0 MB: video call"
+  first = start("{program} feed.jsonl --actions actions.jsonl --operator desk1")
+  desk = Exec.stream(first, :input) else panic("it has no terminal")
+  var screen = tui.Pane.new(80, 24, 0)
+  wait_for_guest(desk, edit screen, "50.0 kB of 1.0 MB")
+  desk.add("e5\rvideo call\r".bytes)
+  wait_for(desk, edit screen, saved)
+
+  second = start("{program} feed.jsonl --actions actions.jsonl --operator desk2")
+  refused = Exec.stream(second, :input) else panic("it has no terminal")
+  screen = tui.Pane.new(80, 24, 0)
+  wait_for(refused, edit screen, "in use")
+  expect_exit(second, refused, 1)
+
+  replay = start("{program} feed.jsonl --actions actions.jsonl --speed 1000000")
+  replayed = Exec.stream(replay, :input) else panic("it has no terminal")
+  screen = tui.Pane.new(80, 24, 0)
+  wait_for_guest(replayed, edit screen, "50.0 kB of 6.0 MB")
+  replayed.add("\x11".bytes)
+  expect_exit(replay, replayed, 0)
+
+  _ = Exec.signal(first, :kill, false)
+  _ = exec.wait_for_end(first)
+  next = start("{program} feed.jsonl --actions actions.jsonl --operator night")
+  night = Exec.stream(next, :input) else panic("it has no terminal")
+  screen = tui.Pane.new(80, 24, 0)
+  wait_for_guest(night, edit screen, saved)
+  if screen.frame(0).text().contains("fit this feed") { panic("some actions weren't taken again") }
+  night.add("\x11".bytes)
+  expect_exit(next, night, 0)
+}
+
+fn check_following(program: system.Setting) {
+  child = start("{program} feed.jsonl")
   terminal = Exec.stream(child, :input) else panic("it has no terminal")
   var screen = tui.Pane.new(80, 24, 0)
   wait_for(terminal, edit screen, "20,000 sessions")
@@ -71,17 +134,25 @@ fn main() {
   io.append_lines("feed.jsonl", line(30_001, "sign_in", 19_998, terms))
   wait_for(terminal, edit screen, "0 B of 2.0 MB since sign-in")
 
-  // A date that's decades ahead is followed by a report that's a few seconds late.
+  // A date that's decades ahead is followed by a report that's a few seconds late, which doesn't
+  // settle it, and then by one that does.
   report = `"sent":0,"received":500000`
   io.append_lines("feed.jsonl", line(30_005, "traffic", 0, report))
   io.append_lines("feed.jsonl", line(1_000_000_000, "traffic", 0, report))
   wait_for(terminal, edit screen, "Feed line 1020004 is more than a day ahead")
   io.append_lines("feed.jsonl", line(30_002, "traffic", 19_998, report))
   wait_for(terminal, edit screen, "500.0 kB of 2.0 MB since sign-in, 1.5 MB left")
+  wait_for(terminal, edit screen, "Feed line 1020004 is more than a day ahead")
+  io.append_lines("feed.jsonl", line(30_006, "traffic", 0, report))
   wait_for(terminal, edit screen, "Skipped 1 feed line. Line 1020004: it's dated too far ahead")
   terminal.add("\x11".bytes)
+  expect_exit(child, terminal, 0)
+}
 
-  // Read to the end, since it can't end while the terminal's buffer is full.
-  while tasks.limit_waits(10s, () => terminal.next()) is not none {}
-  if not exec.wait_for_end(child) is :exited(0) { panic("it didn't end cleanly") }
+fn main() {
+  program = Env.get("PROGRAM") else panic("PROGRAM isn't set")
+  write_feed()
+  write_actions()
+  check_saving(program)
+  check_following(program)
 }
