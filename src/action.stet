@@ -46,7 +46,7 @@ pub fn Action.line(self) -> Text { json.encode(self) }
 pub data NotAnAction { line_number: Int, reason: Text }
 
 pub NotAnAction is Shown {
-  fn text(self) -> Text { "line {@line_number} isn't an action: {@reason}" }
+  fn text(self) -> LogLine { "line {@line_number} isn't an action: {@reason}" }
 }
 
 // A last line that has no line break was never confirmed, so it's ignored.

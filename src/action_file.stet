@@ -23,7 +23,10 @@ pub fn ActionFile.open(path: Path) -> (ActionFile, List<Action>) {
 // Returns a file's actions without locking, creating or changing it.
 pub fn read(path: Path) -> List<Action> {
   // Reading a pipe or a device might never end.
-  if io.stat(path) is some(found) and found.kind is not :file { fail io.error(path, :not_file) }
+  if io.stat(path) is some(found) and found.kind is not :file | :folder {
+    fail io.error(path, :not_file)
+  }
+
   action.parse_all(io.read(path))
 }
 

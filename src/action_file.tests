@@ -57,7 +57,7 @@ test "a replay needs a file that's there" {
   expect read("actions") fails io.Error { reason: :missing, .. }
   expect not io.exists("actions")
   io.make_folders("actions")
-  expect read("actions") fails io.Error { reason: :not_file, .. }
+  expect read("actions") fails io.Error { reason: :is_folder, .. }
 }
 
 test "a full disk leaves no part of a line, and saving goes on once there's room" {

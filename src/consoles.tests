@@ -61,7 +61,7 @@ test "a second console can't save to the file, but a replay can read it" with sc
   with_feed(past_old_quota, () => {
     write_file("log", video_call)
     night = start("--actions log --operator night")
-    expect_refusal("--actions log --operator desk2", 1, "in use")
+    expect_refusal("--actions log --operator desk2", 1, "log is in use")
 
     replay = start("--actions log --speed 60{each("", " --operator desk2")}")
     expect screen(replay).contains("0 B of 500.0 MB")
@@ -117,7 +117,7 @@ test "a bad file is refused, and left as it was" with scenarios {
     mode = each("--operator desk1", "--speed 60")
     write_file("log", "{video_call}{torn}\n")
     expect_refusal("--actions log {mode}", 1, "line 2 isn't an action")
-    expect_refusal("--actions ./feed {mode}", 1, "it's the feed itself")
+    expect_refusal("--actions ./feed {mode}", 1, "is the feed itself")
     expect_refusal("--actions nowhere/log {mode}", 1, "no such file")
     expect_refusal("--actions new --speed 60", 1, "no such file")
     expect read_file("log") == "{video_call}{torn}\n" and read_file("feed") == near_quota

@@ -49,12 +49,12 @@ fn run_on_screen(edit app: App) -> ui.Ending {
 fn open_actions(options: Options) -> (Saving, List<Action>) {
   file = options.actions else return (:off, [])
   path = file.path()
-  if io.is_same_file(path, options.feed.path()) { fail error.other("it's the feed itself") }
+  if io.is_same_file(path, options.feed.path()) { fail error.other("{file} is the feed itself") }
   if options.speed is not none { return (:read_only, action_file.read(path)) }
 
   operator = options.operator else panic("--actions needs --operator")
   (opened, saved) = ActionFile.open(path) catch io.Error { reason: :busy, .. } {
-    fail error.other("it's in use by another console")
+    fail error.other("{file} is in use by another console")
   }
 
   (:on(opened, operator), saved)
