@@ -136,6 +136,9 @@ pub fn App.ask(edit self, prompt: Prompt) {
   details.prompt = prompt
   @typed_amount.clear()
   @typed_note.clear()
+
+  // If the answer brought the same notice again, it would have only the rest of this one's time.
+  if prompt is :why_extend(_) | :why_end { @notice.clear() }
 }
 
 pub fn App.dismiss(edit self) {

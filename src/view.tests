@@ -856,3 +856,14 @@ test "in a replay of saved actions, e and x only say that it can't save" {
   desk.press("5y\r\r")
   expect desk.shows("State active") and desk.shows("0 B of 500.0 MB")
 }
+
+test "a second failure to save is shown for as long as the first" {
+  var desk = saving_desk(ann_near_quota)
+  Fs.free_bytes = 0
+  desk.press("\re10\r\r")
+  desk.terminal.advance(notice_time - 1s)
+  for keys in ["e10\r", "\r"] { desk.press(keys) }
+  desk.terminal.advance(notice_time - 1s)
+  desk.press("")
+  expect desk.shows("Not saved, so nothing changed")
+}
