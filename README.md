@@ -6,6 +6,7 @@ you can find a guest's session and tell them why it was cut off.
     stet build
     tmp/main sample.jsonl              # catches up at once, and follows the file as it grows
     tmp/main sample.jsonl --speed 60   # plays it from the start, a minute each second
+    tmp/main sample.jsonl --actions actions.jsonl --operator desk1   # saves what the operator does
 
 Type part of a MAC address or a username, such as `AABB`, `aa:bb` or `ann`. The matches rise to the
 top, and the rest are dimmed. If nothing matches, the line under the list says so, no row is
@@ -22,8 +23,34 @@ quota, and ends with what's left while the session is online. "Total", there and
 that the session has ever used. Sizes from 1 GB up have as many as three decimals, except in the lists'
 "Total" column.
 
-**Extending or ending a session changes only this console.** The gateway isn't told, and nothing is
-saved.
+**The gateway isn't told when a session is extended or ended.** Without `--actions`, nothing is saved
+either.
+
+## Saved actions
+With `--actions FILE --operator NAME`, the console asks "Why?" after an amount or a `y`. The note is
+optional. Enter takes the action, on the session as it is by then, and Esc cancels it. The history says
+who took it and why, and so does the line under the list for an ending.
+
+Each action adds a line to FILE, which is created if it's missing, so a script can pass it on:
+
+    {"at":"2027-01-07T09:01:00Z","after_line":2,"action":"extend","mac":"aa:bb:cc:00:00:01","user":"ann","bytes":200000000,"by":"desk1","note":"video call"}
+
+`at` is the feed's time, and `after_line` is the feed line that was used most recently. An ending has
+`"action":"end"` and no `bytes`. `user` is left out if the session has no guest, and `note` if it's
+empty. The line is on the disk before the screen shows the change. If it can't be saved, nothing
+changes, and the screen says why. A last line with no line break was never confirmed, so a script has
+to ignore it, as the console does. The next action replaces it.
+
+**Restarting.** Each saved action is taken again just after its feed line is used, in FILE's order. It
+isn't taken if the feed's time then differs from `at`, the session doesn't exist, or it would be
+refused. Once the feed is caught up, a warning counts those that haven't been taken. They stay in FILE.
+
+**Replaying.** With `--speed`, FILE has to exist and is only read, once, so no `--operator` is needed.
+Actions appear as their lines are played, and no new ones can be taken.
+
+**A bad FILE.** The console says why and exits with 1, leaving FILE as it was, if FILE can't be opened,
+is the feed itself, has a line that isn't an action, or is being saved to by another console. A replay
+may read it meanwhile.
 
 ## The feed
 The feed is a file with a JSON object on each line, in order of time:
@@ -88,7 +115,8 @@ rule out a crash.
   against the session that's online there, and a sign-out leaves none online. No line is applied to
   another device's sessions.
 - A line that's more than a day ahead is believed only if the next readable line that isn't late
-  agrees with it. A line that isn't believed changes no session, and doesn't move the clock.
+  agrees with it, and late lines leave it waiting. A line that isn't believed changes no session, and
+  doesn't move the clock.
 - A line whose date is believed is refused if, and only if, it's too late by the rules above or would
   overflow a counter. Trying it then changes no session, and doesn't move the clock.
 - A late line that's used leaves the clock where it was. A late copy of a line that was already used
@@ -111,11 +139,25 @@ rule out a crash.
 - The search list, the open session and the list of a guest's devices hold only sessions that still
   exist.
 - While a search has no matches, its screen opens no session.
-- Extending or ending acts on the session that's open, and leaves every other as it was.
+- Extending or ending acts on the session that's open, unless it's refused or can't be saved, and
+  leaves every other as it was.
+
+**Saved actions**
+- With an actions file, the operator's action changes nothing unless it has been saved first. It's
+  saved only if it can be taken, and with the open session's device and guest, the feed's time and
+  the amount.
+- A save succeeds only once its whole line has been synced. It cuts the file only at the end of the
+  last confirmed line. Finding that place at the start is only tested.
+- A saved action is tried only just after its own feed line has been used, and never a second time.
+  It can change only the session with its device and guest, and only if the feed's time is its own.
+  No two sessions have the same device and guest.
+- A name and a note in a history belong to an extension or to the operator's ending, and never change.
+- A replay of saved actions opens no dialog.
 
 ## What's checked as it runs
 A sign-in's limits are longer than zero, and a session that's looked up by its id exists. The parser
-refuses a line with such a limit, so only a bug could fail either check.
+refuses a line with such a limit, so only a bug could fail either check. The same goes for the check
+that an extension still fits its session once it has been saved.
 
 ## What's only tested
 - Reading the file, noticing that it has been cut or replaced, and the warnings about it.
@@ -123,6 +165,13 @@ refuses a line with such a limit, so only a bug could fail either check.
 - That the replay applies every line that it should, in order, and no others, that `--speed` plays no
   gap up to a report that would overflow, and that a feed ends the same at any speed and however it
   arrives. These are tested against a slow model, on feeds with late lines, copies and wrong dates.
+- That a restart or a replay shows what the last console did, that every saved action that fits is
+  taken, in order, and the count of those that don't. These are tested against that model too, with
+  generated actions, restarts and full disks.
+- Writing and parsing the actions file's lines, the line number, name and note that they're given, the
+  lock, the options and the refusal of a bad file.
+- That a kill, a power cut or a failing disk loses no action that was shown as done. A power cut that
+  leaves line breaks of the disk's own in the file isn't tried, since that makes it a bad file.
 - Which session gets a device's traffic while none is online there, that a guest who comes back to a
   shared device gets their old session, and when an idle session wakes. These are tested against a
   slow model.
@@ -132,4 +181,5 @@ refuses a line with such a limit, so only a bug could fail either check.
   an extension, and which action each key asks for.
 
 A script runs the built program on a million lines for 20,000 devices. On a feed of that size it
-starts in under a second, uses about 70 MB, and takes about 10 ms for each key of a search.
+starts in under a second, uses about 70 MB, and takes about 10 ms for each key of a search. The
+script also saves, replays and restarts with 100,000 saved actions, which add about 20 MB.

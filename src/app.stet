@@ -176,6 +176,7 @@ fn App.save(edit self, id: SessionId, bytes: Extension?) -> Signature? {
     after_line: @replay.last_used,
     action: if bytes is none { :end } else { :extend },
     mac: @replay.portal.mac(id),
+    // allow(slow-guard): it looks at one username, once for each action
     user: @replay.portal.username(id),
     bytes,
     by: operator,
