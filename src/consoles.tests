@@ -22,9 +22,10 @@ fn screen(console: HostProcess) -> Text {
   pane.frame(0).text().words().list().join(" ")
 }
 
+// A simulation can hold a console up for seconds, so this is patient.
 fn press(console: HostProcess, keys: Str, expected: Str) {
   console.type_text(keys)
-  _ = becomes_true(500ms, () => screen(console).contains(expected))
+  _ = becomes_true(1m, () => screen(console).contains(expected))
   expect screen(console).contains(expected)
 }
 
@@ -66,7 +67,7 @@ test "a second console can't save to the file, but a replay can read it" with sc
     replay = start("--actions log --speed 60{each("", " --operator desk2")}")
     expect screen(replay).contains("0 B of 500.0 MB")
     wait(1s)
-    press(replay, "", "490.0 MB of 700.0 MB")
+    expect becomes_true(500ms, () => screen(replay).contains("490.0 MB of 700.0 MB"))
     press(replay, each("e", "x"), "A replay can't save actions.")
     expect read_file("log") == video_call
 
@@ -84,13 +85,16 @@ test "of consoles that start together, just one can save" with scenarios {
         start_command("feed --actions log --operator {name}", has_terminal: true)
       })
 
-      wait(1s)
-      for console in started {
-        if console.exit_code() is none { press(console, "\re1\r\r", "of 501.0 MB") }
-      }
+      expect becomes_true(1m, () => {
+        started.all(console => console.exit_code() is not none or screen(console).contains("ann"))
+      })
 
       started
     })
+
+    for console in consoles {
+      if console.exit_code() is none { press(console, "\re1\r\r", "of 501.0 MB") }
+    }
 
     expect consoles.map(console => console.exit_code() else 0).sorted() == [0, 1, 1]
     expect read_file("log")?.count("\n") == 1
@@ -136,6 +140,7 @@ test "the options come together, and the name isn't blank" with scenarios {
 }
 
 test "whatever fails, a restart has each action that was shown as done, once" with scenarios {
+  set_time_limit(120s)
   with_feed(near_quota, () => {
     write_file("log", video_call + each("", torn))
     first = start("--actions log --operator desk1")
