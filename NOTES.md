@@ -1,9 +1,10 @@
 # Notes
 
 ## Open questions
-- **Should an extension show on the line under the list?** The ticket says that the history and that
-  line give who and why. But rule 9 has that line explain the present state, which an extension
-  doesn't. So it names the operator only for an ending, and extensions are in the history alone.
+- **Should a take-back be refused if the guest has already used what it would leave?** The ticket says
+  that the whole amount comes off, and rule 4 lets nobody stay online past their quota. So the guest is
+  cut off at once, and the operator is warned first. By rule 2, adding the right amount afterward
+  doesn't bring them back until they sign in.
 
 ## Rules that must always hold
 1. A guest who runs out of quota on the tick that their idle limit passes is told "quota-exhausted",
@@ -15,9 +16,9 @@
 5. A search finds every session whose address or username has the typed text, and finds the same
    sessions in any case, and with or without colons.
 6. Every device shown belongs to a session that still exists.
-7. Extending or ending a session changes the one that the operator opened, and no other.
-8. The quota that a guest is told of is the one that their sign-in had, with its extensions, whatever
-   they used before it.
+7. Extending, ending or taking back changes the session that the operator opened, and no other.
+8. The quota that a guest is told of is the one that their sign-in had, with the extensions that
+   weren't taken back, whatever they used before it.
 9. A history is in order of time, each reason fits its state, and the reason under the list explains
    the present state.
 10. A late copy of a line that was already used changes nothing.
@@ -29,15 +30,17 @@
     does the end of a replay at any speed.
 14. With an actions file, an action is shown as done only if it's saved, and is never taken twice.
 15. A complete line in the actions file is never changed or removed.
+16. An extension is taken back once at most, and by just its own amount.
+17. What a sign-in granted is never taken back, and that includes bytes that were kept for it.
 
 ## Other rules
 - A session is one guest on one device. When another guest signs in there, the first one's session
   expires and stays listed, and it's used again if they come back.
 - A quota belongs to a session, and isn't shared among a guest's devices.
 - A sign-in's quota is what it granted, including bytes that were kept for it, plus extensions given
-  while it was online. It replaces whatever was left of the last sign-in's.
-- The reason for running out names that quota. Later sign-ins and extensions don't change an earlier
-  reason.
+  while it was online and not taken back. It replaces whatever was left of the last sign-in's.
+- The reason for running out names that quota. Later sign-ins, extensions and take-backs don't change
+  an earlier reason.
 - The open session shows the bytes used since its latest sign-in against that quota. Traffic after a
   cut-off counts too, so the first figure can pass the second. The running counters are on a line of
   their own, "Total", which is the only one of the two for a session that has never signed in.
@@ -46,13 +49,20 @@
 - An extension that's typed with no unit is in megabytes.
 - An extension never puts a cut-off guest back online. The bytes are kept for that session's next
   sign-in.
+- A take-back removes the latest extension that still counts, whoever gave it. While the session is
+  online, those were given since its latest sign-in. Otherwise they're the ones kept for its next.
+- A take-back that leaves no more than the guest has used makes the session quota-exhausted. Its
+  history has the take-back, and then the reason for running out, with the smaller quota.
+- A take-back is refused if the latest extension that counts no longer has the amount that was offered.
+  That's checked at `y`, and again after "Why?". A saved one that has another amount doesn't fit.
+- Extensions and take-backs show in the history, and not on the line under the list.
 - Traffic is counted in every state, and in both directions against the quota. Only bytes that the
-  device sends are activity, and an extension isn't.
+  device sends are activity, and an extension or a take-back isn't.
 - Without `--actions`, the operator's actions change only this console, and are gone when it quits.
-  Both dialogs say that the gateway doesn't change.
+  Each dialog says that the gateway doesn't change.
 - `--operator` needs `--actions` even with `--speed`, where the name isn't used.
-- A line of the actions file isn't an action if it's blank, has a field that actions don't have, or is
-  an ending with `bytes`.
+- A line of the actions file isn't an action if it's blank, has a field that actions don't have, is an
+  ending with `bytes`, or is an extension or a take-back without them.
 - Nothing is saved while another program has added to the actions file, cut it or put another in its
   place, since a restart would show something else. Saving goes on if the file is moved back. An edit
   in place that keeps its size may not be noticed.
