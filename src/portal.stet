@@ -370,6 +370,23 @@ pub fn Portal.extend(edit self, id: SessionId, bytes: Extension, signature: Sign
   @sessions.at(id).extend(now, bytes, signature)
 }
 
+// Returns false unless the session's latest extension has that amount.
+pub fn Portal.take_back(
+  edit self,
+  id: SessionId,
+  bytes: Extension,
+  signature: Signature? = none,
+) -> Bool {
+  require @sessions.has(id)
+
+  claim every other: SessionId {
+    other == id or @sessions.get(other) == (old @sessions).get(other)
+  }
+
+  now = @time()
+  @sessions.at(id).take_back(now, bytes, signature)
+}
+
 // Returns false if the session wasn't online.
 pub fn Portal.end(edit self, id: SessionId, signature: Signature? = none) -> Bool {
   require @sessions.has(id)

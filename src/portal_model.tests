@@ -22,7 +22,10 @@ type Step =
   | sign_out(Device)
   | forget(Device)
   | extend(Device, Guest?, bytes: Limit)
+  | take_back(Device, Guest?, bytes: Limit)
   | end(Device, Guest?)
+
+data Gift { bytes: Int, was_online: Bool, is_taken_back: Bool = false }
 
 data Visit {
   device: Device,
@@ -38,6 +41,8 @@ data Visit {
   quotas_used_up: List<Int> = [],
   bytes_left: Int = 0,
   bytes_owed: Int = 0,
+  // Every extension since the latest sign-in.
+  gifts: List<Gift> = [],
   seconds_quiet: Int = 0,
   seconds_online: Int = 0,
 }
@@ -55,6 +60,23 @@ fn Visit.become(edit self, second: Int, state: State) {
 fn Visit.run_out(edit self, second: Int) {
   @become(second, :exhausted)
   @quotas_used_up.push(@quota)
+}
+
+fn Visit.latest_gift(self) -> Size? {
+  @gifts.find_last_where(gift => gift.was_online == @is_online() and not gift.is_taken_back)
+}
+
+fn Visit.take_back(edit self, second: Int, bytes: Int) {
+  at = @latest_gift() else return
+  if @gifts[at].bytes != bytes { return }
+  @gifts[at].is_taken_back = true
+  if @is_online() {
+    @quota -= bytes
+    @bytes_left -= bytes
+    if @bytes_left <= 0 { @run_out(second) }
+  } else {
+    @bytes_owed -= bytes
+  }
 }
 
 fn Model.add_visit(edit self, device: Device) -> Size {
@@ -107,6 +129,7 @@ fn Model.sign_in(edit self, device: Device, guest: Guest, plan: Plan) {
   visit.quota = plan.quota + visit.bytes_owed
   (visit.bytes_left, visit.used_since_sign_in) = (visit.quota, 0)
   (visit.bytes_owed, visit.seconds_quiet, visit.seconds_online) = (0, 0, 0)
+  visit.gifts.clear()
   visit.become(@second, :active)
   if visit.bytes_left == 0 { visit.run_out(@second) }
 }
@@ -137,12 +160,17 @@ fn Model.take_step(edit self, step: Step) {
     :sign_out(device) => @sign_out(device)
     :forget(device) => @visits.retain(visit => visit.device != device)
     :extend(device, guest, bytes) => if edit @find(device, guest) is some(visit) {
+      visit.gifts.push(Gift { bytes, was_online: visit.is_online() })
       if visit.is_online() {
         visit.quota += bytes
         visit.bytes_left += bytes
       } else {
         visit.bytes_owed += bytes
       }
+    }
+    :take_back(device, guest, bytes) => {
+      second = @second
+      if edit @find(device, guest) is some(visit) { visit.take_back(second, bytes) }
     }
     :end(device, guest) => {
       second = @second
@@ -182,6 +210,10 @@ fn take_step(edit portal: Portal, step: Step, second: Int) {
     :forget(device) => :forget(DeviceEvent { mac: device.mac() })
     :extend(device, guest, bytes) =>
       return portal.extend(find(portal, device, guest) else return, bytes)
+    :take_back(device, guest, bytes) => {
+      _ = portal.take_back(find(portal, device, guest) else return, bytes)
+      return
+    }
     :end(device, guest) => {
       _ = portal.end(find(portal, device, guest) else return)
       return
@@ -196,7 +228,8 @@ fn Model.report(self) -> List<Text> {
     linked = @visits
       .filter(other => other == visit or (visit.guest is not none and other.guest == visit.guest))
       .map(other => "{other.device.mac()}")
-    bytes = (visit.used, visit.used_since_sign_in, visit.quota, visit.quotas_used_up)
+    extra = (visit.bytes_owed, visit.latest_gift().map(at => visit.gifts[at].bytes) else 0)
+    bytes = (visit.used, visit.used_since_sign_in, visit.quota, visit.quotas_used_up, extra)
     "{visit.guest?.name else "-"} {visit.device.mac()} {bytes} {visit.states} {linked.sorted()}"
   })
 
@@ -214,7 +247,8 @@ fn report(take portal: Portal) -> List<Text> {
       if change.reason is :quota_used(quota) { some(quota) } else { none }
     })
 
-    bytes = (session.used(), session.used_since_sign_in(), session.quota, quotas_used_up)
+    extra = (session.credit, session.latest_extension() else 0)
+    bytes = (session.used(), session.used_since_sign_in(), session.quota, quotas_used_up, extra)
     "{portal.username(id) else "-"} {portal.mac(id)} {bytes} {states} {linked.sorted()}"
   })
 
@@ -228,6 +262,32 @@ test "the portal agrees with the model after every step" (steps: List<(Step, Boo
     for next in [step, Step.next_tick][..1 + Int(ticks)] {
       model.take_step(next)
       take_step(edit portal, next, model.second)
+      expect report(portal) == model.report()
+    }
+  }
+}
+
+// Drawn steps seldom extend one session several times, and then name the right amounts.
+test "take-backs agree with the model after any four steps of one session" {
+  plan = Plan { quota: 2, idle_after: 1, idle_limit: 1, time_limit: none }
+  choices: List<Step> = [
+    :next_tick,
+    :sign_in(:laptop, :ann, plan),
+    :traffic(:laptop, 0, 2),
+    :sign_out(:laptop),
+    :extend(:laptop, :ann, 1),
+    :extend(:laptop, :ann, 2),
+    :take_back(:laptop, :ann, 1),
+    :take_back(:laptop, :ann, 2),
+  ]
+
+  start: List<Step> = [:sign_in(:laptop, :ann, plan), :extend(:laptop, :ann, 1)]
+  for number in 0..choices.size.pow(4) {
+    var portal = Portal.new(), model = Model {}
+    chosen = List.filled_by(4, at => choices[number / choices.size.pow(at) % choices.size])
+    for step in start + chosen {
+      model.take_step(step)
+      take_step(edit portal, step, model.second)
       expect report(portal) == model.report()
     }
   }

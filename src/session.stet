@@ -37,6 +37,8 @@ pub type Reason =
   | ended(Ending)
   | extended(bytes: Extension)
   | credited(bytes: Extension)
+  | took_back(bytes: Extension)
+  | took_back_credit(bytes: Extension)
 
 // `state` is what the session was after this change.
 pub data Change { at: Moment, state: State, reason: Reason }
@@ -61,6 +63,9 @@ pub type Session {
   pub readonly quota: Int = 0,
   // Extensions that were given while the session was offline. The next sign-in gets them.
   pub readonly credit: Size = 0,
+  // The extensions in `quota` since the latest sign-in, and those in `credit`, oldest first.
+  added: List<Extension> = [],
+  kept: List<Extension> = [],
   pub readonly timers: Timers? = none,
 } where history.size > 0
   // Nobody stays online past their quota.
@@ -69,8 +74,8 @@ pub type Session {
   // A session is unauthenticated until its first sign-in, and never again.
   claim (@state() is :unauthenticated) == (@timers is none)
 
-  // The quota that a guest is told of is the one that their sign-in had, with its extensions,
-  // whatever they used before it.
+  // The quota that a guest is told of is the one that their sign-in had, with the extensions that
+  // weren't taken back, whatever they used before it.
   claim @quota == quota_given(@history)
   claim every at, change in @history {
     if change.reason is :quota_used(quota) { quota == quota_given(@history[..at]) }
@@ -84,7 +89,8 @@ pub type Session {
 
   // Only the operator's changes are signed.
   claim every at, _ in @signatures {
-    @history.get(at)?.reason is some(:extended(_) | :credited(_) | :ended(:operator))
+    @history.get(at)?.reason is some(reason)
+      and (is_adjustment(reason) or reason is :ended(:operator))
   }
 
   // A history is in order of time, and no limit that's still to be applied falls before its end.
@@ -94,8 +100,10 @@ pub type Session {
     @last_change().at <= timers.last_sent_at + timers.terms.idle_after
   }
 
-  // Only a sign-in or an extension changes the quota, or the bytes kept for the next one.
-  claim every method except [sign_in, extend] { @quota == old @quota and @credit == old @credit }
+  // Only a sign-in, an extension or a take-back changes the quota, or the bytes that are kept.
+  claim every method except [sign_in, extend, take_back] {
+    @quota == old @quota and @credit == old @credit
+  }
 
   // Byte counters only grow, and nothing changes a reason once it has been given.
   claim every method { @continues(old self) }
@@ -128,32 +136,41 @@ spec fn reason_fits(reason: Reason, from: State, to: State) -> Bool {
     :sent_again => from is :idle and to is :active
     :idle_limit(_) | :time_limit(_) | :ended(_) => from is :active | :idle and to is :expired
     :quota_used(_) => from is :active | :idle and to is :exhausted
-    :extended(_) => from is :active | :idle and to == from
-    :credited(_) => from is not :active | :idle and to == from
+    :extended(_) | :took_back(_) => from is :active | :idle and to == from
+    :credited(_) | :took_back_credit(_) => from is not :active | :idle and to == from
   }
 }
 
-// The last reason in a history that isn't an extension.
+// Whether a reason is an extension or a take-back.
+spec fn is_adjustment(reason: Reason) -> Bool {
+  reason is :extended(_) | :credited(_) | :took_back(_) | :took_back_credit(_)
+}
+
+// The last reason in a history that isn't an adjustment.
 spec fn latest_cause(history: [Change]) -> Reason {
   last = history.last() else return :connected
-  if last.reason is not :extended(_) | :credited(_) { return last.reason }
+  if not is_adjustment(last.reason) { return last.reason }
   latest_cause(history[..history.size - 1])
 }
 
-// What the last sign-in in a history granted, plus the extensions that it got while it was online.
+// What the last sign-in in a history granted, plus the extensions that it got while it was online,
+// less those that were taken back.
 spec fn quota_given(history: [Change]) -> Int {
   last = history.last() else return 0
   earlier = quota_given(history[..history.size - 1])
   match last.reason {
     :signed_in(granted) => granted
     :extended(bytes) => earlier + bytes
+    :took_back(bytes) => earlier - bytes
     else => earlier
   }
 }
 
 proof fn quota_stays(history: [Change], from: Int) {
   require 0 <= from <= history.size
-  require every at in from..history.size { history[at].reason is not :signed_in(_) | :extended(_) }
+  require every at in from..history.size {
+    history[at].reason is not :signed_in(_) | :extended(_) | :took_back(_)
+  }
 
   claim quota_given(history) == quota_given(history[..from])
 
@@ -207,17 +224,16 @@ pub fn Session.new(now: Moment) -> Session {
 
 pub fn Session.last_change(self) -> Change { @history[@history.size - 1] }
 
-// Returns the change that explains the present state, which an extension doesn't.
+// Returns the change that explains the present state, which an extension or a take-back doesn't.
 pub fn Session.cause(self) -> Change {
   claim never panics
 
-  // It put the session in its present state, and there have only been extensions since.
-  claim result.state == @state() and result.reason is not :extended(_) | :credited(_)
+  // It put the session in its present state, and there have only been adjustments since.
+  claim result.state == @state() and not is_adjustment(result.reason)
   claim result.reason == latest_cause(@history)
   claim any at in 0..@history.size {
-    @history[at] == result and every later in at + 1..@history.size {
-      @history[later].reason is :extended(_) | :credited(_)
-    }
+    @history[at] == result
+      and every later in at + 1..@history.size { is_adjustment(@history[later].reason) }
   }
 
   // A guest is told that they used up their quota if, and only if, that's what cut them off.
@@ -231,8 +247,9 @@ pub fn Session.cause(self) -> Change {
 }
 
 pub fn Session.place_of_cause(self) -> Size {
-  @history.find_last_where(change => change.reason is not :extended(_) | :credited(_))
-    else panic("a history begins when the device connects")
+  @history.find_last_where(change => {
+    change.reason is not :extended(_) | :credited(_) | :took_back(_) | :took_back_credit(_)
+  }) else panic("a history begins when the device connects")
 }
 
 // Whether a limit has expired the session at or after `since`. The answer is the same whether or
@@ -315,6 +332,8 @@ pub fn Session.sign_in(edit self, now: Moment, terms: Terms) {
   @advance(now)
   @used_before_sign_in = @used()
   @quota = terms.quota + replace(edit @credit, 0)
+  @added.clear()
+  @kept.clear()
   @timers = Timers { terms, signed_in_at: now, last_sent_at: now }
   @history.push(Change { at: now, state: :active, reason: :signed_in(@quota) })
   if @quota == 0 {
@@ -400,13 +419,54 @@ pub fn Session.extend(edit self, now: Moment, bytes: Extension, signature: Signa
   state = @state()
   if state.is_online {
     @quota = @quota.checked_add(bytes) else fail TooManyBytes {}
+    @added.push(bytes)
     @history.push(Change { at: now, state, reason: :extended(bytes) })
   } else {
     @credit = Size.of(@credit + bytes) else fail TooManyBytes {}
+    @kept.push(bytes)
     @history.push(Change { at: now, state, reason: :credited(bytes) })
   }
 
   if signature is some(given) { @signatures[@history.size - 1] = given }
+}
+
+// Returns the latest extension that can still be taken back. Call `advance` first.
+pub fn Session.latest_extension(self) -> Extension? {
+  if @state().is_online { @added.last() } else { @kept.last() }
+}
+
+// Returns false unless the latest extension has that amount. A guest who has already used what's
+// left of their quota is cut off.
+pub fn Session.take_back(
+  edit self,
+  now: Moment,
+  bytes: Extension,
+  signature: Signature? = none,
+) -> Bool {
+  proved require @last_change().at <= now
+
+  claim @last_change().at <= now
+
+  @advance(now)
+  if @latest_extension() != bytes { return false }
+
+  state = @state()
+  if state.is_online {
+    @quota -= bytes
+    _ = @added.pop()
+    @history.push(Change { at: now, state, reason: :took_back(bytes) })
+  } else {
+    @credit -= bytes
+    _ = @kept.pop()
+    @history.push(Change { at: now, state, reason: :took_back_credit(bytes) })
+  }
+
+  if signature is some(given) { @signatures[@history.size - 1] = given }
+  if state.is_online and @sent + @received - @used_before_sign_in >= @quota {
+    @history.push(Change { at: now, state: :exhausted, reason: :quota_used(@quota) })
+  }
+
+  true
 }
 
 // Returns false if the session wasn't online, so that it keeps the reason that it first ended for.

@@ -142,3 +142,51 @@ test "the cause is the latest change that isn't an extension" {
   session.extend(second(63), 500)
   expect session.cause() == Change { at: second(62), state: :exhausted, reason: :quota_used(2000) }
 }
+
+test "extensions are taken back latest first, once each, and only by their own amounts" {
+  var session = if each(true, false) { signed_in() } else { Session.new(second(0)) }
+  before = (session.quota, session.credit)
+  for bytes in [100, 30] { session.extend(second(1), bytes) }
+  expect not session.take_back(second(2), each(29, 100, 130))
+  expect session.take_back(second(2), 30) and not session.take_back(second(2), 30)
+  expect session.take_back(second(2), 100) and session.latest_extension() is none
+  expect (session.quota, session.credit) == before
+}
+
+test "an extension no longer counts once its session has signed in or gone offline" {
+  var kept = Session.new(second(0)), online = signed_in()
+  kept.extend(second(1), 500)
+  kept.sign_in(second(2), terms)
+  expect not kept.take_back(second(3), 500) and kept.quota == 1500
+
+  // Nothing has looked at this one since its idle limit passed.
+  online.extend(second(1), 500)
+  expect not online.take_back(second(301), 500) and online.quota == 1500
+  online.sign_in(second(302), terms)
+  expect not online.take_back(second(302), 500) and online.quota == 1000
+}
+
+test "a take-back isn't activity, and doesn't explain the state" {
+  var session = signed_in()
+  session.extend(second(1), 500)
+  session.count_traffic(second(2), 0, 999)
+  expect session.take_back(second(100), 500)
+  expect session.last_change() == Change { at: second(100), state: :idle, reason: :took_back(500) }
+  expect session.cause().reason == :went_quiet(60s)
+
+  session.extend(second(301), 7)
+  expect session.take_back(second(301), 7) and session.cause().reason == :idle_limit(300s)
+}
+
+test "a take-back cuts off a guest who has used what it leaves, even on the idle limit's tick" {
+  var session = signed_in()
+  session.extend(second(1), 500)
+  session.count_traffic(second(2), 0, each(1000, 1499))
+  expect session.take_back(second(300), 500, Signature { by: "desk1", note: "" })
+  session.advance(second(301))
+  expect session.history.last_items(2) == [
+    Change { at: second(300), state: :idle, reason: :took_back(500) },
+    Change { at: second(300), state: :exhausted, reason: :quota_used(1000) },
+  ]
+  expect session.signatures.keys() == [session.history.size - 2]
+}

@@ -54,6 +54,7 @@ pub fn explanation(session: Session, place: Size) -> Text {
 }
 
 fn reason(why: Reason, operator: Str? = none) -> Text {
+  who = operator else "The operator"
   match why {
     :connected => "Joined the network"
     :signed_in(quota) => "Signed in, with {size(quota)} to use"
@@ -63,8 +64,10 @@ fn reason(why: Reason, operator: Str? = none) -> Text {
     :time_limit(length) => "Passed the time limit of {duration(length)}"
     :quota_used(quota) => "Used up the quota of {size(quota)}"
     :ended(cause) => ending(cause, operator)
-    :extended(bytes) => "{operator else "The operator"} added {size(bytes)}"
-    :credited(bytes) => "{operator else "The operator"} added {size(bytes)} for the next sign-in"
+    :extended(bytes) => "{who} added {size(bytes)}"
+    :credited(bytes) => "{who} added {size(bytes)} for the next sign-in"
+    :took_back(bytes) => "{who} took back {size(bytes)}"
+    :took_back_credit(bytes) => "{who} took back {size(bytes)} from the next sign-in"
   }
 }
 

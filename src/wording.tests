@@ -68,3 +68,15 @@ test "an action that isn't saved is the operator's" {
     "The operator added 7 B for the next sign-in",
   ]
 }
+
+test "a take-back says who took it, and whether the bytes were for the next sign-in" {
+  now = Moment.epoch()
+  var session = Session.new(now)
+  session.extend(now, 7)
+  _ = session.take_back(now, 7)
+  session.sign_in(now, Terms { quota: 9, idle_after: 1m, idle_limit: 1m })
+  session.extend(now, 5)
+  _ = session.take_back(now, 5, Signature { by: "desk1", note: "meant 2" })
+  expect explanation(session, 2) == "The operator took back 7 B from the next sign-in"
+  expect explanation(session, 5) == "desk1 took back 5 B: meant 2"
+}
