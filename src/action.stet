@@ -4,7 +4,7 @@ import ./entry { Username }
 import ./mac { Mac }
 import ./session { Extension, Signature }
 
-pub type Kind = extend | end
+pub type Kind = extend | end | take_back
 pub type Operator = Text where not it.is_blank(), "can't be blank"
 pub type LineNumber = Size where it >= 1
 
@@ -18,7 +18,7 @@ pub data Action {
   bytes: Extension? = none,
   by: Operator,
   note: Text? = none,
-} where (action is :extend) == (bytes is not none), "an extension has bytes, and an ending doesn't"
+} where (action is :end) == (bytes is none), "an ending has no bytes, and the other actions do"
 
 pub Action is Json { is_saved = true }
 

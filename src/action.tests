@@ -1,4 +1,4 @@
-import ./action_lines { video_call }
+import ./action_lines { meant_200, video_call }
 import ./feed_lines { laptop, moment }
 
 fn ending() -> Action {
@@ -16,6 +16,18 @@ test "an extension is written with its fields in order" {
   }
 
   expect "{extension.line()}\n" == video_call and parse_all(video_call) == [extension]
+}
+
+test "a take-back is written with its amount" {
+  take_back = Action {
+    ..ending(),
+    action: :take_back,
+    user: "ann",
+    bytes: 2_000_000_000,
+    note: "meant 200",
+  }
+
+  expect "{take_back.line()}\n" == meant_200 and parse_all(meant_200) == [take_back]
 }
 
 test "an ending has no bytes, and a missing guest or note is left out" {
@@ -49,6 +61,7 @@ test "a whole line that isn't an action is refused, by its number" {
     video_call.replace("extend", "dance"),
     video_call.replace("extend", "end"),
     video_call.replace(`"bytes":200000000,`, ""),
+    meant_200.replace(`"bytes":2000000000,`, ""),
     video_call.replace("200000000", "0"),
     video_call.replace("user", "usr"),
     video_call.replace("desk1", " "),

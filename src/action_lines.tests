@@ -6,6 +6,14 @@ pub const video_call = `{"at":"2027-01-07T09:01:00Z","after_line":2,"action":"ex
   + `"mac":"aa:bb:cc:00:00:01","user":"ann","bytes":200000000,"by":"desk1","note":"video call"}`
   + "\n"
 
+// Ann's 2 GB are taken back, just after the same line.
+pub const meant_200 = `{"at":"2027-01-07T09:01:00Z","after_line":2,"action":"take_back",`
+  + `"mac":"aa:bb:cc:00:00:01","user":"ann","bytes":2000000000,"by":"desk1","note":"meant 200"}`
+  + "\n"
+
+// Turns the line for an extension into the line that takes it back.
+pub fn taken_back(extension: Str) -> Text { extension.replace(`"extend"`, `"take_back"`) }
+
 // With no bytes, it's an ending.
 pub fn saved(
   second: Int,

@@ -164,6 +164,13 @@ pub fn Replay.extend(edit self, id: SessionId, bytes: Extension, signature: Sign
   @portal.extend(id, bytes, signature)
 }
 
+// Returns false unless the session's latest extension has that amount.
+pub fn Replay.take_back(edit self, id: SessionId, bytes: Extension, signature: Signature?) -> Bool {
+  require @portal.sessions.has(id)
+
+  @portal.take_back(id, bytes, signature)
+}
+
 // Returns false if the session wasn't online.
 pub fn Replay.end(edit self, id: SessionId, signature: Signature?) -> Bool {
   require @portal.sessions.has(id)
@@ -355,6 +362,7 @@ fn Replay.take_again(edit self, saved: Action) -> Bool {
   if @portal.now != saved.at.moment { return false }
   id = @portal.find(saved.mac, saved.user) else return false
   bytes = saved.bytes else return @portal.end(id, saved.signature())
+  if saved.action is :take_back { return @portal.take_back(id, bytes, saved.signature()) }
   @portal.extend(id, bytes, saved.signature()) catch TooManyBytes(_) { return false }
   true
 }

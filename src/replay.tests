@@ -1,4 +1,4 @@
-import ./action_lines { saved }
+import ./action_lines { saved, taken_back }
 import ./fake_feed { FakeFeed }
 import ./feed_lines {
   forget, laptop, moment, phone, portal_after, sign_in, sign_out, summaries, tick, traffic,
@@ -305,4 +305,20 @@ test "with a speed, an action waits for its line, and none is counted before the
     _ = replay.catch_up(elapsed)
     expect replay.quotas() == [quota] and replay.misfits() == misfits
   }
+}
+
+test "a saved take-back fits only the latest extension that counts, and only once" {
+  Feed.send([sign_in(0, laptop, "ann")])
+  take_backs = [100, 30, 30].map(bytes => taken_back(saved(0, 1, bytes, by: "night")))
+  var replay = restoring([saved(0, 1, 100), saved(0, 1, 30)] + take_backs)
+  _ = replay.catch_up()
+  expect replay.reasons()[2..] == ["desk1 added 100 B", "desk1 added 30 B", "night took back 30 B"]
+  expect replay.quotas() == [1100] and replay.misfits() == 2
+}
+
+test "a saved take-back doesn't fit once a limit has passed, though nothing has checked it yet" {
+  Feed.send([sign_in(0, laptop, "ann"), tick(1801)])
+  var replay = restoring([saved(0, 1, 5), taken_back(saved(1801, 2, 5))])
+  _ = replay.catch_up()
+  expect replay.quotas() == [1005] and replay.misfits() == 1
 }

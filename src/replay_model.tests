@@ -5,7 +5,7 @@ import system { FakeDisk }
 import zone { Zone }
 import ./action { Action }
 import ./action_file { ActionFile }
-import ./action_lines { saved }
+import ./action_lines { saved, taken_back }
 import ./app { App }
 import ./entry { Entry }
 import ./fake_feed { FakeFeed }
@@ -140,10 +140,10 @@ fn Model.take_again(edit self, action: Action) {
   }) else return
 
   if action.at.moment != @portal.now { return }
-  if action.bytes is some(bytes) {
-    @portal.extend(id, bytes, action.signature()) catch _ { return }
-  } else if not @portal.end(id, action.signature()) {
-    return
+  match (action.action, action.bytes) {
+    (:extend, some(bytes)) => @portal.extend(id, bytes, action.signature()) catch _ { return }
+    (:take_back, some(bytes)) => if not @portal.take_back(id, bytes, action.signature()) { return }
+    else => if not @portal.end(id, action.signature()) { return }
   }
 
   @taken += 1
@@ -259,6 +259,9 @@ table bytes_of(deed: Deed) -> Int? {
 // It's dated about when its line is, so that it often fits and often doesn't.
 data Guess { line: u8, is_exact: Bool, shift: Shift, is_laptop: Bool, whose: Whose, deed: Deed }
 
+// Whether an extension's line is followed or replaced by one that takes it back.
+type Sequel = no_take_back | next | instead
+
 fn action_of(guess: Guess, lines: [Text], by: Str) -> Text {
   at = guess.line % (lines.size + 1)
   written = entry.parse(lines.get(at) else tick(0)) catch _ { entry.parse(tick(0)) }
@@ -276,10 +279,16 @@ fn action_of(guess: Guess, lines: [Text], by: Str) -> Text {
 
 test "any saved actions are taken or counted as the model says, with or without a speed" (
   steps: List<Step>,
-  guesses: List<Guess>,
+  guesses: List<(Guess, Sequel)>,
 ) {
   lines = feed_of(steps)
-  file = List.filled_by(guesses.size, at => action_of(guesses[at], lines, "desk{at}")).join("")
+  var file = ""
+  for at, (guess, sequel) in guesses {
+    line = action_of(guess, lines, "desk{at}")
+    if sequel is not :instead { file.add(line) }
+    if sequel is not :no_take_back { file.add(taken_back(line)) }
+  }
+
   for batch_size in [1, lines.size] {
     for is_paced in [false, true] {
       expect_agreement(lines, batch_size, is_paced, action.parse_all(file))
