@@ -3,7 +3,7 @@ import io
 import settings { SizeBase }
 import unicode
 import zone { Zone }
-import ./action { Action, FeedTime, Operator }
+import ./action { Action, FeedTime, Kind, Operator }
 import ./action_file { ActionFile }
 import ./portal { SessionId }
 import ./replay { Replay }
@@ -12,6 +12,8 @@ import ./session { Extension, Signature }
 import ./wording
 
 const already_offline = "This session isn't online, so there's nothing to end."
+const no_extension = "There's no extension to take back."
+const replay_only = "A replay can't save actions."
 
 // The session that the operator has opened.
 pub type Details {
@@ -23,7 +25,13 @@ pub type Details {
 
 // An action that's waiting for the operator's answer. It's a part of Details, so it can't outlast
 // its session or pass to another.
-pub type Prompt = extend | end | why_extend(Extension) | why_end
+pub type Prompt =
+  | extend
+  | end
+  | take_back(Extension)
+  | why_extend(Extension)
+  | why_end
+  | why_take_back(Extension)
 
 // What becomes of the operator's actions.
 pub type Saving = off | on(file: ActionFile, operator: Operator) | read_only
@@ -55,7 +63,7 @@ pub type App {
 
   // Byte counters only grow, and nobody comes back without a sign-in that was read from the feed.
   claim every method { @replay.follows(old @replay) }
-  claim every method except [read_feed, extend_quota, end_session] {
+  claim every method except [read_feed, extend_quota, take_back, end_session] {
     identical(@replay, old @replay)
   }
 
@@ -124,7 +132,7 @@ pub fn App.close(edit self) { @details = none }
 pub fn App.ask(edit self, prompt: Prompt) {
   edit details = @details else return
   if @saving is :read_only {
-    @notice = "A replay can't save actions."
+    @notice = replay_only
     return
   }
 
@@ -138,7 +146,17 @@ pub fn App.ask(edit self, prompt: Prompt) {
   @typed_note.clear()
 
   // If the answer brought the same notice again, it would have only the rest of this one's time.
-  if prompt is :why_extend(_) | :why_end { @notice.clear() }
+  if prompt is not :extend | :end { @notice.clear() }
+}
+
+// Returns the open session's latest extension that can still be taken back.
+pub fn App.latest_extension(self) -> Extension? {
+  @replay.portal.sessions.at(try @details?.id).latest_extension()
+}
+
+pub fn App.offer_take_back(edit self) {
+  if @latest_extension() is some(bytes) { return @ask(:take_back(bytes)) }
+  @notice = if @saving is :read_only { replay_only } else { no_extension }
 }
 
 pub fn App.dismiss(edit self) {
@@ -152,9 +170,8 @@ pub fn parse_amount(typed: Str) -> Extension? {
   Extension.of(try SizeBase.decimal.parse_size(with_unit))
 }
 
-// Saves an action, if this console saves them, and returns who took it and why. With no bytes, it's
-// an ending.
-fn App.save(edit self, id: SessionId, bytes: Extension?) -> Signature? {
+// Saves an action, if this console saves them, and returns who took it and why.
+fn App.save(edit self, id: SessionId, kind: Kind, bytes: Extension?) -> Signature? {
   claim if succeeds and (old self).saves_actions() { ActionFile.save returned _ }
   claim ActionFile.save.calls.size <= 1
 
@@ -164,6 +181,7 @@ fn App.save(edit self, id: SessionId, bytes: Extension?) -> Signature? {
       and action.user == (old @replay).portal.username(id)
       and action.at.moment == (old @replay).portal.now
       and action.after_line == (old @replay).last_used
+      and action.action == kind
       and action.bytes == bytes
   }
 
@@ -174,7 +192,7 @@ fn App.save(edit self, id: SessionId, bytes: Extension?) -> Signature? {
   action = Action {
     at: FeedTime { moment: @replay.portal.time() },
     after_line: @replay.last_used,
-    action: if bytes is none { :end } else { :extend },
+    action: kind,
     mac: @replay.portal.mac(id),
     // allow(slow-guard): it looks at one username, once for each action
     user: @replay.portal.username(id),
@@ -210,7 +228,7 @@ pub fn App.extend_quota(edit self, bytes: Extension) {
 
   // If actions are saved, nothing changes unless this one is. It's saved only if it can be taken.
   claim before Replay.extend(_, id, added, signature) {
-    last App.save(_, id, some(added)) returned signature
+    last App.save(_, id, :extend, some(added)) returned signature
   }
 
   claim if (old self).saves_actions() {
@@ -226,7 +244,7 @@ pub fn App.extend_quota(edit self, bytes: Extension) {
     return
   }
 
-  signature = @save(id, bytes) catch e {
+  signature = @save(id, :extend, bytes) catch e {
     @notice = not_saved(e)
     return
   }
@@ -239,6 +257,41 @@ pub fn App.extend_quota(edit self, bytes: Extension) {
   }
 }
 
+// `bytes` is the amount that was offered. While the operator was being asked, that extension may
+// have stopped counting, or a saved action's line may have arrived.
+pub fn App.take_back(edit self, bytes: Extension) {
+  // If actions are saved, nothing changes unless this one is. It's saved only if it can be taken.
+  claim before Replay.take_back(_, id, taken, signature) {
+    last App.save(_, id, :take_back, some(taken)) returned signature
+  }
+
+  claim if (old self).saves_actions() {
+    ActionFile.save returned _ or identical(@replay, old @replay)
+  }
+
+  claim after ActionFile.save(_, _) returned _ { Replay.take_back returned true }
+
+  id = @details?.id else return
+  @dismiss()
+  latest = @latest_extension() else {
+    @notice = no_extension
+    return
+  }
+
+  if latest != bytes {
+    @notice = "Nothing was taken back, because the latest extension is now {wording.size(latest)}."
+    return
+  }
+
+  signature = @save(id, :take_back, bytes) catch e {
+    @notice = not_saved(e)
+    return
+  }
+
+  _ = @replay.take_back(id, bytes, signature)
+  @notice = "Took back {wording.size(bytes)}."
+}
+
 // The session may have gone offline by itself while the operator was being asked.
 pub fn App.end_session(edit self) {
   claim if old @details is some(details) {
@@ -246,7 +299,7 @@ pub fn App.end_session(edit self) {
   }
 
   // If actions are saved, nothing changes unless this one is. It's saved only if it can be taken.
-  claim before Replay.end(_, id, signature) { last App.save(_, id, none) returned signature }
+  claim before Replay.end(_, id, signature) { last App.save(_, id, :end, none) returned signature }
   claim if (old self).saves_actions() {
     ActionFile.save returned _ or identical(@replay, old @replay)
   }
@@ -260,7 +313,7 @@ pub fn App.end_session(edit self) {
     return
   }
 
-  signature = @save(id, bytes: none) catch e {
+  signature = @save(id, :end, bytes: none) catch e {
     @notice = not_saved(e)
     return
   }

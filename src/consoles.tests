@@ -1,7 +1,7 @@
 // These tests run several consoles on one simulated machine, and kill and restart them.
 import extra/tui
 import server/scenarios { HostProcess, becomes_true, read_file, start_command, wait, write_file }
-import ./action_lines { saved, video_call }
+import ./action_lines { saved, taken_back, video_call }
 import ./feed_lines { laptop, sign_in, traffic }
 import ./main
 
@@ -55,6 +55,24 @@ test "an extension outlasts a kill, and needs the options to be seen" with scena
     expect screen(second).contains("09:01:00 active desk1 added 200.0 MB: video call")
     expect screen(second).count("added") == 1 and read_file("log") == video_call
     expect screen(start("")).contains("State quota-exhausted")
+  })
+}
+
+test "the next operator takes an extension back, and a replay ends the same" with scenarios {
+  with_feed(sign_in(0, laptop, "ann", 500 * mb), () => {
+    first = start("--actions log --operator desk1")
+    press(first, "e200\r\r", "desk1 added")
+    first.signal(:kill)
+    night = start("--actions log --operator night")
+    press(night, "uy\r", "Took back 200.0 MB.")
+
+    replay = start("--actions log --speed 60")
+    press(replay, "u", "A replay can't save actions.")
+    history = "desk1 added 200.0 MB │ │Jan 7 09:00:00 active night took back 200.0 MB │"
+    expect screen(night).contains("0 B of 500.0 MB") and screen(night).contains(history)
+    expect screen(replay).contains("0 B of 500.0 MB") and screen(replay).contains(history)
+    expect read_file("log")
+      == saved(0, 1, 200 * mb) + taken_back(saved(0, 1, 200 * mb, by: "night"))
   })
 }
 

@@ -24,14 +24,21 @@ pub fn show(edit app: App, details: Details) {
     ui.panel("History", () => history(session, app.zone))
     devices(edit app, details)
     if ui.is_pressed(:char('e'), help: "extend quota") { app.ask(:extend) }
+    if ui.is_pressed(:char('u'), help: "take back") { app.offer_take_back() }
     if ui.is_pressed(:char('x'), help: "end session") { app.ask(:end) }
     if ui.is_pressed(:escape, help: "back") { app.close() }
 
     match details.prompt {
       some(:extend) => extend_dialog(edit app, title)
       some(:end) => end_dialog(edit app, title)
-      some(:why_extend(bytes)) => why_dialog(edit app, title, bytes)
-      some(:why_end) => why_dialog(edit app, title, bytes: none)
+      some(:take_back(bytes)) => take_back_dialog(edit app, title, bytes)
+      some(:why_extend(bytes)) => {
+        if why_dialog(edit app, title, "adds {wording.size(bytes)}") { app.extend_quota(bytes) }
+      }
+      some(:why_end) => if why_dialog(edit app, title, "ends the session") { app.end_session() }
+      some(:why_take_back(bytes)) => {
+        if why_dialog(edit app, title, "takes back {wording.size(bytes)}") { app.take_back(bytes) }
+      }
       none => {}
     }
   })
@@ -133,20 +140,34 @@ fn end_dialog(edit app: App, title: Str) {
   })
 }
 
-// With no bytes, it's about an ending.
-fn why_dialog(edit app: App, title: Str, bytes: Extension?) {
+fn take_back_dialog(edit app: App, title: Str, bytes: Extension) {
+  ui.dialog("take back", "Take back {wording.size(bytes)}?", gap: 1, () => {
+    ui.text(title)
+    caveat(app)
+    ui.label("Press y to take it back, or n to keep it.")
+    if ui.is_pressed(:char('y')) {
+      // One that can no longer be taken back is refused at once, without asking why.
+      if app.saves_actions() and app.latest_extension() == bytes {
+        app.ask(:why_take_back(bytes))
+      } else {
+        app.take_back(bytes)
+      }
+    }
+
+    if ui.is_pressed(:char('n')) or ui.is_pressed(:escape) { app.dismiss() }
+  })
+}
+
+// Returns true when Enter is pressed. `effect` says what that does.
+fn why_dialog(edit app: App, title: Str, effect: Str) -> Bool {
+  var is_entered = false
   ui.dialog("why", "Why?", gap: 1, () => {
     ui.text(title)
     caveat(app)
     is_entered = ui.text_input("note", edit app.typed_note, placeholder: "A note, if you like")
-    if bytes is some(amount) {
-      ui.label("Enter adds {wording.size(amount)}, and Esc cancels.")
-      if is_entered { app.extend_quota(amount) }
-    } else {
-      ui.label("Enter ends the session, and Esc cancels.")
-      if is_entered { app.end_session() }
-    }
-
+    ui.label("Enter {effect}, and Esc cancels.")
     if ui.is_pressed(:escape) { app.dismiss() }
   })
+
+  is_entered
 }

@@ -3,7 +3,7 @@ import io
 import system { FakeDisk }
 import zone { Zone }
 import ./action_file { ActionFile }
-import ./action_lines { saved, video_call }
+import ./action_lines { meant_200, saved, video_call }
 import ./fake_feed { FakeFeed }
 import ./feed { Feed }
 import ./feed_lines {
@@ -506,9 +506,9 @@ test "an amount that makes no sense adds nothing" {
   expect desk.shows("0 B of 1.0 kB") and not desk.shows("added")
 }
 
-test "both dialogs say that the gateway doesn't change" {
+test "each dialog says that the gateway doesn't change" {
   var desk = open_desk()
-  desk.press("f099\r{each("e", "x")}")
+  desk.press("f099\r{each("e", "x", "e1\ru")}")
   expect desk.shows("Only this console changes, not the gateway.")
 }
 
@@ -539,7 +539,7 @@ test "an answer never lands on the session that took the place of the one asked 
 
 test "Ctrl-Q quits from every screen and dialog" {
   var desk = open_desk()
-  desk.press("f099{each("", "\r", "\re", "\rx")}\x11")
+  desk.press("f099{each("", "\r", "\re", "\rx", "\re1\ru")}\x11")
   expect desk.terminal.has_quit()
 }
 
@@ -672,7 +672,7 @@ test "the keys act on the device that was opened last, and on no other" {
 test "every screen can be drawn at any size" (columns: u8, rows: u8) {
   var desk = open_desk()
   desk.terminal.resize((Int(columns), Int(rows)))
-  for keys in ["f0", "\r", "e", "1\r", "x", "y"] { desk.press(keys) }
+  for keys in ["f0", "\r", "e", "1\r", "u", "y", "x", "y"] { desk.press(keys) }
 }
 
 fn saving_desk(lines: [Text]) -> Desk {
@@ -704,7 +704,7 @@ test "an extension is saved with its trimmed note, once the operator has been as
 
 test "every dialog says that the action is saved" {
   var desk = saving_desk(ann_near_quota)
-  desk.press("\r{each("e", "x", "e1\r", "xy")}")
+  desk.press("\r{each("e", "x", "e1\r", "xy", "e1\r\ru", "e1\r\ruy")}")
   expect desk.shows("This is saved, but the gateway isn't told.")
 }
 
@@ -848,10 +848,10 @@ test "Ctrl-Q at Why? quits, and saves nothing" {
   expect desk.terminal.has_quit() and io.read_text("actions") == ""
 }
 
-test "in a replay of saved actions, e and x only say that it can't save" {
+test "in a replay of saved actions, e, u and x only say that it can't save" {
   replay = Replay.new(60, action.parse_all(video_call))
   var desk = desk_of(App.new(replay, Zone.new_utc(), :read_only), ann_near_quota)
-  desk.press("\r{each("e", "x")}")
+  desk.press("\r{each("e", "u", "x")}")
   expect desk.shows("A replay can't save actions.") and not desk.shows("gateway")
   desk.press("5y\r\r")
   expect desk.shows("State active") and desk.shows("0 B of 500.0 MB")
@@ -866,4 +866,117 @@ test "a second failure to save is shown for as long as the first" {
   desk.terminal.advance(notice_time - 1s)
   desk.press("")
   expect desk.shows("Not saved, so nothing changed")
+}
+
+const no_extension = "There's no extension to take back."
+const ann_online: List<Text> = [sign_in(0, laptop, "ann", 500 * mb)]
+const ann_used_100: List<Text> = ann_online + [traffic(60, laptop, 0, 100 * mb)]
+
+test "an open session's keys are all listed" {
+  var desk = open_desk()
+  desk.press("\r")
+  expect desk.shows("enter open e extend quota u take back x end session escape back ctrl+q quit")
+}
+
+test "a mistyped extension is taken back and saved, and a restart shows the same" {
+  var desk = saving_desk(ann_used_100)
+  desk.press("\re2000\r\ru")
+  expect desk.shows("Take back 2.0 GB?")
+  desk.press("y")
+  expect desk.shows("Why?") and desk.shows("Enter takes back 2.0 GB")
+  desk.press("meant 200\r")
+  expect desk.shows("Took back 2.0 GB.") and not desk.shows("Why?")
+
+  if each(false, true) { desk = restarted(desk, ann_used_100) }
+  expect desk.shows("100.0 MB of 500.0 MB since sign-in, 400.0 MB left")
+  expect desk.history_ends_with(["desk1 added 2.0 GB", "desk1 took back 2.0 GB: meant 200"])
+  desk.press(escape)
+  expect desk.shows("Signed in, with 500.0 MB to use │") and not desk.shows("fit this feed")
+  expect io.read_text("actions") == saved(60, 2, 2000 * mb) + meant_200
+}
+
+// Whether these are the last reasons that the open session's history shows.
+fn Desk.history_ends_with(self, reasons: [Text]) -> Bool {
+  rows = @frame.text().lines().filter(line => line.starts_with("│Jan"))
+  shown = rows.map(row => row.words().list()[4..].join(" "))
+  shown.last_items(reasons.size) == reasons.map(reason => "{reason} │")
+}
+
+test "extensions are taken back latest first, and only after y" {
+  var desk = desk_after(ann_online)
+  desk.press("\re100\re30\ru\r{each("n", escape)}")
+  expect desk.shows("of 630.0 MB") and not desk.shows("Take back")
+  desk.press("uy")
+  expect desk.shows("of 600.0 MB") and desk.history_ends_with(["The operator took back 30.0 MB"])
+  desk.press("e5\ruy")
+  expect desk.shows("of 600.0 MB") and desk.shows("Took back 5.0 MB.")
+  desk.press("uy")
+  expect desk.shows("of 500.0 MB") and desk.shows("Took back 100.0 MB.")
+  desk.press("u")
+  expect desk.shows(no_extension) and not desk.shows("Take back")
+}
+
+test "bytes that are kept can be taken back, until a sign-in has granted them" {
+  bob = "aa:bb:cc:00:00:02"
+  var desk = saving_desk([sign_in(0, bob, "bob", 500 * mb), sign_out(300, bob)])
+  desk.press("\re50\r\re20\r\ruy\r")
+
+  // It's one character too long for a row of the history, so it wraps.
+  expect desk.shows("expired desk1 took back 20.0 MB from the next │ │ sign-in │ │ │")
+  expect desk.shows("The guest has to sign in, and gets 50.0 MB extra")
+  desk.receive([sign_in(360, bob, "bob", 500 * mb)])
+  desk.press("u")
+  expect desk.shows("Signed in, with 550.0 MB to use") and desk.shows(no_extension)
+}
+
+test "an extension that stops counting before y, or during Why?, isn't taken back" {
+  (before, after) = each(("uy", "\r"), ("u", "y"))
+  (line, quota) =
+    each((sign_in(60, laptop, "ann", 500 * mb), "500.0 MB"), (sign_out(60, laptop), "700.0 MB"))
+  var desk = saving_desk(ann_online)
+  desk.press("\re200\r\r{before}")
+  desk.receive([line])
+  desk.press(after)
+  expect desk.shows(no_extension) and desk.shows("0 B of {quota}") and not desk.shows("gateway")
+  expect io.read_text("actions") == saved(0, 1, 200 * mb)
+}
+
+test "an extension that's restored while the operator is asked isn't taken back in its place" {
+  file = saved(0, 1, 2000 * mb) + saved(60, 2, 5 * mb)
+  io.save("actions", file)
+  (before, after) = each(("uy", "\r"), ("u", "y"))
+  var desk = saving_desk(ann_online)
+  desk.press("\r{before}")
+  desk.receive(ann_used_100[1..])
+  desk.press(after)
+  expect desk.shows("Nothing was taken back, because the latest extension is now 5.0 MB.")
+  expect desk.shows("of 2.505 GB") and io.read_text("actions") == file
+}
+
+test "Esc at Why? keeps the extension" {
+  var desk = saving_desk(ann_online)
+  desk.press("\re200\r\ruyoops{escape}")
+  expect desk.shows("of 700.0 MB") and not desk.shows("Why?")
+  expect io.read_text("actions") == saved(0, 1, 200 * mb)
+}
+
+test "a saved take-back of another amount doesn't fit, and one that can't be saved changes nothing" {
+  io.save("actions", saved(60, 2, 2000 * mb) + meant_200.replace("2000000000", "200000000"))
+  var desk = saving_desk(ann_used_100)
+  desk.press("\r")
+  expect desk.shows("of 2.5 GB") and desk.shows("1 saved action doesn't fit this feed")
+  io.remove("actions")
+  desk.press("uy\r")
+  expect desk.shows("Not saved, so nothing changed") and desk.shows("of 2.5 GB")
+  expect desk.history_ends_with(["desk1 added 2.0 GB"])
+}
+
+test "a second take-back of the same amount is announced for as long as the first" {
+  var desk = desk_after(ann_online)
+  desk.press("\re5\re5\ruy")
+  desk.terminal.advance(notice_time - 1s)
+  for keys in ["u", "y"] { desk.press(keys) }
+  desk.terminal.advance(notice_time - 1s)
+  desk.press("")
+  expect desk.shows("Took back 5.0 MB.")
 }
