@@ -106,6 +106,15 @@ fn caveat(app: App) {
   }
 
   ui.text(text, style: Style { dim: true })
+
+  // The operator can't undo this, since only a sign-in brings the guest back.
+  if app.details is some(details)
+      and details.prompt is some(:take_back(bytes) | :why_take_back(bytes))
+      and app.replay.portal.sessions.at(details.id).depends_on(bytes) {
+    ui.text("This cuts the guest off, since they've used all the rest.", style: Style {
+      bold: true,
+    })
+  }
 }
 
 fn extend_dialog(edit app: App, title: Str) {

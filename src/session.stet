@@ -435,6 +435,11 @@ pub fn Session.latest_extension(self) -> Extension? {
   if @state().is_online { @added.last() } else { @kept.last() }
 }
 
+// Whether taking back that amount would cut the guest off. Call `advance` first.
+pub fn Session.depends_on(self, bytes: Extension) -> Bool {
+  @state().is_online and @latest_extension() == bytes and @used_since_sign_in() >= @quota - bytes
+}
+
 // Returns false unless the latest extension has that amount. A guest who has already used what's
 // left of their quota is cut off.
 pub fn Session.take_back(

@@ -980,3 +980,29 @@ test "a second take-back of the same amount is announced for as long as the firs
   desk.press("")
   expect desk.shows("Took back 5.0 MB.")
 }
+
+test "the operator is warned before a take-back cuts a guest off, and the reason names what it left" {
+  warning_text = "This cuts the guest off"
+  lines = ann_online + [traffic(60, laptop, 0, 500 * mb - 1), traffic(70, laptop, 0, 1)]
+  var desk = saving_desk(lines[..2])
+  desk.press("\re2000\r\ru")
+  is_asked_why = each(false, true)
+  if is_asked_why { desk.press("y") }
+  expect not desk.shows(warning_text)
+  desk.receive(lines[2..])
+  expect desk.shows(warning_text)
+  desk.press(if is_asked_why { "\r" } else { "y\r" })
+  expect desk.shows("Took back 2.0 GB.")
+
+  if each(false, true) { desk = restarted(desk, lines) }
+  expect desk.shows("State quota-exhausted") and desk.shows("500.0 MB of 500.0 MB since sign-in │")
+  expect desk.history_ends_with(["desk1 took back 2.0 GB", "Used up the quota of 500.0 MB"])
+  desk.press(escape)
+  expect desk.shows("09:01:10 Used up the quota of 500.0 MB")
+}
+
+test "there's no warning for a guest who is already cut off" {
+  var desk = open_desk()
+  desk.press("\re5\ru")
+  expect desk.shows("Take back 5.0 MB?") and not desk.shows("cuts the guest off")
+}
