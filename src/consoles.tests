@@ -157,6 +157,26 @@ test "the options come together, and the name isn't blank" with scenarios {
   })
 }
 
+test "whatever fails, a restart has a take-back that was shown as done, once" with scenarios {
+  set_time_limit(120s)
+  with_feed(near_quota, () => {
+    write_file("log", video_call.repeat(2))
+    first = start("--actions log --operator desk1")
+    simulate(() => {
+      first.type_text("uy\r")
+      wait(1s)
+    })
+
+    shown = screen(first)
+    first.signal(:kill)
+    restored = screen(start("--actions log --operator night"))
+    expect not restored.contains("fit this")
+    expect restored.contains("of 900.0 MB") or restored.contains("of 700.0 MB")
+    if shown.contains("Took back") { expect restored.contains("of 700.0 MB") }
+    if shown.contains("Not saved") { expect restored.contains("of 900.0 MB") }
+  })
+}
+
 test "whatever fails, a restart has each action that was shown as done, once" with scenarios {
   set_time_limit(120s)
   with_feed(near_quota, () => {

@@ -304,12 +304,14 @@ fn console_after(lines: [Text], operator: Str) -> App {
   console
 }
 
-type Move = acts(row: u8, Deed, note: Text) | finds_disk_full(row: u8, Deed) | restarts
+// With no deed, it's a take-back.
+type Move = acts(row: u8, Deed?, note: Text) | finds_disk_full(row: u8, Deed?) | restarts
 
-fn act(edit console: App, row: u8, deed: Deed, note: Str) {
+fn act(edit console: App, row: u8, choice: Deed?, note: Str) {
   if console.ranking.ids.is_empty() { return }
   console.open(console.ranking.ids[row % console.ranking.ids.size])
   console.typed_note = note
+  deed = choice else return console.take_back(console.latest_extension() else 500)
   if bytes_of(deed) is some(bytes) { console.extend_quota(bytes) } else { console.end_session() }
 }
 

@@ -82,12 +82,17 @@ fn wait_for_guest(terminal: net.Conn, edit screen: tui.Pane, text: Str) {
 
 fn check_saving(program: system.Setting) {
   saved = "desk1 added 5.0 MB: video call"
+  taken_back = "desk1 took back 2.0 GB: meant 200"
   first = start("{program} feed.jsonl --actions actions.jsonl --operator desk1")
   desk = Exec.stream(first, :input) else panic("it has no terminal")
   var screen = tui.Pane.new(80, 24, 0)
   wait_for_guest(desk, edit screen, "50.0 kB of 1.0 MB")
   desk.add("e5\rvideo call\r".bytes)
   wait_for(desk, edit screen, saved)
+  desk.add("e2000\r\ru".bytes)
+  wait_for(desk, edit screen, "Take back 2.0 GB?")
+  desk.add("ymeant 200\r".bytes)
+  wait_for(desk, edit screen, taken_back)
 
   second = start("{program} feed.jsonl --actions actions.jsonl --operator desk2")
   refused = Exec.stream(second, :input) else panic("it has no terminal")
@@ -108,6 +113,8 @@ fn check_saving(program: system.Setting) {
   night = Exec.stream(next, :input) else panic("it has no terminal")
   screen = tui.Pane.new(80, 24, 0)
   wait_for_guest(night, edit screen, saved)
+  wait_for(night, edit screen, taken_back)
+  wait_for(night, edit screen, "50.0 kB of 6.0 MB")
   if screen.frame(0).text().contains("fit this feed") { panic("some actions weren't taken again") }
   night.add("\x11".bytes)
   expect_exit(next, night, 0)
