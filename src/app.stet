@@ -260,6 +260,16 @@ pub fn App.extend_quota(edit self, bytes: Extension) {
 // `bytes` is the amount that was offered. While the operator was being asked, that extension may
 // have stopped counting, or a saved action's line may have arrived.
 pub fn App.take_back(edit self, bytes: Extension) {
+  // The open session loses the bytes if its latest extension has that amount, unless that can't be
+  // saved. Otherwise nothing changes, and nothing is saved.
+  claim if old @details is some(details) and (old self).latest_extension() == bytes {
+    was = (old @replay).portal.sessions.at(details.id)
+    session = @replay.portal.sessions.at(details.id)
+    session.quota + session.credit == was.quota + was.credit - bytes or ActionFile.save failed
+  } else {
+    identical(@replay, old @replay) and ActionFile.save never called
+  }
+
   // If actions are saved, nothing changes unless this one is. It's saved only if it can be taken.
   claim before Replay.take_back(_, id, taken, signature) {
     last App.save(_, id, :take_back, some(taken)) returned signature

@@ -81,6 +81,19 @@ pub type Session {
     if change.reason is :quota_used(quota) { quota == quota_given(@history[..at]) }
   }
 
+  // Each take-back is of the latest extension that still counted, and of just its amount.
+  claim @added == still_counting(@history, is_online: true)
+  claim @kept == still_counting(@history, is_online: false)
+  claim every at, change in @history {
+    if change.reason is :took_back(bytes) | :took_back_credit(bytes) {
+      still_counting(@history[..at], change.state.is_online).last() == bytes
+    }
+  }
+
+  // A guest never has less than their sign-in granted, and loses no extension that still counts.
+  claim @quota >= last_grant(@history)
+  claim @quota == last_grant(@history) + @added.sum() and @credit == @kept.sum()
+
   // A history begins when the device connects, and each later reason fits its change of state.
   claim @history[0].reason is :connected and @history[0].state is :unauthenticated
   claim every at in 1..@history.size {
@@ -162,6 +175,25 @@ spec fn quota_given(history: [Change]) -> Int {
     :signed_in(granted) => granted
     :extended(bytes) => earlier + bytes
     :took_back(bytes) => earlier - bytes
+    else => earlier
+  }
+}
+
+// What the last sign-in in a history granted, including the bytes that had been kept for it.
+spec fn last_grant(history: [Change]) -> Int {
+  last = history.last() else return 0
+  if last.reason is :signed_in(granted) { granted } else { last_grant(history[..history.size - 1]) }
+}
+
+// The extensions since the last sign-in that haven't been taken back, of those that were given
+// online or of those that weren't.
+spec fn still_counting(history: [Change], is_online: Bool) -> [Extension] {
+  last = history.last() else return []
+  earlier = still_counting(history[..history.size - 1], is_online)
+  match (last.reason, is_online) {
+    (:signed_in(_), _) => []
+    (:extended(bytes), true) | (:credited(bytes), false) => earlier + [bytes]
+    (:took_back(_), true) | (:took_back_credit(_), false) => earlier[..max(earlier.size - 1, 0)]
     else => earlier
   }
 }
@@ -432,6 +464,8 @@ pub fn Session.extend(edit self, now: Moment, bytes: Extension, signature: Signa
 
 // Returns the latest extension that can still be taken back. Call `advance` first.
 pub fn Session.latest_extension(self) -> Extension? {
+  claim result == still_counting(@history, @state().is_online).last()
+
   if @state().is_online { @added.last() } else { @kept.last() }
 }
 
@@ -451,6 +485,20 @@ pub fn Session.take_back(
   proved require @last_change().at <= now
 
   claim @last_change().at <= now
+  claim result == (still_counting(old @history, is_within_limits(old self, now)).last() == bytes)
+  claim if not result { @quota == old @quota and @credit == old @credit }
+  claim if result and not is_within_limits(old self, now) {
+    @quota == old @quota and @credit == old @credit - bytes
+  }
+
+  // It cuts a guest off only if they've used up what's left, which is when the operator is warned.
+  claim if result and is_within_limits(old self, now) {
+    @quota == old @quota - bytes
+      and @credit == old @credit
+      and if @used_since_sign_in() < @quota { @state().is_online } else { @state() is :exhausted }
+  }
+
+  claim if is_within_limits(old self, now) { @state().is_online != (old self).depends_on(bytes) }
 
   @advance(now)
   if @latest_extension() != bytes { return false }
