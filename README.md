@@ -15,7 +15,7 @@ highlighted, and Enter, Up and Down do nothing. Times are shown in your own time
 | Screen | Keys |
 |-|-|
 | Search | Up and Down select, Enter opens, and Esc clears the search |
-| A session | `e` extends the quota, `x` ends the session, and Esc goes back. Up, Down and Enter open another of the guest's devices, and Tab moves to the history to scroll it |
+| A session | `e` extends the quota, `u` takes an extension back, `x` ends the session, and Esc goes back. Up, Down and Enter open another of the guest's devices, and Tab moves to the history to scroll it |
 | Both | Ctrl-Q quits |
 
 An open session's "Used" line has the bytes used since its latest sign-in, against that sign-in's
@@ -23,8 +23,13 @@ quota, and ends with what's left while the session is online. "Total", there and
 that the session has ever used. Sizes from 1 GB up have as many as three decimals, except in the lists'
 "Total" column.
 
-**The gateway isn't told when a session is extended or ended.** Without `--actions`, nothing is saved
-either.
+`u` offers the latest extension that still counts, whoever gave it, and `y` takes all of it back. While
+the session is online, those that count were given since its latest sign-in. Otherwise they're the ones
+kept for its next. Press `u` again for the one before. **A guest who has already used what would be left
+is cut off at once,** and has to sign in again. The dialog warns of that.
+
+**The gateway isn't told of an extension, a take-back or an ending.** Without `--actions`, nothing is
+saved either.
 
 ## Saved actions
 With `--actions FILE --operator NAME`, the console asks "Why?" after an amount or a `y`. The note is
@@ -36,14 +41,16 @@ Each action adds a line to FILE, which is created if it's missing, so a script c
     {"at":"2027-01-07T09:01:00Z","after_line":2,"action":"extend","mac":"aa:bb:cc:00:00:01","user":"ann","bytes":200000000,"by":"desk1","note":"video call"}
 
 `at` is the feed's time, and `after_line` is the feed line that was used most recently. An ending has
-`"action":"end"` and no `bytes`. `user` is left out if the session has no guest, and `note` if it's
-empty. The line is on the disk before the screen shows the change. If it can't be saved, nothing
-changes, and the screen says why. A last line with no line break was never confirmed, so a script has
-to ignore it, as the console does. The next action replaces it.
+`"action":"end"` and no `bytes`, and a take-back has `"action":"take_back"` and the extension's `bytes`.
+`user` is left out if the session has no guest, and `note` if it's empty. The line is on the disk before
+the screen shows the change. If it can't be saved, nothing changes, and the screen says why. A last line
+with no line break was never confirmed, so a script has to ignore it, as the console does. The next
+action replaces it.
 
 **Restarting.** Each saved action is taken again just after its feed line is used, in FILE's order. It
 isn't taken if the feed's time then differs from `at`, the session doesn't exist, or it would be
-refused. Once the feed is caught up, a warning counts those that haven't been taken. They stay in FILE.
+refused, as a take-back is unless the latest extension that counts has its amount. Once the feed is
+caught up, a warning counts those that haven't been taken. They stay in FILE.
 
 **Replaying.** With `--speed`, FILE has to exist and is only read, once, so no `--operator` is needed.
 Actions appear as their lines are played, and no new ones can be taken.
@@ -100,14 +107,19 @@ rule out a crash.
   reports in either direction, whatever comes between them. At any speed, the clock never runs ahead
   of the lines whose dates have been believed.
 - No session is online once its quota is used up, or is listed as online once one of its limits has
-  passed. Traffic cuts one off only when it uses up the quota, and time does only after a limit.
+  passed. Traffic or a take-back cuts one off only when that leaves the quota used up, and time does
+  only after a limit.
 - An expired or exhausted session stays that way until the feed has a sign-in by its own guest on its
   own device. No other line and no key brings it back.
 
 **Bytes**
 - Byte counters only grow, across sign-ins too, whatever lines arrive and whatever keys are pressed.
 - A sign-in's quota is what it granted, including bytes that were kept for it, plus extensions given
-  while it was online, whatever the guest used before. A reason for running out names that quota.
+  while it was online and not taken back, whatever the guest used before. A reason for running out
+  names that quota.
+- A take-back removes the latest extension that still counts, and just its amount, so none is taken
+  back twice. A quota is never less than its sign-in granted, and the bytes that are kept are the sum of
+  the extensions that still count for the next.
 - The bytes used since a sign-in start at 0, and count all of the session's traffic until the next.
 
 **Lines**
@@ -128,7 +140,7 @@ rule out a crash.
 - Each reason fits its change of state. An expiry by a limit names the one that fell first, and is
   dated at that limit.
 - The change that's picked to explain a session, for the line under the list, is the latest that
-  isn't an extension. Its state is the present one.
+  isn't an extension or a take-back. Its state is the present one.
 
 **The search and the operator**
 - The list has every session once. If a session's address or username has the typed text in a row,
@@ -139,19 +151,22 @@ rule out a crash.
 - The search list, the open session and the list of a guest's devices hold only sessions that still
   exist.
 - While a search has no matches, its screen opens no session.
-- Extending or ending acts on the session that's open, unless it's refused or can't be saved, and
-  leaves every other as it was.
+- Extending, taking back or ending acts on the session that's open, unless it's refused or can't be
+  saved, and leaves every other as it was.
+- A take-back is refused if, and only if, the latest extension that counts is missing or has another
+  amount. It then changes no session, and saves nothing.
 
 **Saved actions**
 - With an actions file, the operator's action changes nothing unless it has been saved first. It's
-  saved only if it can be taken, and with the open session's device and guest, the feed's time and
-  the amount.
+  saved only if it can be taken, and with the open session's device and guest, the feed's time, the
+  kind of action and the amount.
 - A save succeeds only once its whole line has been synced. It cuts the file only at the end of the
   last confirmed line. Finding that place at the start is only tested.
 - A saved action is tried only just after its own feed line has been used, and never a second time.
   It can change only the session with its device and guest, and only if the feed's time is its own.
   No two sessions have the same device and guest.
-- A name and a note in a history belong to an extension or to the operator's ending, and never change.
+- A name and a note in a history belong to an extension, a take-back or the operator's ending, and
+  never change.
 - A replay of saved actions opens no dialog.
 
 ## What's checked as it runs
@@ -178,7 +193,8 @@ that an extension still fits its session once it has been saved.
 - Searches that aren't in ASCII, matches whose characters are scattered, that nothing else matches,
   and which matches come first. These have a slow model too.
 - The words and figures that the screens draw, which row is highlighted, the amount that's typed for
-  an extension, and which action each key asks for.
+  an extension or offered for a take-back, the warning that it cuts a guest off, and which action each
+  key asks for.
 
 A script runs the built program on a million lines for 20,000 devices. On a feed of that size it
 starts in under a second, uses about 70 MB, and takes about 10 ms for each key of a search. The
