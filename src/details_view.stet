@@ -111,9 +111,8 @@ fn caveat(app: App) {
   if app.details is some(details)
       and details.prompt is some(:take_back(bytes) | :why_take_back(bytes))
       and app.replay.portal.sessions.at(details.id).depends_on(bytes) {
-    ui.text("This cuts the guest off, since they've used all the rest.", style: Style {
-      bold: true,
-    })
+    warning = "This cuts the guest off, since they've used the rest of their quota."
+    ui.text(warning, style: Style { bold: true })
   }
 }
 
