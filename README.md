@@ -99,16 +99,18 @@ then skipped until their dates catch up.
 
 ## What's proved
 The proofs begin once a line has been parsed, and end before anything is put into words. They don't
-rule out a crash.
+rule out a crash. They count only the lines that are used, so a report that's skipped as too late uses up
+no quota.
 
 **Being cut off**
 - A session whose quota is used up by the end of its idle limit's tick is quota-exhausted, unless its
-  time limit, a sign-out, another guest or the operator ended it first. That holds for any number of
-  reports in either direction, whatever comes between them. At any speed, the clock never runs ahead
-  of the lines whose dates have been believed.
+  time limit, a sign-out, another guest or the operator ended it first. That holds however many reports
+  it takes, of bytes sent or received.
 - No session is online once its quota is used up, or is listed as online once one of its limits has
-  passed. Traffic or a take-back cuts one off only when that leaves the quota used up, and time does
-  only after a limit.
+  passed. Sending restarts the idle limit, and receiving doesn't. That the operator's actions don't
+  restart it is only tested.
+- Traffic or a take-back cuts a guest off only if it leaves their quota used up. Time cuts them off only
+  after a limit.
 - An expired or exhausted session stays that way until the feed has a sign-in by its own guest on its
   own device. No other line and no key brings it back.
 
@@ -127,20 +129,21 @@ rule out a crash.
   against the session that's online there, and a sign-out leaves none online. No line is applied to
   another device's sessions.
 - A line that's more than a day ahead is believed only if the next readable line that isn't late
-  agrees with it, and late lines leave it waiting. A line that isn't believed changes no session, and
-  doesn't move the clock.
-- A line whose date is believed is refused if, and only if, it's too late by the rules above or would
-  overflow a counter. Trying it then changes no session, and doesn't move the clock.
-- A late line that's used leaves the clock where it was. A late copy of a line that was already used
-  changes no session either.
+  agrees with it. Until then, it changes no session, and doesn't move the clock. At any speed, the clock
+  never runs ahead of the lines that have been believed.
+- A line whose date is believed is skipped if, and only if, it's too late by the rules above or would
+  overflow a counter. Skipping it changes no session, and doesn't move the clock.
+- A late line never moves the clock, and a late copy of a line that was already used changes no session.
+  A copy that's dated at the feed's time isn't late, so it's used again.
 - A session keeps its device and its guest, and is removed only by a `forget` line for that device.
 
 **The history**
 - It's in order of time, nothing in it is dated after the feed's time, and it's only ever added to.
-- Each reason fits its change of state. An expiry by a limit names the one that fell first, and is
-  dated at that limit.
-- The change that's picked to explain a session, for the line under the list, is the latest that
-  isn't an extension or a take-back. Its state is the present one.
+- Each reason is one that can cause its change of state. An expiry by a limit names the one that fell
+  first, and is dated at that limit. That any other expiry names the right cause (a sign-out, another
+  guest or the operator) is only tested.
+- The reason that's picked for the line under the list is the latest that isn't an extension or a
+  take-back, and it explains the present state.
 
 **The search and the operator**
 - The list has every session once. If a session's address or username has the typed text in a row,
@@ -153,8 +156,8 @@ rule out a crash.
 - While a search has no matches, its screen opens no session.
 - Extending, taking back or ending acts on the session that's open, unless it's refused or can't be
   saved, and leaves every other as it was.
-- A take-back is refused if, and only if, the latest extension that counts is missing or has another
-  amount. It then changes no session, and saves nothing.
+- A take-back is refused if no extension counts, or if the latest that does has another amount. It then
+  changes no session, and saves nothing. Otherwise it goes through, unless it can't be saved.
 
 **Saved actions**
 - With an actions file, the operator's action changes nothing unless it has been saved first. It's
@@ -162,9 +165,10 @@ rule out a crash.
   kind of action and the amount.
 - A save succeeds only once its whole line has been synced. It cuts the file only at the end of the
   last confirmed line. Finding that place at the start is only tested.
-- A saved action is tried only just after its own feed line has been used, and never a second time.
-  It can change only the session with its device and guest, and only if the feed's time is its own.
-  No two sessions have the same device and guest.
+- On a restart or a replay, a saved action is tried only just after its own feed line has been used,
+  and only takes effect if the feed's time is the one that was saved. It can change only the one session
+  that has its device and guest. That it's taken just once, as the same action with the same amount, is
+  only tested.
 - A name and a note in a history belong to an extension, a take-back or the operator's ending, and
   never change.
 - A replay of saved actions opens no dialog.
