@@ -1006,3 +1006,39 @@ test "there's no warning for a guest who is already cut off" {
   desk.press("\re5\ru")
   expect desk.shows("Take back 5.0 MB?") and not desk.shows("cuts the guest off")
 }
+
+// Whether the search is on the screen, with just this text.
+fn Desk.searches_for(self, text: Str) -> Bool { @shows("│Find {text} │") and @app.query == text }
+
+test "the next guest's name starts a search, key by key or in one burst" {
+  roxy = "aa:bb:cc:00:00:02"
+  var desk = saving_desk(ann_online + [sign_in(1, roxy, "roxy", 500 * mb)])
+  desk.press("ann\r")
+  if each(false, true) {
+    desk.press("roxy\r")
+  } else {
+    for key in "roxy".chars { desk.press("{key}") }
+    expect desk.searches_for("roxy") and desk.shows("1 match")
+    desk.press("\r")
+  }
+
+  expect desk.shows("roxy on {roxy}") and io.read_text("actions") == ""
+  desk.press(escape)
+  expect desk.searches_for("roxy") and desk.shows("ann {laptop} active")
+}
+
+test "a name that has an action's keys in it takes no action, and x still does" {
+  var desk = desk_after(ann_online)
+  desk.press("\re200\r")
+  for (name, left) in [("suite214", "suite214"), ("lucy", "lucy"), ("xiuying", "iuying")] {
+    desk.press(name)
+    expect desk.searches_for(left)
+    for keys in [escape, "\r"] { desk.press(keys) }
+  }
+
+  desk.press("xn")
+  expect desk.shows("State active") and desk.shows("of 700.0 MB") and not desk.shows("gateway")
+  expect desk.history_ends_with(["The operator added 200.0 MB"])
+  desk.press("xy")
+  expect desk.shows("State expired")
+}
