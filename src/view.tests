@@ -1042,3 +1042,52 @@ test "a name that has an action's keys in it takes no action, and x still does" 
   desk.press("xy")
   expect desk.shows("State expired")
 }
+
+// Ann's session is open, and has an extension that could be taken back.
+fn extended_desk(is_saving: Bool) -> Desk {
+  var desk = if is_saving { saving_desk(ann_online) } else { desk_after(ann_online) }
+  desk.press(if is_saving { "ann\re200\r\r" } else { "ann\re200\r" })
+  desk
+}
+
+// Most of these do something on a session's screen or in one of its dialogs.
+const letters = ["e", "u", "x", "y", "n", "2", " ", "a", "X", "é"]
+
+type CharCode = Int where 0x21 <= it <= 0x17f and not 0x7f <= it <= 0x9f
+type Name = List<u8> where it.size <= 8
+
+test "typing any name that doesn't begin with e, u or x changes no session, and searches for it" (
+  initial: CharCode,
+  rest: Name,
+  is_saving: Bool,
+  is_in_history: Bool,
+  is_burst: Bool,
+) {
+  first = "{Char.of(u32(initial)) else panic("it's a character")}"
+  if first is "e" | "u" | "x" { return }
+  keys = [first] + rest.map(choice => "{letters[choice % letters.size]}")
+  name = keys.join("")
+
+  var desk = extended_desk(is_saving)
+  if is_in_history { desk.press("\t") }
+  (sessions, files) = (copy desk.app.replay.portal.sessions.values, copy Fs.files)
+  for burst in (keys + ["\r", "\r"]).chunks(if is_burst { 99 } else { 1 }) {
+    desk.press(burst.join(""))
+  }
+
+  expect desk.app.replay.portal.sessions.values == sessions and Fs.files == files
+  expect desk.app.query == name
+}
+
+test "on a session or in a y-or-n dialog, each character that isn't its key starts a search" {
+  (opening, own_keys) = each(("", "eux "), ("\t", "eux "), ("x", "yn "), ("u", "yn "))
+  var desk = extended_desk(is_saving: each(false, true))
+  sessions = copy desk.app.replay.portal.sessions.values
+  for key in List.filled_by(95, at => Char(u8(0x20 + at))) + "éЖ房".char_list() {
+    if own_keys.contains("{key}") { continue }
+    desk.press("{opening}{key}")
+    expect desk.searches_for("{key}") and desk.app.replay.portal.sessions.values == sessions
+    for keys in [escape, "\r"] { desk.press(keys) }
+    expect desk.shows("History") and not desk.shows("gateway")
+  }
+}
