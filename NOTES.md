@@ -32,6 +32,8 @@
 15. A complete line in the actions file is never changed or removed.
 16. An extension is taken back once at most, and by just its own amount.
 17. What a sign-in granted is never taken back, and that includes bytes that were kept for it.
+18. With no dialog open, typing a name that doesn't begin with `e`, `u` or `x` changes no session. Spaces
+    before a name aren't a part of it.
 
 ## Other rules
 - A session is one guest on one device. When another guest signs in there, the first one's session
@@ -84,6 +86,8 @@
   that had no matches highlights the first one to arrive.
 - While a search matches nothing, no session is highlighted, explained or opened. Page Up and Page
   Down still scroll the dimmed rows.
+- On an open session or in a y-or-n dialog, a capital `E`, `U`, `X`, `Y` or `N` starts a search like any
+  other character. A paste, or a letter with Ctrl or Alt, doesn't.
 - The clock is the feed's, so it stops when the feed does, and it never goes back.
 - With `--speed`, a gap of more than a day is played like any other, once the next line has agreed.
 - A line that's dated at the feed's time isn't late, so it's used even if it repeats another, and it

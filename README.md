@@ -18,6 +18,11 @@ highlighted, and Enter, Up and Down do nothing. Times are shown in your own time
 | A session | `e` extends the quota, `u` takes an extension back, `x` ends the session, and Esc goes back. Up, Down and Enter open another of the guest's devices, and Tab moves to the history to scroll it |
 | Both | Ctrl-Q quits |
 
+To find the next guest while a session is open, just type. Any character but `e`, `u`, `x` or a space
+goes back to the search, with that character as its text. In a y-or-n dialog, any but `y`, `n` or a space
+cancels the action and does the same. **Press Esc first if the name or address begins with `e`, `u` or
+`x`,** since that's read as the key.
+
 An open session's "Used" line has the bytes used since its latest sign-in, against that sign-in's
 quota, and ends with what's left while the session is online. "Total", there and in the lists, is all
 that the session has ever used. Sizes from 1 GB up have as many as three decimals, except in the lists'
@@ -198,7 +203,7 @@ that an extension still fits its session once it has been saved.
   and which matches come first. These have a slow model too.
 - The words and figures that the screens draw, which row is highlighted, the amount that's typed for
   an extension or offered for a take-back, the warning that it cuts a guest off, and which action each
-  key asks for.
+  key asks for. That typing a name changes no session is tested with generated names.
 
 A script runs the built program on a million lines for 20,000 devices. On a feed of that size it
 starts in under a second, uses about 70 MB, and takes about 10 ms for each key of a search. The

@@ -129,6 +129,15 @@ pub fn App.highlight(edit self, id: SessionId) {
 
 pub fn App.close(edit self) { @details = none }
 
+// Closes the session with any dialog that it has, and selects the best match for `query`.
+pub fn App.start_search(edit self, query: Str) {
+  claim @details is none and @query == query
+
+  @close()
+  @search_for(query)
+  @selected = 0
+}
+
 pub fn App.ask(edit self, prompt: Prompt) {
   edit details = @details else return
   if @saving is :read_only {

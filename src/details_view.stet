@@ -27,6 +27,7 @@ pub fn show(edit app: App, details: Details) {
     if ui.is_pressed(:char('u'), help: "take back") { app.offer_take_back() }
     if ui.is_pressed(:char('x'), help: "end session") { app.ask(:end) }
     if ui.is_pressed(:escape, help: "back") { app.close() }
+    search_on_other_characters(edit app)
 
     match details.prompt {
       some(:extend) => extend_dialog(edit app, title)
@@ -41,6 +42,17 @@ pub fn show(edit app: App, details: Details) {
       }
       none => {}
     }
+  })
+}
+
+// A character that no earlier handler took begins the next guest's name, and the rest of that name
+// mustn't be read as keys.
+fn search_on_other_characters(edit app: App) {
+  ui.on_event(event => {
+    :key(:char(typed), :plain) = event else return false
+    if typed == ' ' { return false }
+    app.start_search("{typed}")
+    true
   })
 }
 
@@ -145,6 +157,7 @@ fn end_dialog(edit app: App, title: Str) {
     }
 
     if ui.is_pressed(:char('n')) or ui.is_pressed(:escape) { app.dismiss() }
+    search_on_other_characters(edit app)
   })
 }
 
@@ -163,6 +176,7 @@ fn take_back_dialog(edit app: App, title: Str, bytes: Extension) {
     }
 
     if ui.is_pressed(:char('n')) or ui.is_pressed(:escape) { app.dismiss() }
+    search_on_other_characters(edit app)
   })
 }
 

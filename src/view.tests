@@ -854,6 +854,8 @@ test "in a replay of saved actions, e, u and x only say that it can't save" {
   desk.press("\r{each("e", "u", "x")}")
   expect desk.shows("A replay can't save actions.") and not desk.shows("gateway")
   desk.press("5y\r\r")
+  expect desk.searches_for("5y")
+  for keys in [escape, "\r"] { desk.press(keys) }
   expect desk.shows("State active") and desk.shows("0 B of 500.0 MB")
 }
 
@@ -1090,4 +1092,20 @@ test "on a session or in a y-or-n dialog, each character that isn't its key star
     for keys in [escape, "\r"] { desk.press(keys) }
     expect desk.shows("History") and not desk.shows("gateway")
   }
+}
+
+test "a space, a paste, and a letter with Ctrl or Alt leave a session or its dialog as it was" {
+  var desk = extended_desk(is_saving: false)
+  desk.press(each("", "x", "u"))
+  before = desk.frame.text()
+  desk.press(each(" ", "\x1b[200~roxy\x1b[201~", "\x12", "{escape}r"))
+  expect desk.frame.text() == before
+}
+
+test "a search that's started from a session selects its best match, even if it's the same search" {
+  var desk = desk_after([sign_in(0, laptop, "rob"), sign_in(0, phone, "ros")])
+  desk.press("r{down}\r")
+  expect desk.shows("ros on {phone}")
+  desk.press("r")
+  expect desk.searches_for("r") and desk.highlights("rob")
 }
