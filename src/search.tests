@@ -141,3 +141,20 @@ test "just the sessions that have the typed characters in order match, and the c
   expect listed.size == names.size and listed.is_sorted()
   expect ranking.match_count == listed.count(fit => fit != Int(Closeness.no_match))
 }
+
+fn guests_found(portal: Portal, typed: Str) -> List<Text> {
+  ranking = rank(portal, typed)
+  ranking.ids[..ranking.match_count].map(id => "{portal.username(id) else "-"}")
+}
+
+test "a room number finds its guest first, and no address that has its digits scattered" {
+  portal = portal_after([
+    sign_in(0, "02:aa:0b:cc:0d:ee", "room214"),
+    sign_in(0, "21:4a:1b:00:00:ee", "room305"),
+    sign_in(0, "02:aa:1b:cc:4d:ee", "room306"),
+    sign_in(0, "0e:00:00:00:00:09", "room2104"),
+  ])
+  expect guests_found(portal, "214") == ["room214", "room305", "room2104"]
+  expect guests_found(portal, each("1B:CC", "rm306")) == ["room306"]
+  expect guests_found(portal, "aacc").is_empty()
+}
