@@ -1,3 +1,4 @@
+import random
 import ./feed_lines { connect, laptop, phone, portal_after, sign_in, tablet }
 
 const printer = "0a:1a:2b:3b:00:00"
@@ -107,29 +108,35 @@ fn spelled(pieces: [Piece]) -> Text { pieces.map(piece => piece.spelled).join(""
 
 fn plain(pieces: [Piece]) -> Text { pieces.map(piece => piece.plain).join("") }
 
-// A slow model, from the rule in NOTES.md.
-fn expected_closeness(name: Str, typed: Str) -> Closeness {
-  if name == typed { return :whole }
-  if name.contains(typed) { return :part }
-
+fn is_scattered_in(name: Str, typed: Str) -> Bool {
   var found = 0
   for byte in name.bytes {
     if typed.bytes.get(found) == byte { found += 1 }
   }
 
-  if found == typed.size { :scattered } else { :no_match }
+  found == typed.size
 }
 
-test "just the sessions that have the typed characters in order match, and the closest come first" (
-  names: List<List<Piece>>,
+// A slow model, from the rule in README.md. Returns the first kind of match that a session is.
+fn expected_kind(name: Str, address: Str, typed: Str) -> Int? {
+  kinds = [
+    name == typed or address == typed,
+    name.contains(typed),
+    address.contains(typed),
+    is_scattered_in(name, typed),
+  ]
+  kinds.find(true)
+}
+
+test "just the sessions that the model finds match, and each kind of match comes in its turn" (
+  guests: List<(List<Piece>, [u8; 4])>,
   typed: Typed,
 ) {
-  var lines = List<Text>(), expected = Map<Text, Int>()
-  for at, name in names {
-    digits = "0a1b00{at.hex(6)}"
+  var lines = List<Text>(), expected = Map<Text, Int?>()
+  for at, (name, choices) in guests {
+    digits = choices.map(choice => ["0", "a", "1", "b", "e"][choice % 5]).join("") + at.hex(8)
     lines.push(sign_in(0, digits, "-{spelled(name)}"))
-    fits = [digits, plain(name)].map(text => Int(expected_closeness(text, plain(typed))))
-    expected[digits] = min(fits[0], fits[1])
+    expected[digits] = expected_kind(plain(name), digits, plain(typed))
   }
 
   portal = portal_after(lines)
@@ -138,8 +145,9 @@ test "just the sessions that have the typed characters in order match, and the c
     expected.get("{portal.mac(id)}".replace(":", "")) else panic("every address was noted")
   })
 
-  expect listed.size == names.size and listed.is_sorted()
-  expect ranking.match_count == listed.count(fit => fit != Int(Closeness.no_match))
+  kinds = listed.filter_map(kind => kind)
+  expect listed.size == guests.size and kinds.is_sorted()
+  expect ranking.match_count == kinds.size and not listed[..kinds.size].has(none)
 }
 
 fn guests_found(portal: Portal, typed: Str) -> List<Text> {
@@ -157,4 +165,26 @@ test "a room number finds its guest first, and no address that has its digits sc
   expect guests_found(portal, "214") == ["room214", "room305", "room2104"]
   expect guests_found(portal, each("1B:CC", "rm306")) == ["room306"]
   expect guests_found(portal, "aacc").is_empty()
+}
+
+test "in a hotel, a room's number finds its guest first, and no stranger by scattered digits" (
+  seed: u32,
+) {
+  var rng = random.new(seed), lines = List<Text>()
+  for room in 200..350 {
+    for _ in 0..2 {
+      lines.push(sign_in(0, rng.below(1 << 48).hex(12), "room{room}"))
+    }
+  }
+
+  portal = portal_after(lines)
+  for room in 200 + seed % 10..400 by 10 {
+    ranking = rank(portal, "{room}")
+    own = if room < 350 { 2 } else { 0 }
+    expect ranking.match_count >= own
+    for at, id in ranking.ids[..ranking.match_count] {
+      address = "{portal.mac(id)}".replace(":", "")
+      expect if at < own { portal.username(id) == "room{room}" } else { address.contains("{room}") }
+    }
+  }
 }
