@@ -79,8 +79,7 @@
 - Any `connect`, `sign_in` or `traffic` line can be the first to mention a device. A `sign_out` or a
   `forget` for an unknown device only moves the clock.
 - Usernames that are spelled differently, even just in case, are different guests.
-- A search also ignores dashes, dots, spaces and accents. Whole matches come first, then those that
-  have the typed text in a row, and then those that only have its characters in order.
+- A search also ignores dashes, dots, spaces and accents.
 - In both lists, the highlight stays on its session as the feed moves the rows. If that's forgotten,
   it goes to the top of the search list, or to the open session among a guest's devices. A search
   that had no matches highlights the first one to arrive.

@@ -12,6 +12,10 @@ Type part of a MAC address or a username, such as `AABB`, `aa:bb` or `ann`. The 
 top, and the rest are dimmed. If nothing matches, the line under the list says so, no row is
 highlighted, and Enter, Up and Down do nothing. Times are shown in your own time zone.
 
+An address matches only if it has the typed text in a row, while a username may have it scattered, as
+`room306` has `rm306`. Whole matches come first, then usernames that have it in a row, then such
+addresses, and then scattered usernames.
+
 | Screen | Keys |
 |-|-|
 | Search | Up and Down select, Enter opens, and Esc clears the search |
@@ -199,7 +203,7 @@ that an extension still fits its session once it has been saved.
 - Which session gets a device's traffic while none is online there, that a guest who comes back to a
   shared device gets their old session, and when an idle session wakes. These are tested against a
   slow model.
-- Searches that aren't in ASCII, matches whose characters are scattered, that nothing else matches,
+- Searches that aren't in ASCII, usernames whose characters are scattered, that nothing else matches,
   and which matches come first. These have a slow model too.
 - The words and figures that the screens draw, which row is highlighted, the amount that's typed for
   an extension or offered for a take-back, the warning that it cuts a guest off, and which action each

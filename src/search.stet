@@ -9,7 +9,7 @@ pub data Ranking { ids: List<SessionId> = [], match_count: Size = 0 }
 
 // The better kinds come first. A fuzzy score alone could put a name that has the typed letters
 // here and there above one that has them in a row.
-type Closeness = whole | part | scattered | no_match
+type Closeness = whole | in_username | in_address | scattered | no_match
 
 data Fit { closeness: Closeness, score: Int = 0 }
 
@@ -37,15 +37,15 @@ fn plain_spelling(text: [u8]) -> List<u8> {
   text.filter(byte => byte is not ':' | '-' | '.' | ' ').map(byte => byte.lower_ascii())
 }
 
-fn fit_of(name_key: Str, key: Str, query: fuzzy.Query) -> Fit {
+fn username_fit(name_key: Str, key: Str, query: fuzzy.Query) -> Fit {
   claim (result.closeness is :whole) == (name_key == key)
-  claim (result.closeness is :whole | :part) == name_key.contains(key)
+  claim (result.closeness is :whole | :in_username) == name_key.contains(key)
 
   score = query.score(name_key)
   closeness: Closeness = if name_key == key {
     :whole
   } else if name_key.contains(key) {
-    :part
+    :in_username
   } else if score is not none {
     :scattered
   } else {
@@ -53,6 +53,20 @@ fn fit_of(name_key: Str, key: Str, query: fuzzy.Query) -> Fit {
   }
 
   Fit { closeness, score: score else 0 }
+}
+
+// Scattered characters don't count, since many addresses have a room's number that way by chance.
+fn address_fit(mac_key: Str, key: Str, query: fuzzy.Query) -> Fit {
+  claim (result.closeness is :whole) == (mac_key == key)
+  claim if mac_key.contains(key) {
+    result.closeness is :whole | :in_address
+  } else {
+    result.closeness is :no_match
+  }
+
+  if not mac_key.contains(key) { return Fit { closeness: :no_match } }
+  closeness: Closeness = if mac_key == key { :whole } else { :in_address }
+  Fit { closeness, score: query.score(mac_key) else 0 }
 }
 
 // A text without its case, or the marks that are put between the parts of an address or a name.
@@ -90,12 +104,14 @@ fn row_of(portal: Portal, id: SessionId, key: Str, query: fuzzy.Query) -> Row {
   proved require portal.sessions.has(id)
 
   claim result.id == id
-  claim if is_spelled_with(portal, id, key) { result.fit.closeness is :whole | :part }
+  claim if is_spelled_with(portal, id, key) {
+    result.fit.closeness is :whole | :in_username | :in_address
+  }
 
   guest_key = portal.username(id).map(name => search_key(name))
   mac = portal.mac(id)
-  by_mac = fit_of(search_key(mac.text()), key, query)
-  by_name = guest_key.map(name => fit_of(name, key, query)) else by_mac
+  by_mac = address_fit(search_key(mac.text()), key, query)
+  by_name = guest_key.map(name => username_fit(name, key, query)) else by_mac
   fit = if by_name.order() < by_mac.order() { by_name } else { by_mac }
   Row { id, fit, guest_key, mac }
 }

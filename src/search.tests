@@ -18,8 +18,8 @@ fn matches(typed: Str) -> List<Text> {
   ranking.ids[..ranking.match_count].map(id => "{portal.mac(id)}")
 }
 
-test "part of an address is found in any spelling, above one that only has its digits in order" {
-  expect matches(each("AABB", "aa:bb", "aA:Bb:", "AA-BB", "aa bb")) == [laptop, printer]
+test "part of an address is found in any spelling, and not one that only has its digits in order" {
+  expect matches(each("AABB", "aa:bb", "aA:Bb:", "AA-BB", "aa bb")) == [laptop]
   expect matches(each("12:34:56", "F099BF123456", "f099.bf12.3456")) == [phone]
 }
 
@@ -30,7 +30,7 @@ test "part of a username is found, and the whole of one comes first" {
 }
 
 test "colons, dashes and dots are ignored when they aren't the ASCII ones" {
-  expect matches(each("aa：bb", "ＡＡ：ＢＢ", "aa–bb", "aa．bb")) == [laptop, printer]
+  expect matches(each("aa：bb", "ＡＡ：ＢＢ", "aa–bb", "aa．bb")) == [laptop]
   expect matches("ann–lee") == [phone]
 }
 
