@@ -147,6 +147,22 @@ test "a bad file is refused, and left as it was" with scenarios {
   })
 }
 
+test "someone's notes that have no line break are refused, and left as they were" with scenarios {
+  with_feed(sign_in(0, laptop, "ann", 500 * mb), () => {
+    write_file("log", "my precious notes")
+    expect_refusal("--actions log {each("--operator desk1", "--speed 60")}", 1, "isn't an action")
+    expect read_file("log") == "my precious notes"
+  })
+}
+
+test "a first line that was never confirmed is replaced" with scenarios {
+  with_feed(sign_in(0, laptop, "ann", 500 * mb), () => {
+    write_file("log", each(`{"a`, `{"at":"2027-01`, "\0".repeat(100)))
+    press(start("--actions log --operator desk1"), "e5\r\r", "of 505.0 MB")
+    expect read_file("log") == saved(0, 1, 5 * mb)
+  })
+}
+
 test "the options come together, and the name isn't blank" with scenarios {
   with_feed(near_quota, () => {
     speed = each("", " --speed 60")
