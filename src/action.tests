@@ -51,6 +51,16 @@ test "a last line with no line break is ignored, however much of it there is" {
   expect parse_all(video_call + video_call[..each(0..video_call.size)]).size == 1
 }
 
+test "with no line break at all, just the first seven bytes say whether it's an actions file" {
+  (at, is_last) = (each(0..9), each(false, true))
+  contents = "{video_call[..at]}x{if is_last { "" } else { video_call[at + 1..].trim() }}"
+  if at < 7 {
+    expect parse_all(contents) fails NotAnAction { line_number: 1, .. }
+  } else {
+    expect parse_all(contents).is_empty()
+  }
+}
+
 test "a whole line that isn't an action is refused, by its number" {
   line = each(
     "\n",

@@ -141,3 +141,48 @@ test "a power cut at any point loses no confirmed action, and leaves a file that
   Disk.restart(each(0..10))
   expect notes() == confirmed or notes() == confirmed + interrupted
 }
+
+// What becomes of a byte of a line: a power cut can zero it, but can't make it something else.
+type Damage = kept | zeroed | other(u8)
+
+test "a file with no line break is used only if it begins as an unconfirmed action could" (
+  first: Action,
+  damage: List<Damage>,
+  size: u8?,
+) {
+  var contents = copy first.line().bytes, is_foreign = false
+  if size is some(bytes) { contents.truncate(bytes % 12) }
+  for at, change in damage.first_items(contents.size) {
+    if change is :zeroed { contents[at] = 0 }
+    if change is :other(byte) and byte != 0 and byte != '\n' and byte != contents[at] {
+      contents[at] = byte
+      if at < `{"at":"`.size { is_foreign = true }
+    }
+  }
+
+  io.save("actions", contents)
+  if is_foreign {
+    expect read("actions") fails NotAnAction { line_number: 1, .. }
+    expect opened() fails NotAnAction { line_number: 1, .. }
+    expect io.read("actions") == contents
+  } else {
+    expect notes().is_empty()
+    var file = opened()
+    file.save(noted("video call"))
+    expect io.read_text("actions") == video_call
+  }
+}
+
+test "a power cut during a file's first action leaves a file that the next console saves to" {
+  io.save("actions", each("", `{"a`, torn, "\0".repeat(5000)))
+  var file = opened(), is_confirmed = true
+  Disk.power_loss_after = each(0..6)
+  note = "one".repeat(3000)
+  file.save(noted(note)) catch _ { is_confirmed = false }
+  _ = take file
+  Disk.restart(each(0..10))
+
+  var next = opened()
+  next.save(noted("two"))
+  expect notes() == [note, "two"] or (not is_confirmed and notes() == ["two"])
+}
