@@ -34,6 +34,7 @@
 17. What a sign-in granted is never taken back, and that includes bytes that were kept for it.
 18. With no dialog open, typing a name that doesn't begin with `e`, `u` or `x` changes no session. Spaces
     before a name aren't a part of it.
+19. The console still starts after a kill or a power cut, with every action that was shown as done.
 
 ## Other rules
 - A session is one guest on one device. When another guest signs in there, the first one's session

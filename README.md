@@ -68,6 +68,11 @@ Actions appear as their lines are played, and no new ones can be taken.
 is the feed itself, has a line that isn't an action, or is being saved to by another console. A replay
 may read it meanwhile.
 
+A FILE that has no line break is bad too, also for a replay, unless it's empty, begins with `{"at":"` or
+is a first part of that. A zero byte, as a power cut can leave, stands for any character. That rule has a
+limit: it looks only at the first seven bytes. So **another file that has no line break is still
+overwritten if it begins that way,** as one line of a feed does, or a file that begins with seven zero bytes.
+
 ## The feed
 The feed is a file with a JSON object on each line, in order of time:
 
@@ -199,7 +204,8 @@ that an extension still fits its session once it has been saved.
 - Writing and parsing the actions file's lines, the line number, name and note that they're given, the
   lock, the options and the refusal of a bad file.
 - That a kill, a power cut or a failing disk loses no action that was shown as done. A power cut that
-  leaves line breaks of the disk's own in the file isn't tried, since that makes it a bad file.
+  leaves line breaks of the disk's own in the file isn't tried, since that makes it a bad file. Nor is one
+  that leaves the disk's own bytes, other than zeros, at the start of the file's first action.
 - Which session gets a device's traffic while none is online there, that a guest who comes back to a
   shared device gets their old session, and when an idle session wakes. These are tested against a
   slow model.

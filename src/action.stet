@@ -49,8 +49,24 @@ pub NotAnAction is Shown {
   fn text(self) -> LogLine { "line {@line_number} isn't an action: {@reason}" }
 }
 
-// A last line that has no line break was never confirmed, so it's ignored.
+const line_start = `{"at":"`
+
+// Whether a crash could have left this of an action's line. A power cut can zero any of its bytes.
+fn begins_like_a_line(contents: [u8]) -> Bool {
+  for at, byte in contents.first_items(line_start.size) {
+    if byte != 0 and byte != line_start[at] { return false }
+  }
+
+  true
+}
+
+// A last line that has no line break was never confirmed, so it's ignored. But if it's the only
+// line, nothing else shows that the file is an actions file, and the next save would replace it.
 pub fn parse_all(contents: [u8]) -> List<Action> {
+  if not contents.has('\n') and not begins_like_a_line(contents) {
+    fail NotAnAction { line_number: 1, reason: "it doesn't begin like one" }
+  }
+
   var actions = List<Action>(), rest = contents
   while rest.cut('\n') is (line, some(after)) {
     actions.push(json.decode_saved<Action>(line) catch e {
