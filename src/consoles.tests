@@ -1,4 +1,6 @@
 // These tests run several consoles on one simulated machine, and kill and restart them.
+import file_details
+import system { FileTime }
 import extra/tui
 import server/scenarios { HostProcess, becomes_true, read_file, start_command, wait, write_file }
 import ./action_lines { saved, taken_back, video_call }
@@ -131,6 +133,32 @@ test "a line that was never confirmed is replaced, and a removed file saves noth
     scenarios.remove_file("log")
     press(console, "e10\r\r", "Not saved, so nothing changed")
     expect screen(console).contains("of 710.0 MB") and read_file("log") is none
+  })
+}
+
+fn touch(path: Str) {
+  now = FileTime.of(Clock.now())
+  scenarios.main_host().edit_disk(disk => with Fs, Disk, FileInfo, FileControl = edit disk {
+    file_details.set_times("./{path}", now, now)
+  })
+}
+
+test "a file that's touched is still saved to, and one that's added to isn't" with scenarios {
+  with_feed(sign_in(0, laptop, "ann", 500 * mb), () => {
+    line = saved(0, 1, 5 * mb)
+    for count in 1..=2 {
+      console = start("--actions log --operator desk1")
+      wait(2s)
+      touch("log")
+      press(console, "e5\r\r", "of {500 + 5 * count}.0 MB")
+      expect read_file("log") == line.repeat(count)
+      console.signal(:kill)
+    }
+
+    third = start("--actions log --operator desk1")
+    write_file("log", line.repeat(3))
+    press(third, "e5\r\r", "Not saved, so nothing changed")
+    expect screen(third).contains("of 510.0 MB") and read_file("log") == line.repeat(3)
   })
 }
 
