@@ -1,4 +1,5 @@
-import system { FakeDisk }
+import file_details
+import system { FakeDisk, FileTime }
 import ./action { NotAnAction }
 import ./action_lines { video_call }
 
@@ -77,6 +78,7 @@ type Meddling = moves | removes | replaces | adds | cuts
 test "nothing is saved or removed once another program has meddled with the file" {
   io.save("actions", video_call + each("", torn))
   var file = opened()
+  if each(false, true) { touch(1) }
   if each(false, true) { file.save(noted("first")) }
   match each(Meddling.all) {
     :moves => io.rename("actions", "elsewhere")
@@ -85,6 +87,59 @@ test "nothing is saved or removed once another program has meddled with the file
     :adds => io.open_to_write("actions").add(video_call)
     :cuts => io.open_to_write("actions").resize(0)
   }
+
+  before = copy Fs.files
+  for _ in 0..2 {
+    expect file.save(noted("lost")) fails io.Error { reason: :changed, .. }
+  }
+
+  expect Fs.files == before
+}
+
+// None of these is a reason to stop saving.
+type Step = saves | finds_disk_full | restarts | is_touched(second: u32) | has_mode_changed
+
+test "saving goes on until another program changes the file's bytes, whatever else happens" (
+  lines: u8,
+  is_torn: Bool,
+  steps: List<Step>,
+) {
+  var expected = video_call.repeat(lines % 3)
+  io.save("actions", expected + if is_torn { torn } else { "" })
+  var file = opened()
+  for step in steps.first_items(12) + [Step.saves] {
+    match step {
+      :saves => {
+        file.save(noted("video call"))
+        expected.add(video_call)
+        expect io.read_text("actions") == expected
+      }
+      :finds_disk_full => {
+        room = replace(edit Fs.free_bytes, 0)
+        expect file.save(noted("lost".repeat(99))) fails io.Error { reason: :full, .. }
+        Fs.free_bytes = room
+      }
+      :restarts => {
+        _ = take file
+        file = opened()
+      }
+      :is_touched(second) => touch(second)
+      :has_mode_changed => file_details.chmod("actions", 0o600)
+    }
+  }
+}
+
+fn touch(second: Int) {
+  file_details.set_times("actions", FileTime.from_seconds(second), FileTime.from_seconds(second))
+}
+
+// `cp` does this. The size is all that's looked at after the first save.
+test "a file that's overwritten before the first save isn't saved to, even if it keeps its size" {
+  contents = each(video_call, torn, video_call + torn)
+  io.save("actions", contents)
+  var file = opened()
+  io.open_to_write("actions").write_at(each(0, contents.size - 1), "x")
+  touch(1)
 
   before = copy Fs.files
   for _ in 0..2 {
