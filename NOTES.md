@@ -67,8 +67,9 @@
 - A line of the actions file isn't an action if it's blank, has a field that actions don't have, is an
   ending with `bytes`, or is an extension or a take-back without them.
 - Nothing is saved while another program has added to the actions file, cut it or put another in its
-  place, since a restart would show something else. Saving goes on if the file is moved back. An edit
-  in place that keeps its size may not be noticed.
+  place, since a restart would show something else. Saving goes on if the file is moved back, and
+  `touch` doesn't stop it. An edit in place that keeps its size is looked for only at a console's first
+  action.
 - If the disk fails just as a line is confirmed, the line is taken back and the action isn't taken.
   If the disk refuses that too, a restart before the next action can find the line, and take it.
 - The warning about saved actions that don't fit begins when the feed has first been read to its end,

@@ -202,7 +202,7 @@ that an extension still fits its session once it has been saved.
   taken, in order, and the count of those that don't. These are tested against that model too, with
   generated actions, restarts and full disks.
 - Writing and parsing the actions file's lines, the line number, name and note that they're given, the
-  lock, the options and the refusal of a bad file.
+  lock, the options, the refusal of a bad file, and which changes by other programs stop saving.
 - That a kill, a power cut or a failing disk loses no action that was shown as done. A power cut that
   leaves line breaks of the disk's own in the file isn't tried, since that makes it a bad file. Nor is one
   that leaves the disk's own bytes, other than zeros, at the start of the file's first action.

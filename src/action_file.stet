@@ -1,4 +1,5 @@
 // Where the operator's actions are saved.
+import crc
 import io
 import ./action { Action }
 
@@ -7,17 +8,24 @@ pub type ActionFile {
   log: io.Appender,
   // Where the last confirmed line ends.
   end: Size,
+  // The checksum of the file as it was opened, until the first save has found it the same.
+  opened_as: u64?,
 }
 
 // Also returns the actions that the file has. Fails with `busy` if another console has it.
 pub fn ActionFile.open(path: Path) -> (ActionFile, List<Action>) {
   var log = io.open_appender(path, wait: 0s)
+
+  // Until its first write, an Appender takes any change to the file's time for an overwrite, even
+  // one by `touch`. So this writes nothing, and the first save looks at the bytes instead.
+  log.add("")
   contents = log.file.read_all()
   saved = action.parse_all(contents)
 
   // The last console may have been killed before its last line reached the disk.
   log.sync()
-  (ActionFile { log, end: (contents.find_last('\n') else -1) + 1 }, saved)
+  end = (contents.find_last('\n') else -1) + 1
+  (ActionFile { log, end, opened_as: crc.crc64(0, contents) }, saved)
 }
 
 // Returns a file's actions without locking, creating or changing it.
@@ -39,6 +47,12 @@ pub fn ActionFile.save(edit self, new: Action) {
 
   // The whole line has been synced.
   claim if succeeds { @log.synced_size == @end }
+
+  if @opened_as is some(checksum) and crc.crc64(0, @log.file.read_all()) != checksum {
+    fail @log.file.error(:changed)
+  }
+
+  @opened_as = none
 
   // A crash or a failed save may have left part of a line.
   @log.cut_to(@end)
