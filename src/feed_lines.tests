@@ -38,6 +38,9 @@ pub fn forget(second: Int, mac: Str) -> Text { line(second, "forget", ",\"mac\":
 
 pub fn tick(second: Int) -> Text { line(second, "tick", "") }
 
+// Gives a line's date these digits after its decimal point.
+pub fn with_fraction(text: Str, digits: Str) -> Text { text.replace(".000Z", ".{digits}Z") }
+
 pub fn portal_after(lines: [Text]) -> Portal {
   var portal = Portal.new()
   for text in lines { portal.apply(entry.parse(text)) }
