@@ -23,6 +23,19 @@ test "times within one second are the same tick" {
     == parse(`{"event":"tick","at":"2027-01-07T09:00:00Z"}`)
 }
 
+type Nanos = Int where 0 <= it < 1_000_000_000
+
+// The proofs about late lines begin with the dates that the parser returns.
+test "dates are in the order that they're written in, to the nanosecond" (a: Nanos, b: Nanos) {
+  second = each("2027-01-07T09:00:00", "1969-12-31T23:59:59")
+  other = each(b, a, a / 10 * 10)
+  dates = [a, other].map(nanos => {
+    parse("\{\"at\":\"{second}.{nanos.zero_pad(9)}Z\",\"event\":\"tick\"}").at
+  })
+
+  expect (dates[0] < dates[1]) == (a < other) and (dates[0] == dates[1]) == (a == other)
+}
+
 test "a line with a missing or impossible value is refused" {
   fields = each(
     `"event":"dance"`,

@@ -1,7 +1,9 @@
 // Compares the replay of a disorderly feed with a slow model of which lines are used, and when. The
 // model remembers every line, and only gives its portal lines that are in order.
 import io
+import json
 import system { FakeDisk }
+import time
 import zone { Zone }
 import ./action { Action }
 import ./action_file { ActionFile }
@@ -12,6 +14,7 @@ import ./fake_feed { FakeFeed }
 import ./feed { Feed }
 import ./feed_lines {
   connect, forget, laptop, moment, phone, sign_in, sign_out, summaries, tick, traffic,
+  with_fraction,
 }
 import ./portal { Portal }
 import ./replay { Replay, Skipped }
@@ -63,18 +66,31 @@ fn line_of(second: Int, mac: Str, happening: Happening) -> Text {
   }
 }
 
-fn feed_of(steps: [Step]) -> List<Text> {
+table Fraction | digits: Str {
+  zero         | "000"
+  least        | "000000001"
+  tenth        | "1"
+  padded_tenth | "100000"
+  most         | "999999999"
+}
+
+// The steps take the fractions in turn. With none, every date is a whole second.
+fn feed_of(steps: [Step], fractions: [Fraction] = []) -> List<Text> {
   var lines: List<Text> = [traffic(0, phone, 1, 0)], second = 0
-  for step in steps {
+  for at, step in steps {
+    fraction = if fractions.is_empty() { Fraction.zero } else { fractions[at % fractions.size] }
     lines.push(match step {
       :line(shift, is_laptop, happening) => {
         second += shift.seconds
-        line_of(second, if is_laptop { laptop } else { phone }, happening)
+        with_fraction(
+          line_of(second, if is_laptop { laptop } else { phone }, happening),
+          fraction.digits,
+        )
       }
       :jump(shift, is_real, happening) => {
         ahead = second + day + shift.seconds
         if is_real { second = ahead }
-        line_of(ahead, laptop, happening)
+        with_fraction(line_of(ahead, laptop, happening), fraction.digits)
       }
       :repeat(lines_back) => lines[lines.size - 1 - lines_back % lines.size]
       :nonsense => "nonsense\n"
@@ -94,13 +110,25 @@ fn device_of(line: Entry) -> Text? {
   }
 }
 
+const billion = 1_000_000_000
+
+// The model reads each date for itself, in nanoseconds since 1970, so as not to share the parser's.
+data Written { at: Int, entry: Entry }
+
+fn read_line(text: Str) -> Written {
+  parsed = entry.parse(text)
+  (seconds, nanos) = json.parse(text).at("at").decode<time.Timestamp>().to_parts()
+  Written { at: seconds * billion + nanos, entry: parsed }
+}
+
+fn tick_of(date: Int) -> Moment { Moment.from_seconds(date / billion) }
+
 data Model {
   portal: Portal = Portal.new(),
-  // These have the dates that were written on them.
-  used: List<Entry> = [],
+  used: List<Written> = [],
   skipped: Skipped? = none,
   // A line that's more than a day ahead, and its number.
-  waiting: (Size, Entry)? = none,
+  waiting: (Size, Written)? = none,
   saved: List<Action> = [],
   taken: Int = 0,
 }
@@ -109,23 +137,25 @@ fn Model.skip(edit self, number: Size, reason: Str) {
   @skipped = Skipped { count: (@skipped?.count else 0) + 1, last_line: number, last_reason: reason }
 }
 
-fn Model.is_overtaken(self, line: Entry) -> Bool {
-  device = device_of(line) else return false
-  @used.any(earlier => device_of(earlier) == device and line.at <= earlier.at)
+fn Model.latest(self) -> Int? { @used.map(line => line.at).max() }
+
+fn Model.is_overtaken(self, line: Written) -> Bool {
+  device = device_of(line.entry) else return false
+  @used.any(earlier => device_of(earlier.entry) == device and line.at <= earlier.at)
     or @portal.sessions.ids().any(id => {
       "{@portal.mac(id)}" == device and @portal.sessions.at(id).history.any(change => {
-        change.reason is :idle_limit(_) | :time_limit(_) and change.at >= line.at
+        change.reason is :idle_limit(_) | :time_limit(_) and change.at >= tick_of(line.at)
       })
     })
 }
 
-fn Model.judge(edit self, number: Size, line: Entry) {
-  now = @portal.now else line.at
-  if line.at < now and (line.at < now - 5s or @is_overtaken(line)) {
+fn Model.judge(edit self, number: Size, line: Written) {
+  now = @latest() else line.at
+  if line.at < now and (line.at < now - 5 * billion or @is_overtaken(line)) {
     return @skip(number, "its time is before an earlier line's")
   }
 
-  @portal.apply(Entry { ..line, at: max(line.at, now) }) catch _ {
+  @portal.apply(Entry { ..line.entry, at: tick_of(max(line.at, now)) }) catch _ {
     return @skip(number, "it has more bytes than a counter can hold")
   }
 
@@ -152,25 +182,25 @@ fn Model.take_again(edit self, action: Action) {
 fn model_after(lines: [Text], actions: [Action]) -> Model {
   var model = Model { saved: actions }
   for at, text in lines {
-    line = entry.parse(text) catch e {
+    line = read_line(text) catch e {
       model.skip(at + 1, "{e}")
       continue
     }
 
-    if model.portal.now is some(now) and line.at < now {
+    if model.latest() is some(now) and line.at < now {
       model.judge(at + 1, line)
       continue
     }
 
     if model.waiting.take() is some((number, ahead)) {
-      if line.at < ahead.at - 5s {
+      if line.at < ahead.at - 5 * billion {
         model.skip(number, "it's dated too far ahead")
       } else {
         model.judge(number, ahead)
       }
     }
 
-    if model.portal.now is some(now) and line.at > now + 24h {
+    if model.latest() is some(now) and line.at > now + day * billion {
       model.waiting = (at + 1, line)
     } else {
       model.judge(at + 1, line)
@@ -214,6 +244,13 @@ test "any feed ends as the model says, at once or as it grows, and with or witho
   }
 }
 
+test "so does any feed whose dates have fractions of a second" (turns: List<(Step, Fraction)>) {
+  lines = feed_of(turns.map(((step, _)) => step), turns.map(((_, fraction)) => fraction))
+  for batch_size in [1, lines.size] {
+    for is_paced in [false, true] { expect_agreement(lines, batch_size, is_paced) }
+  }
+}
+
 // A drawn feed seldom lands on the very second of a limit.
 test "a late line is judged as the model says, at each second around a limit and another line" {
   happening = each(Happening.signs_in(true), :sends_half, :signs_out, :is_forgotten)
@@ -245,6 +282,27 @@ test "a line is judged as the model says, at each second around the feed's time 
     tick(each(10, 2 * day)),
   ]
   expect_agreement(lines[..each(4, 5)], each(1, 5), is_paced: each(false, true))
+}
+
+fn with_each_fraction(line: Str) -> Text { with_fraction(line, each("000", "5", "500000001")) }
+
+test "a late line is judged as the model says, at each fraction around a limit and other lines" {
+  start = [
+    with_fraction(sign_in(0, laptop, "ann", idle_limit: 3), "5"),
+    with_fraction(traffic(each(1, 4), laptop, 0, 1), "5"),
+    with_fraction(tick(each(4, 5, 9)), "5"),
+  ]
+  late = with_each_fraction(traffic(each(1, 3, 4), laptop, 0, 500))
+  expect_agreement(start + [late, late], each(1, 5), is_paced: each(false, true))
+}
+
+test "a jump is judged as the model says, at each fraction around a day and around the next line" {
+  lines = [
+    with_fraction(sign_in(0, laptop, "ann"), "5"),
+    with_each_fraction(sign_in(day + each(0, 1), phone, "bob")),
+    with_each_fraction(traffic(each(0, day - 4), laptop, 1, 0)),
+  ]
+  expect_agreement(lines, each(1, 3), is_paced: each(false, true))
 }
 
 type Whose = ann | bob | nobody
@@ -317,8 +375,9 @@ fn act(edit console: App, row: u8, choice: Deed?, note: Str) {
 
 test "whatever the operator does, a restart or a replay shows what the console did" (
   turns: List<(Step, List<Move>)>,
+  fractions: List<Fraction>,
 ) {
-  lines = feed_of(turns.map(((step, _)) => step))
+  lines = feed_of(turns.map(((step, _)) => step), each([], fractions))
   var console = console_after(lines[..1], "desk"), file = ""
   for at, (_, moves) in turns {
     Feed.send([lines[at + 1]])
