@@ -21,7 +21,7 @@
    weren't taken back, whatever they used before it.
 9. A history is in order of time, each reason fits its state, and the reason under the list explains
    the present state.
-10. A late copy of a line that was already used changes nothing.
+10. A late copy of a line that was already used changes nothing, with or without fractions of a second.
 11. A line that's skipped, or still waiting, changes no session and doesn't move the clock.
 12. A feed ends in the same sessions and histories at any speed, and whether it's read at once or as it
     grows.
@@ -91,8 +91,9 @@
   other character. A paste, or a letter with Ctrl or Alt, doesn't.
 - The clock is the feed's, so it stops when the feed does, and it never goes back.
 - With `--speed`, a gap of more than a day is played like any other, once the next line has agreed.
-- A line that's dated at the feed's time isn't late, so it's used even if it repeats another, and it
-  settles a line that's waiting.
+- A line that's dated exactly at the feed's time, fraction and all, isn't late. So it's used even if it
+  repeats another, and it settles a line that's waiting.
+- With `--speed`, a line is played at the start of its second, whatever its fraction.
 - A late sign-in that's used is a fresh one, even if the operator ended that session after its date.
 - A last line isn't used until its line break arrives.
 - If the feed's file is cut short, overwritten, moved or replaced, the console keeps what it has, and

@@ -99,7 +99,11 @@ the screen says so.
 the feed's time. It's skipped, with a warning, if it's older than that, or if its date is at or before
 either of these:
 - the date written on a line that was already used for its device, even a `forget`
-- the time at which a limit expired that device's session
+- the end of the second in which a limit expired that device's session
+
+**Fractions of a second.** Whether a line is late, by how much, and whether it's after its device's other
+lines go by the dates as written, to the nanosecond. So do the rules below. Limits, the times shown and
+a saved `at` are in whole seconds, rounded down.
 
 **Wrong dates.** A line dated more than 24 hours after the latest line used waits for the next line
 that can be read and isn't late. Meanwhile the clock stays, the screen says so, and late lines are used
@@ -148,7 +152,7 @@ no quota.
 - A line whose date is believed is skipped if, and only if, it's too late by the rules above or would
   overflow a counter. Skipping it changes no session, and doesn't move the clock.
 - A late line never moves the clock, and a late copy of a line that was already used changes no session.
-  A copy that's dated at the feed's time isn't late, so it's used again.
+  A copy that's dated exactly at the feed's time, fraction and all, isn't late, so it's used again.
 - A session keeps its device and its guest, and is removed only by a `forget` line for that device.
 
 **The history**
@@ -194,10 +198,12 @@ that an extension still fits its session once it has been saved.
 
 ## What's only tested
 - Reading the file, noticing that it has been cut or replaced, and the warnings about it.
-- Parsing its lines, and that a sign-in's quota and limits are just the ones on its line.
+- Parsing its lines, that a date keeps its fraction and is rounded down to its tick, and that a sign-in's
+  quota and limits are just the ones on its line.
 - That the replay applies every line that it should, in order, and no others, that `--speed` plays no
   gap up to a report that would overflow, and that a feed ends the same at any speed and however it
-  arrives. These are tested against a slow model, on feeds with late lines, copies and wrong dates.
+  arrives. These are tested against a slow model, on feeds with late lines, copies, wrong dates and
+  fractions of a second.
 - That a restart or a replay shows what the last console did, that every saved action that fits is
   taken, in order, and the count of those that don't. These are tested against that model too, with
   generated actions, restarts and full disks.

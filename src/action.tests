@@ -42,7 +42,7 @@ test "any action reads back as it was, from one line" (action: Action) {
 
 test "the furthest times that a feed can have read back" {
   at = each("0000-01-01T00:00:00+23:59", "1969-12-31T23:59:59.5Z", "9999-12-31T23:59:59-23:59")
-  now = entry.parse("\{\"at\":\"{at}\",\"event\":\"tick\"}").at
+  now = entry.parse("\{\"at\":\"{at}\",\"event\":\"tick\"}").at.tick
   action = Action { ..ending(), at: FeedTime { moment: now } }
   expect parse_all("{action.line()}\n") == [action]
 }

@@ -1,10 +1,11 @@
 // One line of the gateway's feed, which is a JSON object. README.md describes the format.
 import format
 import json { Json }
+import ./date { Date }
 import ./mac { Mac }
 import ./session { Terms }
 
-pub data Entry { at: Moment, event: Event }
+pub data Entry { at: Date, event: Event }
 
 pub type Event =
   | connect(Connect)
@@ -47,14 +48,11 @@ pub fn Event.mac(self) -> Mac? {
 
 Event is Json { tag = :member("event") }
 
-data Line is Json { at: Moment, event: format.Flat<Event> }
-
-// A tick is one second, so any fraction of one is dropped.
-pub fn whole_second(at: Moment) -> Moment { Moment.from_seconds(at.seconds()) }
+data Line is Json { at: Date, event: format.Flat<Event> }
 
 pub fn parse(line: [u8]) -> Entry {
   Line { at, event } = json.decode<Line>(line)
-  Entry { at: whole_second(at), event: event.value }
+  Entry { at, event: event.value }
 }
 
 pub fn SignIn.terms(self) -> Terms {

@@ -1,3 +1,5 @@
+import ./date { Nanos }
+
 fn event_of(fields: Str) -> Event {
   parse("\{\"at\":\"2027-01-07T09:00:00Z\",\"mac\":\"AA-BB-CC-00-11-22\",{fields}}").event
 }
@@ -19,11 +21,9 @@ test "a sign-in's limits are in seconds" {
 }
 
 test "times within one second are the same tick" {
-  expect parse(`{"at":"2027-01-07T10:00:00.999+01:00","event":"tick"}`)
-    == parse(`{"event":"tick","at":"2027-01-07T09:00:00Z"}`)
+  expect parse(`{"at":"2027-01-07T10:00:00.999+01:00","event":"tick"}`).at.tick
+    == parse(`{"event":"tick","at":"2027-01-07T09:00:00Z"}`).at.tick
 }
-
-type Nanos = Int where 0 <= it < 1_000_000_000
 
 // The proofs about late lines begin with the dates that the parser returns.
 test "dates are in the order that they're written in, to the nanosecond" (a: Nanos, b: Nanos) {

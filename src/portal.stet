@@ -1,5 +1,6 @@
 // All that the gateway has reported: its guests, its devices, and the sessions that link them.
 import idmap { Groups, Id, IdMap, NamedIdMap }
+import ./date { Date }
 import ./entry { Entry, Event, SignIn, Traffic }
 import ./mac { Mac }
 import ./session {
@@ -19,7 +20,9 @@ pub const max_lateness = 5s
 pub data OutOfOrder {}
 
 pub type Portal {
-  // The latest time of any line that was used, or none before the first.
+  // The latest date of any line that was used, or none before the first. Any earlier line is late.
+  pub readonly latest: Date? = none,
+  // That date's tick, which is the time that sessions go by.
   pub readonly now: Moment? = none,
   pub readonly sessions: IdMap<Session> = IdMap.new(),
   guests: NamedIdMap<Text, Guest> = NamedIdMap.new(),
@@ -30,10 +33,12 @@ pub type Portal {
   by_device: Groups<Device, Session> = Groups.new(),
   // The date written on each device's latest line, for as long as a late line could be that old.
   // It isn't a part of Device, since it has to outlast a `forget`.
-  recent_dates: Map<Mac, Moment> = Map(),
+  recent_dates: Map<Mac, Date> = Map(),
   // Every line that has been used, with the date that was written on it.
   used: ProofOnly<List<Entry>> = proof_only([]),
 }
+  claim @now == @latest?.tick
+
   // No link leads to a guest, a device or a session that's gone.
   claim @by_guest.joins(@guests.by_id, @sessions)
   claim @by_device.joins(@devices.by_id, @sessions)
@@ -100,15 +105,15 @@ pub type Portal {
 
   // The recent dates come from lines that were used, and none that's still needed has been dropped.
   claim every mac: Mac {
-    if @recent_dates.get(mac) is some(latest) {
-      any line in @used { line.event.mac() == mac and line.at == latest }
+    if @recent_dates.get(mac) is some(recent) {
+      any line in @used { line.event.mac() == mac and line.at == recent }
     }
   }
   claim every line in @used {
-    @now is some(now)
-      and line.at <= now
-      and if line.event.mac() is some(mac) and line.at >= now - 5s {
-        @recent_dates.get(mac) is some(latest) and line.at <= latest
+    @latest is some(latest)
+      and line.at <= latest
+      and if line.event.mac() is some(mac) and line.at.tick >= latest.tick - 5s {
+        @recent_dates.get(mac) is some(recent) and line.at <= recent
       }
   }
 
@@ -187,14 +192,14 @@ spec fn Portal.has_counted(self, earlier: Portal, report: Traffic) -> Bool {
 // Whether a line is more than five seconds late, or is late and isn't dated after all that has been
 // settled about its device.
 spec fn Portal.has_overtaken(self, line: Entry) -> Bool {
-  @now is some(now)
-    and line.at < now
-    and (line.at < now - 5s
+  @latest is some(latest)
+    and line.at < latest
+    and (line.at < Date { tick: latest.tick - 5s, nanos: latest.nanos }
       or line.event.mac() is some(mac)
         and ((any earlier in @used { earlier.event.mac() == mac and line.at <= earlier.at })
           or @present_session(mac) is some(id)
             and @sessions.get(id) is some(session)
-            and ran_out_of_time(session, line.at, now)))
+            and ran_out_of_time(session, line.at.tick, latest.tick)))
 }
 
 // Returns the session that gets a device's traffic.
@@ -276,14 +281,14 @@ pub fn Portal.linked_sessions(self, id: SessionId) -> List<SessionId> {
 fn Portal.is_too_late(self, line: Entry) -> Bool {
   claim result == @has_overtaken(line)
 
-  now = @now else return false
-  if line.at >= now { return false }
-  if line.at < now - max_lateness { return true }
+  latest = @latest else return false
+  if line.at >= latest { return false }
+  if line.at < latest.plus(-max_lateness) { return true }
 
   mac = line.event.mac() else return false
-  if @recent_dates.get(mac) is some(latest) and line.at <= latest { return true }
+  if @recent_dates.get(mac) is some(recent) and line.at <= recent { return true }
   id = @present_session(mac) else return false
-  @sessions.at(id).has_timed_out(since: line.at, now: now)
+  @sessions.at(id).has_timed_out(since: line.at.tick, now: latest.tick)
 }
 
 // Applies a line to the sessions that it's about. Call `check_limits` before showing any others.
@@ -297,15 +302,16 @@ pub fn Portal.apply(edit self, line: Entry) {
     == ((old self).has_overtaken(line)
       or line.event is :traffic(report) and (old self).would_overflow(report))
 
-  claim @now == if succeeds { some(max((old @now) else line.at, line.at)) } else { old @now }
+  claim @latest
+    == if succeeds { some(max((old @latest) else line.at, line.at)) } else { old @latest }
   claim @used == if succeeds { old @used + [line] } else { old @used }
   claim if fails {
     every id: SessionId { @sessions.get(id) == (old @sessions).get(id) }
   }
 
   // A late copy of a line that was already used changes nothing.
-  claim if (old @used).has(line) and old @now is some(latest) and line.at < latest {
-    @now == latest and every id: SessionId { @sessions.get(id) == (old @sessions).get(id) }
+  claim if (old @used).has(line) and old @latest is some(latest) and line.at < latest {
+    @latest == latest and every id: SessionId { @sessions.get(id) == (old @sessions).get(id) }
   }
 
   claim if succeeds and line.event is :sign_in(request) { @has_just_signed_in(request) }
@@ -323,14 +329,14 @@ pub fn Portal.apply(edit self, line: Entry) {
 
   if @is_too_late(line) { fail OutOfOrder {} }
 
-  earlier = @now
-  now = max(earlier else line.at, line.at)
-  @now = now
+  earlier = @latest
+  latest = max(earlier else line.at, line.at)
+  (@latest, @now) = (latest, latest.tick)
   match line.event {
     :connect(device) => @connect(device.mac, device.name)
     :sign_in(request) => @sign_in(request)
     :traffic(report) => @count_traffic(report) catch e {
-      @now = earlier
+      (@latest, @now) = (earlier, earlier?.tick)
       fail e
     }
     :sign_out(device) => @sign_out(device.mac)
@@ -338,7 +344,11 @@ pub fn Portal.apply(edit self, line: Entry) {
     :tick => {}
   }
 
-  if earlier != now { @recent_dates.retain((_, at) => at >= now - max_lateness) }
+  // This visits every recent date, so it's done once a tick, and not whenever the fraction moves.
+  if earlier?.tick != latest.tick {
+    @recent_dates.retain((_, at) => at.tick >= latest.tick - max_lateness)
+  }
+
   if line.event.mac() is some(mac) { @recent_dates[mac] = line.at }
   @used = proof_only(@used + [line])
 }

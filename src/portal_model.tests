@@ -1,5 +1,6 @@
 // Compares the portal with a slow model that's written from the spec's words. The model counts
 // seconds one at a time, and checks every session at the end of each.
+import ./date { Date }
 import ./entry { Connect, DeviceEvent, Entry, Event, SignIn, Traffic }
 import ./mac { Mac }
 import ./portal { Portal, SessionId }
@@ -220,7 +221,7 @@ fn take_step(edit portal: Portal, step: Step, second: Int) {
     }
   }
 
-  portal.apply(Entry { at: Moment.from_seconds(second), event })
+  portal.apply(Entry { at: Date { tick: Moment.from_seconds(second) }, event })
 }
 
 fn Model.report(self) -> List<Text> {

@@ -2,6 +2,7 @@
 import streams
 import system
 import ./action { Action }
+import ./date { Date }
 import ./entry { Entry }
 import ./feed { Feed }
 import ./portal { OutOfOrder, Portal, SessionId, max_lateness }
@@ -48,7 +49,9 @@ pub type Replay {
 }
   claim every line in @entries { @parsed.has(line) }
   claim if @far_ahead is some(line) {
-    @unjudged is none and @portal.now is some(now) and last_on_time(@parsed, now) == line.entry
+    @unjudged is none
+      and @portal.latest is some(latest)
+      and last_on_time(@parsed, latest) == line.entry
   }
   claim if @far_ahead is not none and @waiting is some(line) { @is_late(line.entry) }
   claim if @unjudged is some(line) { @parsed.last() == line.entry }
@@ -60,8 +63,8 @@ pub type Replay {
 
   // The clock never runs ahead of the lines that have been believed, at any speed. So a tick isn't
   // over while any of its lines are still to come, and those can still win a tie with a limit.
-  claim if @portal.now is some(now) {
-    any line in @entries { now <= line.at }
+  claim if @portal.latest is some(latest) {
+    any line in @entries { latest <= line.at }
   }
 
   // No saved action comes back once it has been tried.
@@ -76,12 +79,14 @@ pub type Replay {
     if (old @portal).is_up_to_date() { @portal.is_up_to_date() }
   }
 
-spec fn Replay.is_late(self, line: Entry) -> Bool { @portal.now is some(now) and line.at < now }
+spec fn Replay.is_late(self, line: Entry) -> Bool {
+  @portal.latest is some(latest) and line.at < latest
+}
 
-// Returns the last of these lines that isn't dated before `now`.
-spec fn last_on_time(lines: [Entry], now: Moment) -> Entry? {
+// Returns the last of these lines that isn't dated before `latest`.
+spec fn last_on_time(lines: [Entry], latest: Date) -> Entry? {
   last = try lines.last()
-  if last.at >= now { last } else { last_on_time(lines[..lines.size - 1], now) }
+  if last.at >= latest { last } else { last_on_time(lines[..lines.size - 1], latest) }
 }
 
 // Whether the portal has kept its rules of change since `earlier`, given the lines played since
@@ -143,10 +148,10 @@ pub fn Replay.catch_up(edit self, elapsed: Duration = 0s) -> Bool {
 
     has_applied = true
     if @position(line.entry, elapsed) is some(now)
-        and now < line.entry.at
+        and now < line.entry.at.tick
         and not @will_be_skipped(line.entry) {
       // Sessions go idle and expire in the gaps between lines too.
-      _ = @apply(Line { ..line, entry: Entry { at: entry.whole_second(now), event: :tick } })
+      _ = @apply(Line { ..line, entry: Entry { at: Date.rounded_down(now), event: :tick } })
       @waiting = line
       break
     }
@@ -187,7 +192,7 @@ fn Replay.will_be_skipped(self, line: Entry) -> Bool {
 // Returns how far into the feed a replay that has a speed has got.
 fn Replay.position(edit self, next: Entry, elapsed: Duration) -> Moment? {
   speed = try @speed
-  start = @first_line_at else next.at
+  start = @first_line_at else next.at.tick
   @first_line_at = start
   start + elapsed * speed
 }
@@ -204,10 +209,12 @@ fn Replay.next_believed(edit self) -> Line? {
   }
 
   // No line moves the clock by more than a day, unless the next that isn't late agrees with it.
-  claim if result is some(line) and @portal.now is some(now) and line.entry.at > now + 24h {
+  claim if result is some(line)
+      and @portal.latest is some(latest)
+      and line.entry.at > latest.plus(24h) {
     @parsed.size >= 2
-      and last_on_time(@parsed[..@parsed.size - 1], now) == line.entry
-      and @parsed[@parsed.size - 1].at >= line.entry.at - 5s
+      and last_on_time(@parsed[..@parsed.size - 1], latest) == line.entry
+      and @parsed[@parsed.size - 1].at >= line.entry.at.plus(-5s)
   }
 
   // Late lines don't settle one that's far ahead, and they're the only ones that pass it.
@@ -220,9 +227,9 @@ fn Replay.next_believed(edit self) -> Line? {
   var held = @far_ahead.take()
   while (@unjudged.take() else @next_readable()) is some(line) {
     // A late line is out of order itself, so it can't say whether a gap is real.
-    is_late = @portal.now is some(now) and line.entry.at < now
+    is_late = @portal.latest is some(latest) and line.entry.at < latest
     if not is_late and held.take() is some(ahead) {
-      if line.entry.at >= ahead.entry.at - max_lateness {
+      if line.entry.at >= ahead.entry.at.plus(-max_lateness) {
         @unjudged = line
         @entries = proof_only(@entries + [ahead.entry])
         return ahead
@@ -231,7 +238,7 @@ fn Replay.next_believed(edit self) -> Line? {
       @skip(ahead.number, "it's dated too far ahead")
     }
 
-    if @portal.now is some(now) and line.entry.at > now + max_jump {
+    if @portal.latest is some(latest) and line.entry.at > latest.plus(max_jump) {
       held = line
       continue
     }

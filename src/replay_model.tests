@@ -9,6 +9,7 @@ import ./action { Action }
 import ./action_file { ActionFile }
 import ./action_lines { saved, taken_back }
 import ./app { App }
+import ./date { Date }
 import ./entry { Entry }
 import ./fake_feed { FakeFeed }
 import ./feed { Feed }
@@ -155,7 +156,7 @@ fn Model.judge(edit self, number: Size, line: Written) {
     return @skip(number, "its time is before an earlier line's")
   }
 
-  @portal.apply(Entry { ..line.entry, at: tick_of(max(line.at, now)) }) catch _ {
+  @portal.apply(Entry { ..line.entry, at: Date { tick: tick_of(max(line.at, now)) } }) catch _ {
     return @skip(number, "it has more bytes than a counter can hold")
   }
 
@@ -323,7 +324,8 @@ type Sequel = no_take_back | next | instead
 fn action_of(guess: Guess, lines: [Text], by: Str) -> Text {
   at = guess.line % (lines.size + 1)
   written = entry.parse(lines.get(at) else tick(0)) catch _ { entry.parse(tick(0)) }
-  second = (written.at - moment(0)).seconds() + if guess.is_exact { 0 } else { guess.shift.seconds }
+  second = (written.at.tick - moment(0)).seconds()
+    + if guess.is_exact { 0 } else { guess.shift.seconds }
   user = if guess.whose is :nobody { none } else { some(guess.whose.name) }
   saved(
     second,
