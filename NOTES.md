@@ -1,10 +1,9 @@
 # Notes
 
 ## Open questions
-- **Should a take-back be refused if the guest has already used what it would leave?** The ticket says
-  that the whole amount comes off, and rule 4 lets nobody stay online past their quota. So the guest is
-  cut off at once, and the operator is warned first. By rule 2, adding the right amount afterward
-  doesn't bring them back until they sign in.
+- **What if a power cut leaves something other than zeros in a file's first action?** Some disks can
+  leave older bytes there. If those are among its first seven, the file can't be told from someone
+  else's, so it's refused, in spite of rule 19. No action in it was shown as done, so it's safe to empty.
 
 ## Rules that must always hold
 1. A guest who runs out of quota on the tick that their idle limit passes is told "quota-exhausted",
@@ -54,8 +53,8 @@
   sign-in.
 - A take-back removes the latest extension that still counts, whoever gave it. While the session is
   online, those were given since its latest sign-in. Otherwise they're the ones kept for its next.
-- A take-back that leaves no more than the guest has used makes the session quota-exhausted. Its
-  history has the take-back, and then the reason for running out, with the smaller quota.
+- A take-back that leaves no more than the guest has used makes the session quota-exhausted, after a
+  warning. Its history has the take-back, and then the reason for running out, with the smaller quota.
 - A take-back is refused if the latest extension that counts no longer has the amount that was offered.
   That's checked at `y`, and again after "Why?". A saved one that has another amount doesn't fit.
 - Extensions and take-backs show in the history, and not on the line under the list.

@@ -92,6 +92,10 @@ expires after `idle_limit`. It also expires `time_limit` seconds after its sign-
 second, and its traffic is counted before its limits are. A line that can't be read is skipped, and
 the screen says so.
 
+**To get rid of a bad line, blank it, and don't delete it.** Saved actions name feed lines by their
+numbers, so after a deletion they don't fit, or are taken after the wrong line. Start the console again
+afterward.
+
 **Shared devices.** A device's traffic between guests goes on the last guest's figures, even after a
 `connect`, since the feed can't say who is using it.
 
