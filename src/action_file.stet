@@ -38,6 +38,12 @@ pub fn read(path: Path) -> List<Action> {
   action.parse_all(io.read(path))
 }
 
+fn checksum_of(file: io.File) -> u64 {
+  var checksum: u64 = 0
+  file.read_with(piece => { checksum = crc.crc64(checksum, piece) })
+  checksum
+}
+
 // Once this returns, the action survives a power cut. If it fails, a restart won't find the action,
 // unless the disk also refused to take it back.
 pub fn ActionFile.save(edit self, new: Action) {
@@ -48,7 +54,7 @@ pub fn ActionFile.save(edit self, new: Action) {
   // The whole line has been synced.
   claim if succeeds { @log.synced_size == @end }
 
-  if @opened_as is some(checksum) and crc.crc64(0, @log.file.read_all()) != checksum {
+  if @opened_as is some(checksum) and checksum_of(@log.file) != checksum {
     fail @log.file.error(:changed)
   }
 

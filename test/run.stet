@@ -3,6 +3,7 @@
 // The feed is a very large site's, so this also shows that the console copes with one. Test whole
 // screens with a ui.Session.
 import exec
+import file_details
 import io
 import net
 import system
@@ -87,6 +88,10 @@ fn check_saving(program: system.Setting) {
   desk = Exec.stream(first, :input) else panic("it has no terminal")
   var screen = tui.Pane.new(80, 24, 0)
   wait_for_guest(desk, edit screen, "50.0 kB of 1.0 MB")
+
+  // As `touch` does, this changes only the file's times.
+  now = system.FileTime.of(Clock.now())
+  file_details.set_times("actions.jsonl", now, now)
   desk.add("e5\rvideo call\r".bytes)
   wait_for(desk, edit screen, saved)
   desk.add("e2000\r\ru".bytes)
