@@ -103,7 +103,7 @@ afterward.
 the feed's time. It's skipped, with a warning, if it's older than that, or if its date is at or before
 either of these:
 - the date written on a line that was already used for its device, even a `forget`
-- the end of the second in which a limit expired that device's session
+- the last instant of the second in which a limit expired that device's session
 
 **Fractions of a second.** Whether a line is late, by how much, and whether it's after its device's other
 lines go by the dates as written, to the nanosecond. So do the rules below. Limits, the times shown and
