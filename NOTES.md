@@ -1,10 +1,5 @@
 # Notes
 
-## Open questions
-- **What if a power cut leaves something other than zeros in a file's first action?** Some disks can
-  leave older bytes there. If those are among its first seven, the file can't be told from someone
-  else's, so it's refused, in spite of rule 19. No action in it was shown as done, so it's safe to empty.
-
 ## Rules that must always hold
 1. A guest who runs out of quota on the tick that their idle limit passes is told "quota-exhausted",
    and not "expired".
@@ -33,7 +28,10 @@
 17. What a sign-in granted is never taken back, and that includes bytes that were kept for it.
 18. With no dialog open, typing a name that doesn't begin with `e`, `u` or `x` changes no session. Spaces
     before a name aren't a part of it.
-19. The console still starts after a kill or a power cut, with every action that was shown as done.
+19. The console still starts after a kill or a power cut, with every action that was shown as done. The
+    limit is a power cut that leaves older bytes, other than zeros, among the first seven of the file's
+    first action. That file can't be told from someone else's, so it's refused. No action in it was
+    shown as done, so it's safe to empty.
 
 ## Other rules
 - A session is one guest on one device. When another guest signs in there, the first one's session

@@ -73,6 +73,9 @@ is a first part of that. A zero byte, as a power cut can leave, stands for any c
 limit: it looks only at the first seven bytes. So **another file that has no line break is still
 overwritten if it begins that way,** as one line of a feed does, or a file that begins with seven zero bytes.
 
+A power cut during a file's first action can leave older bytes, other than zeros, among those seven. The
+console then refuses the file. No action in it was shown as done, so it's safe to empty.
+
 ## The feed
 The feed is a file with a JSON object on each line, in order of time:
 
