@@ -201,6 +201,13 @@ test "the options come together, and the name isn't blank" with scenarios {
   })
 }
 
+test "a speed is a whole number from 1 up" with scenarios {
+  with_feed(near_quota, () => {
+    expect_refusal("--speed 0", 2, "--speed must be at least 1")
+    expect_refusal("--speed 1.5", 2, "--speed has to be an integer")
+  })
+}
+
 test "whatever fails, a restart has a take-back that was shown as done, once" with scenarios {
   set_time_limit(120s)
   with_feed(near_quota, () => {

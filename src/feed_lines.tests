@@ -23,9 +23,11 @@ pub fn sign_in(
   user: Str,
   quota: Int = 1000,
   idle_limit: Int = 1800,
+  time_limit: Int? = none,
 ) -> Text {
   fields = ",\"mac\":\"{mac}\",\"user\":\"{user}\",\"quota\":{quota},\"idle_limit\":{idle_limit}"
-  line(second, "sign_in", fields)
+  optional = if time_limit is some(limit) { ",\"time_limit\":{limit}" } else { "" }
+  line(second, "sign_in", fields + optional)
 }
 
 pub fn traffic(second: Int, mac: Str, sent: Int, received: Int) -> Text {

@@ -1156,3 +1156,104 @@ test "a search that's started from a session selects its best match, even if it'
   desk.press("r")
   expect desk.searches_for("r") and desk.highlights("rob")
 }
+
+const sample: Str = embed "../sample.jsonl"
+
+test "the sample feed says why ann and zoë were cut off" {
+  var desk = desk_after([sample])
+  expect desk.shows("8 sessions") and desk.shows("Feed time Jan 7 09:40:00")
+  desk.press("ann")
+  expect desk.shows("2 matches")
+  desk.press("\r")
+  expect desk.shows("ann.lee on aa:bb:cc:10:20:30")
+  expect desk.history().last_items(2) == [
+    "09:10:00 idle Sent nothing for 5 minutes",
+    "09:35:00 quota-exhausted Used up the quota of 500.0 MB",
+  ]
+
+  desk.press("zoe\r")
+  expect desk.shows("zoë on")
+  expect desk.history().last() == "09:26:20 expired Passed the time limit of 20 minutes"
+}
+
+// Returns the history's rows that are in view, each as its time, its state and its reason.
+fn Desk.history(self) -> List<Text> {
+  rows = @frame.text().lines().filter(line => line.starts_with("│Jan"))
+  rows.map(row => {
+    words = row.words().list()
+    words[2..words.size - 1].join(" ")
+  })
+}
+
+test "an empty feed has nothing to open, until its first line arrives" {
+  var desk = desk_after([])
+  expect desk.shows("Waiting for the feed") and desk.shows("0 sessions")
+  before = desk.frame.runs()
+  for keys in ["\r", down] {
+    desk.press(keys)
+    expect desk.frame.runs() == before
+  }
+
+  desk.receive([connect(0, laptop, "")])
+  expect desk.shows("Feed time Jan 7 09:00:00") and desk.shows("1 session")
+  expect desk.shows("Joined the network")
+}
+
+test "a time limit is announced, and ends a session that has gone idle and woken" {
+  var desk = desk_after([sign_in(0, laptop, "ann", 500 * mb, time_limit: 1200)])
+  desk.press("\r")
+  expect desk.shows("Expires Jan 7 09:20:00, at its time limit")
+  desk.receive([traffic(600, laptop, 1, 0), tick(1201)])
+  expect desk.history().last_items(4) == [
+    "09:05:00 idle Sent nothing for 5 minutes",
+    "09:10:00 active Started sending again",
+    "09:15:00 idle Sent nothing for 5 minutes",
+    "09:20:00 expired Passed the time limit of 20 minutes",
+  ]
+}
+
+test "a guest who has signed out can't be ended, and the bytes kept for her outlast their notice" {
+  var desk = saving_desk(ann_online + [sign_out(60, laptop)])
+  desk.press("\rx")
+  expect desk.shows("This session isn't online, so there's nothing to end.")
+  expect not desk.shows("End this session?")
+  desk.press("e200\r\r")
+  expect desk.shows("Added 200.0 MB. The guest has to sign in to use it.")
+  desk.terminal.advance(9s)
+  desk.press("")
+  expect not desk.shows("Added") and desk.shows("The guest has to sign in, and gets 200.0 MB extra")
+}
+
+test "five of a guest's devices are in view, and the rest scroll" {
+  macs = List.filled_by(7, at => "aa:bb:cc:00:00:0{at + 1}")
+  var desk = desk_after(macs.map(mac => sign_in(0, mac, "ann", 500 * mb)))
+  desk.press("\r")
+  expect macs.filter(mac => desk.shows("│ann {mac}")) == macs[..5]
+  desk.press(down.repeat(6))
+  expect macs.filter(mac => desk.shows("│ann {mac}")) == macs[2..]
+  desk.press("\r")
+  expect desk.shows("ann on {macs[6]}")
+}
+
+test "a long history opens at its end, and scrolls after Tab, where the keys still work" {
+  var desk = desk_after(List.filled_by(30, second => sign_in(second, laptop, "ann", 500 * mb)))
+  desk.press("\r")
+  expect desk.shows("09:00:29 active Signed in") and not desk.shows("Joined the network")
+  desk.press("\t{up.repeat(40)}")
+  expect desk.shows("Joined the network")
+  desk.press("e5\r")
+  expect desk.shows("0 B of 505.0 MB")
+}
+
+test "a saved action still fits once a bad line is blanked, but not once it's deleted" {
+  (first, last) = (ann_used_100[0], ann_used_100[1])
+  var desk = saving_desk([first, "nonsense\n", last])
+  desk.press("\re200\r\r")
+  expect io.read_text("actions") == saved(60, after_line: 3, bytes: 200 * mb)
+
+  desk = restarted(desk, [first, "\n", last])
+  expect desk.shows("100.0 MB of 700.0 MB")
+  expect not desk.shows("Skipped") and not desk.shows("fit this feed")
+  desk = restarted(desk, [first, last])
+  expect desk.shows("100.0 MB of 500.0 MB") and desk.shows("1 saved action doesn't fit this feed")
+}
