@@ -200,8 +200,7 @@ no quota.
 
 ## What's checked as it runs
 A sign-in's limits are longer than zero, and a session that's looked up by its id exists. The parser
-refuses a line with such a limit, so only a bug could fail either check. The same goes for the check
-that an extension still fits its session once it has been saved.
+refuses a line with such a limit, so only a bug could fail either check.
 
 ## What's only tested
 - Reading the file, noticing that it has been cut or replaced, and the warnings about it.

@@ -2,6 +2,7 @@
 import json { Json }
 import ./entry { Username }
 import ./mac { Mac }
+import ./portal { Command }
 import ./session { Extension, Signature }
 
 pub type Kind = extend | end | take_back
@@ -35,6 +36,34 @@ pub FeedTime is FromText {
 
   fn read(text: Str) -> FeedTime? {
     FeedTime { moment: try json.try_decode<Moment>(json.quote(text)) }
+  }
+}
+
+// Whether a line has a command's kind and its amount.
+pub spec fn Action.is_for(self, command: Command) -> Bool {
+  match command {
+    :extend(bytes) => @action is :extend and @bytes == bytes
+    :take_back(bytes) => @action is :take_back and @bytes == bytes
+    :end => @action is :end and @bytes is none
+  }
+}
+
+// Returns a command as a line's `action` and `bytes`.
+pub table kind_and_bytes(command: Command) -> (Kind, Extension?) {
+  :extend(bytes)    => (:extend, bytes)
+  :take_back(bytes) => (:take_back, bytes)
+  :end              => (:end, none)
+}
+
+pub fn Action.command(self) -> Command {
+  claim never panics
+  claim @is_for(result)
+
+  match (@action, @bytes) {
+    (:extend, some(bytes)) => :extend(bytes)
+    (:take_back, some(bytes)) => :take_back(bytes)
+    (:end, _) => :end
+    (:extend | :take_back, none) => panic("only an ending has no bytes")
   }
 }
 

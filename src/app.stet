@@ -3,12 +3,12 @@ import io
 import settings { SizeBase }
 import unicode
 import zone { Zone }
-import ./action { Action, FeedTime, Kind, Operator }
+import ./action { Action, FeedTime, Operator, kind_and_bytes }
 import ./action_file { ActionFile }
-import ./portal { SessionId }
+import ./portal { Command, SessionId }
 import ./replay { Replay }
 import ./search { Ranking }
-import ./session { Extension, Signature }
+import ./session { Extension, Session, Signature }
 import ./wording
 
 const already_offline = "This session isn't online, so there's nothing to end."
@@ -63,9 +63,7 @@ pub type App {
 
   // Byte counters only grow, and nobody comes back without a sign-in that was read from the feed.
   claim every method { @replay.follows(old @replay) }
-  claim every method except [read_feed, extend_quota, take_back, end_session] {
-    identical(@replay, old @replay)
-  }
+  claim every method except [read_feed, perform] { identical(@replay, old @replay) }
 
   // The operator's actions change the session that's open, and no other.
   claim every method except [read_feed] {
@@ -180,7 +178,7 @@ pub fn parse_amount(typed: Str) -> Extension? {
 }
 
 // Saves an action, if this console saves them, and returns who took it and why.
-fn App.save(edit self, id: SessionId, kind: Kind, bytes: Extension?) -> Signature? {
+fn App.save(edit self, id: SessionId, command: Command) -> Signature? {
   claim if succeeds and (old self).saves_actions() { ActionFile.save returned _ }
   claim ActionFile.save.calls.size <= 1
 
@@ -190,14 +188,14 @@ fn App.save(edit self, id: SessionId, kind: Kind, bytes: Extension?) -> Signatur
       and action.user == (old @replay).portal.username(id)
       and action.at.moment == (old @replay).portal.now
       and action.after_line == (old @replay).last_used
-      and action.action == kind
-      and action.bytes == bytes
+      and action.is_for(command)
   }
 
   claim every ActionFile.save(_, action) returned _ { succeeds and result == action.signature() }
 
   :on(file, operator) = edit @saving else return none
   note = unicode.trim(@typed_note)
+  (kind, bytes) = kind_and_bytes(command)
   action = Action {
     at: FeedTime { moment: @replay.portal.time() },
     after_line: @replay.last_used,
@@ -224,121 +222,76 @@ fn not_saved(error: io.Error) -> Text {
   "Not saved, so nothing changed: {why}"
 }
 
-pub fn App.extend_quota(edit self, bytes: Extension) {
-  // The open session gets the bytes, now or for its next sign-in, unless they won't fit or
-  // can't be saved.
-  claim if old @details is some(details) {
-    was = (old @replay).portal.sessions.at(details.id)
-    session = @replay.portal.sessions.at(details.id)
-    session.quota + session.credit == was.quota + was.credit + bytes
-      or max(was.quota, was.credit) + bytes > Size.largest()
-      or ActionFile.save failed
-  }
-
-  // If actions are saved, nothing changes unless this one is. It's saved only if it can be taken.
-  claim before Replay.extend(_, id, added, signature) {
-    last App.save(_, id, :extend, some(added)) returned signature
-  }
-
-  claim if (old self).saves_actions() {
-    ActionFile.save returned _ or identical(@replay, old @replay)
-  }
-
-  claim after ActionFile.save(_, _) returned _ { Replay.extend returned _ }
-
-  id = @details?.id else return
-  @dismiss()
-  if not @replay.portal.sessions.at(id).has_room_for(bytes) {
-    @notice = "Nothing was added, because the quota can't be that large."
-    return
-  }
-
-  signature = @save(id, :extend, bytes) catch e {
-    @notice = not_saved(e)
-    return
-  }
-
-  @replay.extend(id, bytes, signature) catch _ { panic("the session has room") }
-  @notice = if @replay.portal.sessions.at(id).state().is_online {
-    "Added {wording.size(bytes)}."
-  } else {
-    "Added {wording.size(bytes)}. The guest has to sign in to use it."
+// Returns why a session won't take a command, if it won't.
+fn refusal(session: Session, command: Command) -> Text? {
+  match command {
+    :extend(bytes) => {
+      if session.has_room_for(bytes) { return none }
+      "Nothing was added, because the quota can't be that large."
+    }
+    :take_back(bytes) => {
+      latest = session.latest_extension() else return no_extension
+      if latest == bytes { return none }
+      "Nothing was taken back, because the latest extension is now {wording.size(latest)}."
+    }
+    :end => if session.state().is_online { none } else { already_offline }
   }
 }
 
-// `bytes` is the amount that was offered. While the operator was being asked, that extension may
-// have stopped counting, or a saved action's line may have arrived.
-pub fn App.take_back(edit self, bytes: Extension) {
-  // The open session loses the bytes if its latest extension has that amount, unless that can't be
-  // saved. Otherwise nothing changes, and nothing is saved.
-  claim if old @details is some(details) and (old self).latest_extension() == bytes {
+table announcement(command: Command, is_online: Bool) -> Text {
+  :extend(bytes)    | true  => "Added {wording.size(bytes)}."
+  :extend(bytes)    | false => "Added {wording.size(bytes)}. The guest has to sign in to use it."
+  :take_back(bytes) | _     => "Took back {wording.size(bytes)}."
+  :end              | _     => "Ended the session."
+}
+
+// Acts on the open session as it is now. While the operator was being asked, it may have gone
+// offline, or its latest extension may have become another than the one that was offered.
+pub fn App.perform(edit self, command: Command) {
+  // Unless it can't be saved, the open session gets an extension that fits, now or for its next
+  // sign-in, loses a take-back that has its latest extension's amount, and is offline after an
+  // ending.
+  claim if old @details is some(details) {
     was = (old @replay).portal.sessions.at(details.id)
     session = @replay.portal.sessions.at(details.id)
-    session.quota + session.credit == was.quota + was.credit - bytes or ActionFile.save failed
-  } else {
+    gain = session.quota + session.credit - was.quota - was.credit
+    ActionFile.save failed or match command {
+      :extend(bytes) => gain == bytes or max(was.quota, was.credit) + bytes > Size.largest()
+      :take_back(bytes) => gain == -bytes or was.latest_extension() != bytes
+      :end => not session.state().is_online
+    }
+  }
+
+  // Any other take-back changes nothing, and saves nothing.
+  claim if command is :take_back(bytes) and (old self).latest_extension() != bytes {
     identical(@replay, old @replay) and ActionFile.save never called
   }
 
   // If actions are saved, nothing changes unless this one is. It's saved only if it can be taken.
-  claim before Replay.take_back(_, id, taken, signature) {
-    last App.save(_, id, :take_back, some(taken)) returned signature
+  claim before Replay.perform(_, id, performed, signature) {
+    last App.save(_, id, performed) returned signature
   }
 
   claim if (old self).saves_actions() {
     ActionFile.save returned _ or identical(@replay, old @replay)
   }
 
-  claim after ActionFile.save(_, _) returned _ { Replay.take_back returned true }
+  claim after ActionFile.save(_, _) returned _ { Replay.perform returned true }
 
   id = @details?.id else return
   @dismiss()
-  latest = @latest_extension() else {
-    @notice = no_extension
+  if refusal(@replay.portal.sessions.at(id), command) is some(why) {
+    @notice = why
     return
   }
 
-  if latest != bytes {
-    @notice = "Nothing was taken back, because the latest extension is now {wording.size(latest)}."
-    return
-  }
-
-  signature = @save(id, :take_back, bytes) catch e {
+  signature = @save(id, command) catch e {
     @notice = not_saved(e)
     return
   }
 
-  _ = @replay.take_back(id, bytes, signature)
-  @notice = "Took back {wording.size(bytes)}."
-}
-
-// The session may have gone offline by itself while the operator was being asked.
-pub fn App.end_session(edit self) {
-  claim if old @details is some(details) {
-    not @replay.portal.sessions.at(details.id).state().is_online or ActionFile.save failed
-  }
-
-  // If actions are saved, nothing changes unless this one is. It's saved only if it can be taken.
-  claim before Replay.end(_, id, signature) { last App.save(_, id, :end, none) returned signature }
-  claim if (old self).saves_actions() {
-    ActionFile.save returned _ or identical(@replay, old @replay)
-  }
-
-  claim after ActionFile.save(_, _) returned _ { Replay.end returned true }
-
-  id = @details?.id else return
-  @dismiss()
-  if not @replay.portal.sessions.at(id).state().is_online {
-    @notice = already_offline
-    return
-  }
-
-  signature = @save(id, :end, bytes: none) catch e {
-    @notice = not_saved(e)
-    return
-  }
-
-  _ = @replay.end(id, signature)
-  @notice = "Ended the session."
+  _ = @replay.perform(id, command, signature)
+  @notice = announcement(command, @replay.portal.sessions.at(id).state().is_online)
 }
 
 expect ["500", " 1.5 gb ", "20m", "0.5", "7B", "500."].map(parse_amount)

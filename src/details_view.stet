@@ -34,11 +34,13 @@ pub fn show(edit app: App, details: Details) {
       some(:end) => end_dialog(edit app, title)
       some(:take_back(bytes)) => take_back_dialog(edit app, title, bytes)
       some(:why_extend(bytes)) => {
-        if why_dialog(edit app, title, "adds {wording.size(bytes)}") { app.extend_quota(bytes) }
+        if why_dialog(edit app, title, "adds {wording.size(bytes)}") { app.perform(:extend(bytes)) }
       }
-      some(:why_end) => if why_dialog(edit app, title, "ends the session") { app.end_session() }
+      some(:why_end) => if why_dialog(edit app, title, "ends the session") { app.perform(:end) }
       some(:why_take_back(bytes)) => {
-        if why_dialog(edit app, title, "takes back {wording.size(bytes)}") { app.take_back(bytes) }
+        if why_dialog(edit app, title, "takes back {wording.size(bytes)}") {
+          app.perform(:take_back(bytes))
+        }
       }
       none => {}
     }
@@ -136,7 +138,7 @@ fn extend_dialog(edit app: App, title: Str) {
     if parse_amount(app.typed_amount) is some(bytes) {
       ui.label("Enter adds {wording.size(bytes)}, and Esc cancels.")
       if is_entered {
-        if app.saves_actions() { app.ask(:why_extend(bytes)) } else { app.extend_quota(bytes) }
+        if app.saves_actions() { app.ask(:why_extend(bytes)) } else { app.perform(:extend(bytes)) }
       }
     } else {
       ui.label("Type an amount, such as 500 MB or 2 GB.")
@@ -153,7 +155,7 @@ fn end_dialog(edit app: App, title: Str) {
     caveat(app)
     ui.label("Press y to end it, or n to keep it.")
     if ui.is_pressed(:char('y')) {
-      if app.saves_actions() { app.ask(:why_end) } else { app.end_session() }
+      if app.saves_actions() { app.ask(:why_end) } else { app.perform(:end) }
     }
 
     if ui.is_pressed(:char('n')) or ui.is_pressed(:escape) { app.dismiss() }
@@ -171,7 +173,7 @@ fn take_back_dialog(edit app: App, title: Str, bytes: Extension) {
       if app.saves_actions() and app.latest_extension() == bytes {
         app.ask(:why_take_back(bytes))
       } else {
-        app.take_back(bytes)
+        app.perform(:take_back(bytes))
       }
     }
 

@@ -4,11 +4,14 @@ import ./date { Date }
 import ./entry { Entry, Event, SignIn, Traffic }
 import ./mac { Mac }
 import ./session {
-  Extension, Session, Signature, State, Timers, expired_early, has_time_left, is_within_limits,
-  ran_out_of_time, was_ended,
+  Extension, Session, Signature, State, Timers, TooManyBytes, expired_early, has_time_left,
+  is_within_limits, ran_out_of_time, was_ended,
 }
 
 pub type SessionId = Id<Session>
+
+// What the operator can do to a session. A take-back names the extension by its amount.
+pub type Command = extend(Extension) | take_back(Extension) | end
 
 data Guest { username: Text }
 data Device { mac: Mac, name: Text = "" }
@@ -369,45 +372,30 @@ pub fn Portal.check_limits(edit self) {
   @sessions.each((_, edit session) => session.advance(now))
 }
 
-pub fn Portal.extend(edit self, id: SessionId, bytes: Extension, signature: Signature? = none) {
-  require @sessions.has(id)
-
-  claim every other: SessionId {
-    other == id or @sessions.get(other) == (old @sessions).get(other)
-  }
-
-  now = @time()
-  @sessions.at(id).extend(now, bytes, signature)
-}
-
-// Returns false unless the session's latest extension has that amount.
-pub fn Portal.take_back(
+// Returns false if the session refuses: an extension won't fit, the latest extension doesn't have a
+// take-back's amount, or there's nothing online to end.
+pub fn Portal.perform(
   edit self,
   id: SessionId,
-  bytes: Extension,
+  command: Command,
   signature: Signature? = none,
 ) -> Bool {
   require @sessions.has(id)
 
+  claim if command is :end { not @sessions.at(id).state().is_online }
   claim every other: SessionId {
     other == id or @sessions.get(other) == (old @sessions).get(other)
   }
 
   now = @time()
-  @sessions.at(id).take_back(now, bytes, signature)
-}
-
-// Returns false if the session wasn't online.
-pub fn Portal.end(edit self, id: SessionId, signature: Signature? = none) -> Bool {
-  require @sessions.has(id)
-
-  claim not @sessions.at(id).state().is_online
-  claim every other: SessionId {
-    other == id or @sessions.get(other) == (old @sessions).get(other)
+  match command {
+    :extend(bytes) => {
+      @sessions.at(id).extend(now, bytes, signature) catch TooManyBytes(_) { return false }
+      true
+    }
+    :take_back(bytes) => @sessions.at(id).take_back(now, bytes, signature)
+    :end => @sessions.at(id).end(now, :operator, signature)
   }
-
-  now = @time()
-  @sessions.at(id).end(now, :operator, signature)
 }
 
 // Every change is made at the feed's time, even the operator's, so a history is always in order.

@@ -117,7 +117,7 @@ test "a device's dates are kept only while a late line could be that old" {
 
 test "a late report is counted for a session that the operator ended before its limit" {
   var portal = portal_after([sign_in(0, laptop, "ann"), tick(1799)])
-  expect portal.end(portal.sessions.id_at(0))
+  expect portal.perform(portal.sessions.id_at(0), :end)
   for line in [tick(1802), traffic(1798, laptop, 7, 0)] { portal.apply(entry.parse(line)) }
   expect portal.everyone() == ["ann {laptop} expired"] and portal.sessions.values[0].sent == 7
 }

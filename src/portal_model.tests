@@ -209,14 +209,16 @@ fn take_step(edit portal: Portal, step: Step, second: Int) {
     :traffic(device, sent, received) => :traffic(Traffic { mac: device.mac(), sent, received })
     :sign_out(device) => :sign_out(DeviceEvent { mac: device.mac() })
     :forget(device) => :forget(DeviceEvent { mac: device.mac() })
-    :extend(device, guest, bytes) =>
-      return portal.extend(find(portal, device, guest) else return, bytes)
+    :extend(device, guest, bytes) => {
+      if find(portal, device, guest) is some(id) { expect portal.perform(id, :extend(bytes)) }
+      return
+    }
     :take_back(device, guest, bytes) => {
-      _ = portal.take_back(find(portal, device, guest) else return, bytes)
+      _ = portal.perform(find(portal, device, guest) else return, :take_back(bytes))
       return
     }
     :end(device, guest) => {
-      _ = portal.end(find(portal, device, guest) else return)
+      _ = portal.perform(find(portal, device, guest) else return, :end)
       return
     }
   }

@@ -5,8 +5,8 @@ import ./action { Action }
 import ./date { Date }
 import ./entry { Entry }
 import ./feed { Feed }
-import ./portal { OutOfOrder, Portal, SessionId, max_lateness }
-import ./session { Extension, Signature, TooManyBytes }
+import ./portal { Command, OutOfOrder, Portal, SessionId, max_lateness }
+import ./session { Signature, TooManyBytes }
 
 // How many of the feed's seconds pass in each real one.
 pub type Speed = Int where it >= 1
@@ -163,24 +163,11 @@ pub fn Replay.catch_up(edit self, elapsed: Duration = 0s) -> Bool {
   has_applied
 }
 
-pub fn Replay.extend(edit self, id: SessionId, bytes: Extension, signature: Signature?) {
+// Returns false if the session refuses.
+pub fn Replay.perform(edit self, id: SessionId, command: Command, signature: Signature?) -> Bool {
   require @portal.sessions.has(id)
 
-  @portal.extend(id, bytes, signature)
-}
-
-// Returns false unless the session's latest extension has that amount.
-pub fn Replay.take_back(edit self, id: SessionId, bytes: Extension, signature: Signature?) -> Bool {
-  require @portal.sessions.has(id)
-
-  @portal.take_back(id, bytes, signature)
-}
-
-// Returns false if the session wasn't online.
-pub fn Replay.end(edit self, id: SessionId, signature: Signature?) -> Bool {
-  require @portal.sessions.has(id)
-
-  @portal.end(id, signature)
+  @portal.perform(id, command, signature)
 }
 
 // Whether a line that's ahead of the clock is sure to be refused, so that the gap up to it isn't
@@ -368,10 +355,7 @@ fn Replay.take_again(edit self, saved: Action) -> Bool {
 
   if @portal.now != saved.at.moment { return false }
   id = @portal.find(saved.mac, saved.user) else return false
-  bytes = saved.bytes else return @portal.end(id, saved.signature())
-  if saved.action is :take_back { return @portal.take_back(id, bytes, saved.signature()) }
-  @portal.extend(id, bytes, saved.signature()) catch TooManyBytes(_) { return false }
-  true
+  @portal.perform(id, saved.command(), saved.signature())
 }
 
 // One bad line mustn't hide all the guests after it, so it's skipped and counted.

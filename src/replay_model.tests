@@ -17,7 +17,7 @@ import ./feed_lines {
   connect, forget, laptop, moment, phone, sign_in, sign_out, summaries, tick, traffic,
   with_fraction,
 }
-import ./portal { Portal }
+import ./portal { Command, Portal }
 import ./replay { Replay, Skipped }
 
 with Feed = FakeFeed.new(), Fs, Disk, FileInfo, FileControl = FakeDisk.new()
@@ -171,13 +171,13 @@ fn Model.take_again(edit self, action: Action) {
   }) else return
 
   if action.at.moment != @portal.now { return }
-  match (action.action, action.bytes) {
-    (:extend, some(bytes)) => @portal.extend(id, bytes, action.signature()) catch _ { return }
-    (:take_back, some(bytes)) => if not @portal.take_back(id, bytes, action.signature()) { return }
-    else => if not @portal.end(id, action.signature()) { return }
+  command: Command = match (action.action, action.bytes) {
+    (:extend, some(bytes)) => :extend(bytes)
+    (:take_back, some(bytes)) => :take_back(bytes)
+    else => :end
   }
 
-  @taken += 1
+  if @portal.perform(id, command, action.signature()) { @taken += 1 }
 }
 
 fn model_after(lines: [Text], actions: [Action]) -> Model {
@@ -371,8 +371,8 @@ fn act(edit console: App, row: u8, choice: Deed?, note: Str) {
   if console.ranking.ids.is_empty() { return }
   console.open(console.ranking.ids[row % console.ranking.ids.size])
   console.typed_note = note
-  deed = choice else return console.take_back(console.latest_extension() else 500)
-  if bytes_of(deed) is some(bytes) { console.extend_quota(bytes) } else { console.end_session() }
+  deed = choice else return console.perform(:take_back(console.latest_extension() else 500))
+  console.perform(if bytes_of(deed) is some(bytes) { :extend(bytes) } else { :end })
 }
 
 test "whatever the operator does, a restart or a replay shows what the console did" (
