@@ -3,7 +3,7 @@ import io
 import settings { SizeBase }
 import unicode
 import zone { Zone }
-import ./action { Action, FeedTime, Operator, kind_and_bytes }
+import ./action { Action, FeedTime, Kind, Operator, kind_and_bytes }
 import ./action_file { ActionFile }
 import ./portal { Command, SessionId }
 import ./replay { Replay }
@@ -13,7 +13,6 @@ import ./wording
 
 const already_offline = "This session isn't online, so there's nothing to end."
 const no_extension = "There's no extension to take back."
-const replay_only = "A replay can't save actions."
 
 // The session that the operator has opened.
 pub type Details {
@@ -25,13 +24,7 @@ pub type Details {
 
 // An action that's waiting for the operator's answer. It's a part of Details, so it can't outlast
 // its session or pass to another.
-pub type Prompt =
-  | extend
-  | end
-  | take_back(Extension)
-  | why_extend(Extension)
-  | why_end
-  | why_take_back(Extension)
+pub type Prompt = extend | take_back(Extension) | end | why(Command)
 
 // What becomes of the operator's actions.
 pub type Saving = off | on(file: ActionFile, operator: Operator) | read_only
@@ -63,7 +56,7 @@ pub type App {
 
   // Byte counters only grow, and nobody comes back without a sign-in that was read from the feed.
   claim every method { @replay.follows(old @replay) }
-  claim every method except [read_feed, perform] { identical(@replay, old @replay) }
+  claim every method except [read_feed, confirm, perform] { identical(@replay, old @replay) }
 
   // The operator's actions change the session that's open, and no other.
   claim every method except [read_feed] {
@@ -136,34 +129,56 @@ pub fn App.start_search(edit self, query: Str) {
   @selected = 0
 }
 
-pub fn App.ask(edit self, prompt: Prompt) {
-  edit details = @details else return
+// Opens an action's first dialog, or says why the open session has none to offer.
+pub fn App.offer(edit self, kind: Kind) {
+  id = @details?.id else return
   if @saving is :read_only {
-    @notice = replay_only
+    @notice = "A replay can't save actions."
     return
   }
 
-  if prompt is :end and not @replay.portal.sessions.at(details.id).state().is_online {
-    @notice = already_offline
-    return
+  session = @replay.portal.sessions.at(id)
+  match kind {
+    :extend => @ask(:extend)
+    :take_back => match session.latest_extension() {
+      some(bytes) => {
+        @ask(:take_back(bytes))
+        @make_way_for_notice()
+      }
+      none => @notice = no_extension
+    }
+    :end => if session.state().is_online { @ask(:end) } else { @notice = already_offline }
   }
+}
 
-  details.prompt = prompt
+// Takes the answer to an action's first dialog. If actions are saved, the operator is asked why
+// first, except about a take-back that's already bound to be refused.
+pub fn App.confirm(edit self, command: Command) {
+  claim before App.perform(_, performed) { performed == command }
+  claim App.perform called or identical(@replay, old @replay)
+
+  is_stale = command is :take_back(bytes) and @latest_extension() != bytes
+  if is_stale or not @saves_actions() { return @perform(command) }
+
+  @ask(:why(command))
+  @make_way_for_notice()
+}
+
+fn App.ask(edit self, prompt: Prompt) {
+  proved require @saving is not :read_only
+
+  if edit @details is some(details) { details.prompt = prompt }
   @typed_amount.clear()
   @typed_note.clear()
-
-  // If the answer brought the same notice again, it would have only the rest of this one's time.
-  if prompt is not :extend | :end { @notice.clear() }
 }
+
+// If a dialog's answer brought the same notice again, it would have only the rest of this one's
+// time.
+fn App.make_way_for_notice(edit self) { @notice.clear() }
 
 // Returns the open session's latest extension that can still be taken back.
 pub fn App.latest_extension(self) -> Extension? {
   @replay.portal.sessions.at(try @details?.id).latest_extension()
-}
-
-pub fn App.offer_take_back(edit self) {
-  if @latest_extension() is some(bytes) { return @ask(:take_back(bytes)) }
-  @notice = if @saving is :read_only { replay_only } else { no_extension }
 }
 
 pub fn App.dismiss(edit self) {

@@ -3,7 +3,8 @@ import zone { Zone }
 import extra/term_ui as ui
 import extra/tui { Style }
 import ./app { App, Details, parse_amount }
-import ./session { Extension, Session }
+import ./portal { Command }
+import ./session { Session }
 import ./session_table { state_style }
 import ./wording
 
@@ -23,25 +24,20 @@ pub fn show(edit app: App, details: Details) {
     ui.panel(title, () => summary(session, app.zone))
     ui.panel("History", () => history(session, app.zone))
     devices(edit app, details)
-    if ui.is_pressed(:char('e'), help: "extend quota") { app.ask(:extend) }
-    if ui.is_pressed(:char('u'), help: "take back") { app.offer_take_back() }
-    if ui.is_pressed(:char('x'), help: "end session") { app.ask(:end) }
+    if ui.is_pressed(:char('e'), help: "extend quota") { app.offer(:extend) }
+    if ui.is_pressed(:char('u'), help: "take back") { app.offer(:take_back) }
+    if ui.is_pressed(:char('x'), help: "end session") { app.offer(:end) }
     if ui.is_pressed(:escape, help: "back") { app.close() }
     search_on_other_characters(edit app)
 
     match details.prompt {
       some(:extend) => extend_dialog(edit app, title)
-      some(:end) => end_dialog(edit app, title)
-      some(:take_back(bytes)) => take_back_dialog(edit app, title, bytes)
-      some(:why_extend(bytes)) => {
-        if why_dialog(edit app, title, "adds {wording.size(bytes)}") { app.perform(:extend(bytes)) }
+      some(:take_back(bytes)) => {
+        question = "Take back {wording.size(bytes)}?"
+        yes_or_no_dialog(edit app, title, :take_back(bytes), question, "take it back")
       }
-      some(:why_end) => if why_dialog(edit app, title, "ends the session") { app.perform(:end) }
-      some(:why_take_back(bytes)) => {
-        if why_dialog(edit app, title, "takes back {wording.size(bytes)}") {
-          app.perform(:take_back(bytes))
-        }
-      }
+      some(:end) => yes_or_no_dialog(edit app, title, :end, "End this session?", "end it")
+      some(:why(command)) => why_dialog(edit app, title, command)
       none => {}
     }
   })
@@ -120,15 +116,25 @@ fn caveat(app: App) {
   }
 
   ui.text(text, style: Style { dim: true })
+}
 
-  // The operator can't undo this, since only a sign-in brings the guest back.
-  if app.details is some(details)
-      and details.prompt is some(:take_back(bytes) | :why_take_back(bytes))
+// The operator can't undo a cut-off, since only a sign-in brings the guest back.
+fn cut_off_warning(app: App, command: Command) {
+  if command is :take_back(bytes)
+      and app.details is some(details)
       and app.replay.portal.sessions.at(details.id).depends_on(bytes) {
     warning = "This cuts the guest off, since they've used the rest of their quota."
     ui.text(warning, style: Style { bold: true })
   }
 }
+
+table effect(command: Command) -> Text {
+  :extend(bytes)    => "adds {wording.size(bytes)}"
+  :take_back(bytes) => "takes back {wording.size(bytes)}"
+  :end              => "ends the session"
+}
+
+fn enter_help(command: Command) { ui.label("Enter {effect(command)}, and Esc cancels.") }
 
 fn extend_dialog(edit app: App, title: Str) {
   ui.dialog("extend", "Extend the quota", gap: 1, () => {
@@ -136,10 +142,8 @@ fn extend_dialog(edit app: App, title: Str) {
     caveat(app)
     is_entered = ui.text_input("amount", edit app.typed_amount, placeholder: "How much?")
     if parse_amount(app.typed_amount) is some(bytes) {
-      ui.label("Enter adds {wording.size(bytes)}, and Esc cancels.")
-      if is_entered {
-        if app.saves_actions() { app.ask(:why_extend(bytes)) } else { app.perform(:extend(bytes)) }
-      }
+      enter_help(:extend(bytes))
+      if is_entered { app.confirm(:extend(bytes)) }
     } else {
       ui.label("Type an amount, such as 500 MB or 2 GB.")
     }
@@ -149,49 +153,26 @@ fn extend_dialog(edit app: App, title: Str) {
 }
 
 // Enter isn't a yes, since the operator has just been pressing it to get here.
-fn end_dialog(edit app: App, title: Str) {
-  ui.dialog("end", "End this session?", gap: 1, () => {
+fn yes_or_no_dialog(edit app: App, title: Str, command: Command, question: Str, if_yes: Str) {
+  ui.dialog("yes or no", question, gap: 1, () => {
     ui.text(title)
     caveat(app)
-    ui.label("Press y to end it, or n to keep it.")
-    if ui.is_pressed(:char('y')) {
-      if app.saves_actions() { app.ask(:why_end) } else { app.perform(:end) }
-    }
-
+    cut_off_warning(app, command)
+    ui.label("Press y to {if_yes}, or n to keep it.")
+    if ui.is_pressed(:char('y')) { app.confirm(command) }
     if ui.is_pressed(:char('n')) or ui.is_pressed(:escape) { app.dismiss() }
     search_on_other_characters(edit app)
   })
 }
 
-fn take_back_dialog(edit app: App, title: Str, bytes: Extension) {
-  ui.dialog("take back", "Take back {wording.size(bytes)}?", gap: 1, () => {
-    ui.text(title)
-    caveat(app)
-    ui.label("Press y to take it back, or n to keep it.")
-    if ui.is_pressed(:char('y')) {
-      // One that can no longer be taken back is refused at once, without asking why.
-      if app.saves_actions() and app.latest_extension() == bytes {
-        app.ask(:why_take_back(bytes))
-      } else {
-        app.perform(:take_back(bytes))
-      }
-    }
-
-    if ui.is_pressed(:char('n')) or ui.is_pressed(:escape) { app.dismiss() }
-    search_on_other_characters(edit app)
-  })
-}
-
-// Returns true when Enter is pressed. `effect` says what that does.
-fn why_dialog(edit app: App, title: Str, effect: Str) -> Bool {
-  var is_entered = false
+fn why_dialog(edit app: App, title: Str, command: Command) {
   ui.dialog("why", "Why?", gap: 1, () => {
     ui.text(title)
     caveat(app)
+    cut_off_warning(app, command)
     is_entered = ui.text_input("note", edit app.typed_note, placeholder: "A note, if you like")
-    ui.label("Enter {effect}, and Esc cancels.")
+    enter_help(command)
+    if is_entered { app.perform(command) }
     if ui.is_pressed(:escape) { app.dismiss() }
   })
-
-  is_entered
 }
