@@ -1,11 +1,9 @@
 import file_details
 import system { FakeDisk, FileTime }
 import ./action { NotAnAction }
-import ./action_lines { video_call }
+import ./action_lines { torn, video_call }
 
 with Fs, Disk, FileInfo, FileControl = FakeDisk.new()
-
-const torn = `{"at":"2027-01-07T09:0`
 
 fn noted(note: Str) -> Action { Action { ..action.parse_all(video_call)[0], note } }
 

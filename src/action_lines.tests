@@ -11,6 +11,9 @@ pub const meant_200 = `{"at":"2027-01-07T09:01:00Z","after_line":2,"action":"tak
   + `"mac":"aa:bb:cc:00:00:01","user":"ann","bytes":2000000000,"by":"desk1","note":"meant 200"}`
   + "\n"
 
+// The start of a line, as a crash could leave it.
+pub const torn = `{"at":"2027-01-07T09:0`
+
 // Turns the line for an extension into the line that takes it back.
 pub fn taken_back(extension: Str) -> Text { extension.replace(`"extend"`, `"take_back"`) }
 

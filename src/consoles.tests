@@ -3,15 +3,13 @@ import file_details
 import system { FileTime }
 import extra/tui
 import server/scenarios { HostProcess, becomes_true, read_file, start_command, wait, write_file }
-import ./action_lines { saved, taken_back, video_call }
-import ./feed_lines { laptop, sign_in, traffic }
+import ./action_lines { saved, taken_back, torn, video_call }
+import ./feed_lines { laptop, mb, sign_in, traffic }
 import ./main
 
-const mb = 1_000_000
 const near_quota = sign_in(0, laptop, "ann", 500 * mb) + traffic(60, laptop, 0, 490 * mb)
 const past_old_quota = near_quota + traffic(120, laptop, 0, 100 * mb)
 const after_video_call = "590.0 MB of 700.0 MB since sign-in, 110.0 MB left"
-const torn = `{"at":"2027-01-07T09:0`
 
 fn with_feed(feed: Str, story: fn()) {
   scenarios.run(main.main, autostart: false, settings: ["TZ=UTC0"], files: [("feed", feed)], story)

@@ -6,6 +6,9 @@ pub const laptop = "aa:bb:cc:00:00:01"
 pub const phone = "f0:99:bf:12:34:56"
 pub const tablet = "3c:22:fb:77:88:99"
 
+pub const mb = 1_000_000
+pub const day = 24 * 3600
+
 pub fn moment(second: Int) -> Moment { Moment.from_seconds(1_799_312_400 + second) }
 
 fn line(second: Int, event: Str, fields: Str) -> Text {
@@ -56,3 +59,5 @@ pub fn summaries(portal: Portal, ids: [SessionId]) -> List<Text> {
     id => "{portal.username(id) else "-"} {portal.mac(id)} {portal.sessions.at(id).state().name}"
   )
 }
+
+pub fn everyone(portal: Portal) -> List<Text> { summaries(portal, portal.sessions.ids()) }

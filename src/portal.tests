@@ -1,9 +1,8 @@
 import ./session { TooManyBytes }
 import ./feed_lines {
-  connect, forget, laptop, phone, portal_after, sign_in, sign_out, summaries, tablet, tick, traffic,
+  connect, everyone, forget, laptop, phone, portal_after, sign_in, sign_out, summaries, tablet,
+  tick, traffic,
 }
-
-fn Portal.everyone(self) -> List<Text> { summaries(self, @sessions.ids()) }
 
 test "a device is unauthenticated until its guest signs in" {
   portal = portal_after([
@@ -12,14 +11,14 @@ test "a device is unauthenticated until its guest signs in" {
     sign_in(2, laptop, "ann"),
     connect(3, laptop, ""),
   ])
-  expect portal.everyone() == ["ann {laptop} active", "- {phone} unauthenticated"]
+  expect everyone(portal) == ["ann {laptop} active", "- {phone} unauthenticated"]
   expect portal.device_name(portal.sessions.id_at(0)) == "Laptop"
 }
 
 test "any line moves the clock on for every session" {
   start = [sign_in(0, laptop, "ann")]
-  expect portal_after(start + [tick(1800)]).everyone() == ["ann {laptop} idle"]
-  expect portal_after(start + [sign_out(1801, phone)]).everyone() == ["ann {laptop} expired"]
+  expect everyone(portal_after(start + [tick(1800)])) == ["ann {laptop} idle"]
+  expect everyone(portal_after(start + [sign_out(1801, phone)])) == ["ann {laptop} expired"]
 }
 
 test "running out of quota beats the idle limit, wherever its line comes in the tick" {
@@ -27,7 +26,7 @@ test "running out of quota beats the idle limit, wherever its line comes in the 
   portal.apply(entry.parse(traffic(1800, laptop, 0, 1000)))
   portal.apply(entry.parse(tick(1801)))
   portal.check_limits()
-  expect portal.everyone() == ["ann {laptop} exhausted", "ann {phone} expired"]
+  expect everyone(portal) == ["ann {laptop} exhausted", "ann {phone} expired"]
 }
 
 test "a quota wins the tie when several reports use it up, with checks and other lines between" {
@@ -39,7 +38,7 @@ test "a quota wins the tie when several reports use it up, with checks and other
     portal.check_limits()
   }
 
-  expect portal.everyone()[0] == "ann {laptop} exhausted"
+  expect everyone(portal)[0] == "ann {laptop} exhausted"
 }
 
 test "a guest's devices are linked, and nobody else's are" {
@@ -62,7 +61,7 @@ test "guests who share a device keep their own sessions" {
     sign_in(4, laptop, "ann"),
     traffic(5, laptop, 300, 0),
   ])
-  expect portal.everyone() == ["ann {laptop} active", "bob {laptop} expired"]
+  expect everyone(portal) == ["ann {laptop} active", "bob {laptop} expired"]
   expect portal.sessions.values.map(session => session.sent) == [301, 20]
   expect portal.sessions.values[1].last_change().reason == :ended(:other_guest)
 }
@@ -75,7 +74,7 @@ test "traffic between guests is the last guest's, even after the device connects
     traffic(3, laptop, 20, 0),
     sign_in(4, laptop, "bob"),
   ])
-  expect portal.everyone() == ["ann {laptop} expired", "bob {laptop} active"]
+  expect everyone(portal) == ["ann {laptop} expired", "bob {laptop} active"]
   expect portal.sessions.values.map(session => session.sent) == [20, 0]
 }
 
@@ -87,7 +86,7 @@ test "a sign-in doesn't bring back the guest's other devices, or the device's ot
     tick(9000),
     sign_in(9000, laptop, "ann"),
   ])
-  expect portal.everyone() == ["ann {phone} expired", "bob {laptop} expired", "ann {laptop} active"]
+  expect everyone(portal) == ["ann {phone} expired", "bob {laptop} expired", "ann {laptop} active"]
 }
 
 test "a forgotten device takes its sessions with it, and any guest who has no other" {
@@ -106,7 +105,7 @@ test "a forgotten device takes its sessions with it, and any guest who has no ot
 test "an old sign-in that arrives late doesn't bring a session back" {
   var portal = portal_after([sign_in(0, laptop, "ann"), traffic(9, laptop, 0, 1000)])
   expect portal.apply(entry.parse(sign_in(0, laptop, "ann"))) fails OutOfOrder {}
-  expect portal.everyone() == ["ann {laptop} exhausted"]
+  expect everyone(portal) == ["ann {laptop} exhausted"]
 }
 
 test "a device's dates are kept only while a late line could be that old" {
@@ -119,7 +118,7 @@ test "a late report is counted for a session that the operator ended before its 
   var portal = portal_after([sign_in(0, laptop, "ann"), tick(1799)])
   expect portal.perform(portal.sessions.id_at(0), :end)
   for line in [tick(1802), traffic(1798, laptop, 7, 0)] { portal.apply(entry.parse(line)) }
-  expect portal.everyone() == ["ann {laptop} expired"] and portal.sessions.values[0].sent == 7
+  expect everyone(portal) == ["ann {laptop} expired"] and portal.sessions.values[0].sent == 7
 }
 
 test "a line that's refused doesn't move the clock" {

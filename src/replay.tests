@@ -1,21 +1,19 @@
 import ./action_lines { saved, taken_back }
 import ./fake_feed { FakeFeed }
 import ./feed_lines {
-  forget, laptop, moment, phone, portal_after, sign_in, sign_out, summaries, tick, traffic,
+  day, everyone, forget, laptop, moment, phone, portal_after, sign_in, sign_out, tick, traffic,
 }
 import ./wording
 
 with Feed = FakeFeed.new()
 
-fn Replay.everyone(self) -> List<Text> { summaries(@portal, @portal.sessions.ids()) }
-
 test "lines are applied as they arrive" {
   var replay = Replay.new()
   expect not replay.catch_up()
   Feed.send([sign_in(0, laptop, "ann") + tick(301)])
-  expect replay.catch_up() and replay.everyone() == ["ann {laptop} idle"]
+  expect replay.catch_up() and everyone(replay.portal) == ["ann {laptop} idle"]
   Feed.send([traffic(302, laptop, 1000, 0)])
-  expect replay.catch_up() and replay.everyone() == ["ann {laptop} exhausted"]
+  expect replay.catch_up() and everyone(replay.portal) == ["ann {laptop} exhausted"]
 }
 
 test "half a line waits for the rest" {
@@ -24,11 +22,11 @@ test "half a line waits for the rest" {
   var replay = Replay.new()
   Feed.send([tick(0) + line[..cut]])
   _ = replay.catch_up()
-  expect replay.everyone().is_empty() and replay.unfinished_line() == 2
+  expect everyone(replay.portal).is_empty() and replay.unfinished_line() == 2
 
   Feed.send([line[cut..]])
   _ = replay.catch_up()
-  expect replay.everyone() == ["ann {laptop} active"]
+  expect everyone(replay.portal) == ["ann {laptop} active"]
   expect replay.unfinished_line() is none and replay.skipped is none
 }
 
@@ -45,7 +43,7 @@ test "bad lines are skipped and counted, and blank ones are ignored" {
   var replay = Replay.new()
   Feed.send([tick(10), "nonsense\n", " \r\n", sign_in(4, phone, "bob"), sign_in(10, laptop, "ann")])
   _ = replay.catch_up()
-  expect replay.everyone() == ["ann {laptop} active"]
+  expect everyone(replay.portal) == ["ann {laptop} active"]
   expect replay.skipped
     == Skipped { count: 2, last_line: 4, last_reason: "its time is before an earlier line's" }
 }
@@ -67,7 +65,7 @@ test "with a speed, the gap up to a line that would overflow isn't played" {
   ])
   for elapsed in [0s, 1m, 1h] { _ = replay.catch_up(elapsed) }
   expect replay.portal.now == moment(60) and replay.skipped?.count == 1
-  expect replay.everyone()[1] == "bob {phone} active"
+  expect everyone(replay.portal)[1] == "bob {phone} active"
 }
 
 test "an outage is reported until the feed answers again, and no line is lost" {
@@ -76,7 +74,7 @@ test "an outage is reported until the feed answers again, and no line is lost" {
   Feed.read.answer_next(each(:broken("disk error"), :timed_out, :malformed))
   expect not replay.catch_up() and replay.outage is not none
   expect replay.catch_up() and replay.outage is none
-  expect replay.everyone() == ["ann {laptop} active"]
+  expect everyone(replay.portal) == ["ann {laptop} active"]
 }
 
 test "with a speed, lines wait for their time, and limits pass between them" {
@@ -84,7 +82,7 @@ test "with a speed, lines wait for their time, and limits pass between them" {
   Feed.send([sign_in(0, laptop, "ann"), traffic(1800, laptop, 0, 1000), tick(1801)])
   for (elapsed, state) in [(0s, "active"), (6s, "idle"), (29999ms, "idle"), (30s, "exhausted")] {
     _ = replay.catch_up(elapsed)
-    expect replay.everyone() == ["ann {laptop} {state}"]
+    expect everyone(replay.portal) == ["ann {laptop} {state}"]
   }
 
   // The clock never runs past the feed's last line.
@@ -94,18 +92,18 @@ test "with a speed, lines wait for their time, and limits pass between them" {
 
 test "with a speed, a gap of more than a day is played once the next line has agreed" {
   var replay = Replay.new(speed: 3600)
-  Feed.send([tick(0), tick(48 * 3600)])
+  Feed.send([tick(0), tick(2 * day)])
   _ = replay.catch_up(1s)
   expect replay.portal.now == moment(0) and replay.far_ahead_line() == 2
 
-  Feed.send([tick(48 * 3600)])
+  Feed.send([tick(2 * day)])
   _ = replay.catch_up(2s)
   expect replay.portal.now == moment(2 * 3600) and replay.far_ahead_line() is none
 }
 
 test "half a line doesn't settle a line that's far ahead" {
   var replay = Replay.new(each(none, some(60)))
-  Feed.send([tick(0), tick(48 * 3600), tick(1).trim()])
+  Feed.send([tick(0), tick(2 * day), tick(1).trim()])
   _ = replay.catch_up(1h)
   expect replay.far_ahead_line() == 2 and replay.unfinished_line() == 3
 }
@@ -214,7 +212,7 @@ test "a quota wins the tie when the last report of the tick arrives much later" 
   _ = replay.catch_up(1h)
   Feed.send([traffic(1800, laptop, 500, 0), tick(1801)])
   _ = replay.catch_up(2h)
-  expect replay.everyone() == ["ann {laptop} exhausted"]
+  expect everyone(replay.portal) == ["ann {laptop} exhausted"]
 }
 
 fn restoring(actions: [Text], speed: Speed? = none) -> Replay {
@@ -233,7 +231,7 @@ test "a saved action is taken just after its line, even among lines of the same 
   after_line = each(2, 3)
   var replay = restoring([saved(0, after_line, 500)], each(none, some(60)))
   for _ in 0..2 { _ = replay.catch_up() }
-  expect replay.everyone()
+  expect everyone(replay.portal)
     == ["ann {laptop} {if after_line == 2 { "active" } else { "exhausted" }}"]
   expect replay.quotas() == [if after_line == 2 { 1500 } else { 1000 }] and replay.misfits() == 0
 }

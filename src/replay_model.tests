@@ -14,15 +14,13 @@ import ./entry { Entry }
 import ./fake_feed { FakeFeed }
 import ./feed { Feed }
 import ./feed_lines {
-  connect, forget, laptop, moment, phone, sign_in, sign_out, summaries, tick, traffic,
+  connect, day, everyone, forget, laptop, moment, phone, sign_in, sign_out, tick, traffic,
   with_fraction,
 }
 import ./portal { Command, Portal }
 import ./replay { Replay, Skipped }
 
 with Feed = FakeFeed.new(), Fs, Disk, FileInfo, FileControl = FakeDisk.new()
-
-const day = 24 * 3600
 
 // How a line's date differs from that of the line before.
 table Shift | seconds: Int {
@@ -233,8 +231,6 @@ fn expect_agreement(lines: [Text], batch_size: Int, is_paced: Bool, actions: [Ac
   expect everyone(actual) == everyone(model.portal)
   expect actual.sessions.values == model.portal.sessions.values
 }
-
-fn everyone(portal: Portal) -> List<Text> { summaries(portal, portal.sessions.ids()) }
 
 test "any feed ends as the model says, at once or as it grows, and with or without a speed" (
   steps: List<Step>,

@@ -7,8 +7,8 @@ import ./action_lines { meant_200, saved, video_call }
 import ./fake_feed { FakeFeed }
 import ./feed { Feed }
 import ./feed_lines {
-  connect, forget, laptop, phone, sign_in, sign_out, summaries, tablet, tick, traffic,
-  with_fraction,
+  connect, day, everyone, forget, laptop, mb, phone, sign_in, sign_out, summaries, tablet, tick,
+  traffic, with_fraction,
 }
 import ./replay { Speed }
 import ./action
@@ -18,8 +18,6 @@ with Feed = FakeFeed.new(), Fs, Disk, FileInfo, FileControl = FakeDisk.new()
 const up = "\x1b[A"
 const down = "\x1b[B"
 const escape = "\x1b"
-const mb = 1_000_000
-const day = 24 * 3600
 const reader = "44:65:0d:c1:9e:02"
 
 type Desk { app: App, terminal: ui.Session, frame: tui.Frame = tui.Frame.new((0, 0)) }
@@ -712,7 +710,7 @@ test "the keys act on the device that was opened last, and on no other" {
   // Moving the highlight back to the laptop doesn't open it.
   for keys in ["\r", "{down}\r", up, "e1\r", "xy"] { desk.press(keys) }
   portal = desk.app.replay.portal
-  expect summaries(portal, portal.sessions.ids()) == ["ann {laptop} active", "ann {phone} expired"]
+  expect everyone(portal) == ["ann {laptop} active", "ann {phone} expired"]
   expect portal.sessions.values.map(session => session.quota) == [1000, 1000 + mb]
 }
 
