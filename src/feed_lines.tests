@@ -5,6 +5,7 @@ import ./portal { Portal, SessionId }
 pub const laptop = "aa:bb:cc:00:00:01"
 pub const phone = "f0:99:bf:12:34:56"
 pub const tablet = "3c:22:fb:77:88:99"
+pub const reader = "44:65:0d:c1:9e:02"
 
 pub const mb = 1_000_000
 pub const day = 24 * 3600

@@ -7,8 +7,8 @@ import ./replay { Replay, follows_in_turn }
 import ./session_table
 import ./wording
 
-const feed_interval = 250ms
-const notice_time = 8s
+pub const feed_interval = 250ms
+pub const notice_time = 8s
 
 const bold = Style { bold: true }
 const warning = Style { color: :yellow, bold: true }

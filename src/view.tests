@@ -1,64 +1,21 @@
-// A ui.Session runs the view with no terminal, and a fake feed stands in for the gateway.
+// A Desk runs the view with no terminal, and a fake feed stands in for the gateway.
 import io
 import system { FakeDisk }
 import zone { Zone }
-import ./action_file { ActionFile }
+import ./action
 import ./action_lines { meant_200, saved, video_call }
+import ./desk {
+  Desk, ann_near_quota, ann_online, desk_after, desk_of, down, escape, open_desk, restarted,
+  saving_desk, up,
+}
 import ./fake_feed { FakeFeed }
 import ./feed { Feed }
 import ./feed_lines {
-  connect, day, everyone, forget, laptop, mb, phone, sign_in, sign_out, summaries, tablet, tick,
-  traffic, with_fraction,
+  connect, day, everyone, forget, laptop, mb, phone, reader, sign_in, sign_out, summaries, tablet,
+  tick, traffic, with_fraction,
 }
-import ./replay { Speed }
-import ./action
 
 with Feed = FakeFeed.new(), Fs, Disk, FileInfo, FileControl = FakeDisk.new()
-
-const up = "\x1b[A"
-const down = "\x1b[B"
-const escape = "\x1b"
-const reader = "44:65:0d:c1:9e:02"
-
-type Desk { app: App, terminal: ui.Session, frame: tui.Frame = tui.Frame.new((0, 0)) }
-
-fn desk_after(lines: [Text], speed: Speed? = none) -> Desk {
-  desk_of(App.new(Replay.new(speed), Zone.new_utc()), lines)
-}
-
-fn desk_of(take app: App, lines: [Text]) -> Desk {
-  var desk = Desk { app, terminal: ui.Session.new((80, 24)) }
-  desk.press("")
-  desk.receive(lines)
-  desk
-}
-
-// Ann's laptop has run out of quota, her phone is active, and nobody has signed in on the tablet.
-fn open_desk() -> Desk {
-  desk_after([
-    connect(0, laptop, "Laptop"),
-    sign_in(10, laptop, "ann"),
-    sign_in(20, phone, "ann"),
-    connect(30, tablet, "Tablet"),
-    traffic(40, laptop, 200, 800),
-  ])
-}
-
-fn Desk.press(edit self, keys: Str) {
-  @terminal.send_keys(keys)
-  @frame = @terminal.render((edit provider) => with ui.View = edit provider { show(edit @app) })
-}
-
-fn Desk.receive(edit self, lines: [Text]) {
-  Feed.send(lines)
-  @terminal.advance(feed_interval)
-  @press("")
-}
-
-// Runs of spaces count as one.
-fn Desk.shows(self, text: Str) -> Bool { @frame.text().words().list().join(" ").contains(text) }
-
-fn Desk.highlights(self, text: Str) -> Bool { ui.highlighted_text(@frame).contains(text) }
 
 test "every session is listed, with the reason for the selected one's state" {
   var desk = open_desk()
@@ -657,7 +614,7 @@ type Slot = Int where 0 <= it < 4
 type News = signs_in | joins | is_forgotten
 data Turn { open_row: Slot?, highlighted_row: Slot, device: Slot, news: News }
 
-fn Desk.highlight(edit self, row: Slot) { @press(up.repeat(3) + down.repeat(row)) }
+fn Desk.move_to_row(edit self, row: Slot) { @press(up.repeat(3) + down.repeat(row)) }
 
 test "on either screen, no line moves the highlight off a device that's still there" (
   turns: List<Turn>,
@@ -667,11 +624,11 @@ test "on either screen, no line moves the highlight off a device that's still th
   for Turn { open_row, highlighted_row, device, news } in turns.first_items(20) {
     desk.press(escape)
     if open_row is some(row) {
-      desk.highlight(row)
+      desk.move_to_row(row)
       desk.press("\r")
     }
 
-    desk.highlight(highlighted_row)
+    desk.move_to_row(highlighted_row)
     (before, was_open) = (macs.find_where(mac => desk.highlights(mac)), desk.shows("History"))
     desk.receive([
       match news {
@@ -719,24 +676,6 @@ test "every screen can be drawn at any size" (columns: u8, rows: u8) {
   desk.terminal.resize((Int(columns), Int(rows)))
   for keys in ["f0", "\r", "e", "1\r", "u", "y", "x", "y"] { desk.press(keys) }
 }
-
-fn saving_desk(lines: [Text]) -> Desk {
-  (file, actions) = ActionFile.open("actions")
-  desk_of(App.new(Replay.new(none, actions), Zone.new_utc(), :on(file, "desk1")), lines)
-}
-
-// Drops the console, and opens the first session in a new one.
-fn restarted(take desk: Desk, lines: [Text]) -> Desk {
-  _ = take desk
-  var next = saving_desk(lines)
-  next.press("\r")
-  next
-}
-
-const ann_near_quota: List<Text> = [
-  sign_in(0, laptop, "ann", 500 * mb),
-  traffic(60, laptop, 0, 490 * mb),
-]
 
 test "an extension is saved with its trimmed note, once the operator has been asked why" {
   var desk = saving_desk(ann_near_quota)
@@ -916,7 +855,6 @@ test "a second failure to save is shown for as long as the first" {
 }
 
 const no_extension = "There's no extension to take back."
-const ann_online: List<Text> = [sign_in(0, laptop, "ann", 500 * mb)]
 const ann_used_100: List<Text> = ann_online + [traffic(60, laptop, 0, 100 * mb)]
 
 test "an open session's keys are all listed" {
@@ -940,13 +878,6 @@ test "a mistyped extension is taken back and saved, and a restart shows the same
   desk.press(escape)
   expect desk.shows("Signed in, with 500.0 MB to use │") and not desk.shows("fit this feed")
   expect io.read_text("actions") == saved(60, 2, 2000 * mb) + meant_200
-}
-
-// Whether these are the last reasons that the open session's history shows.
-fn Desk.history_ends_with(self, reasons: [Text]) -> Bool {
-  rows = @frame.text().lines().filter(line => line.starts_with("│Jan"))
-  shown = rows.map(row => row.words().list()[4..].join(" "))
-  shown.last_items(reasons.size) == reasons.map(reason => "{reason} │")
 }
 
 test "extensions are taken back latest first, and only after y" {
@@ -1053,9 +984,6 @@ test "there's no warning for a guest who is already cut off" {
   desk.press("\re5\ru")
   expect desk.shows("Take back 5.0 MB?") and not desk.shows("cuts the guest off")
 }
-
-// Whether the search is on the screen, with just this text.
-fn Desk.searches_for(self, text: Str) -> Bool { @shows("│Find {text} │") and @app.query == text }
 
 test "the next guest's name starts a search, key by key or in one burst" {
   roxy = "aa:bb:cc:00:00:02"
@@ -1172,15 +1100,6 @@ test "the sample feed says why ann and zoë were cut off" {
   desk.press("zoe\r")
   expect desk.shows("zoë on")
   expect desk.history().last() == "09:26:20 expired Passed the time limit of 20 minutes"
-}
-
-// Returns the history's rows that are in view, each as its time, its state and its reason.
-fn Desk.history(self) -> List<Text> {
-  rows = @frame.text().lines().filter(line => line.starts_with("│Jan"))
-  rows.map(row => {
-    words = row.words().list()
-    words[2..words.size - 1].join(" ")
-  })
 }
 
 test "an empty feed has nothing to open, until its first line arrives" {
