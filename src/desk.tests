@@ -19,6 +19,9 @@ pub const escape = "\x1b"
 pub const ann_online: List<Text> = [sign_in(0, laptop, "ann", 500 * mb)]
 pub const ann_near_quota: List<Text> = ann_online + [traffic(60, laptop, 0, 490 * mb)]
 
+// A generated choice among the laptop, the phone and the tablet.
+pub type Device = Int where 0 <= it < 3
+
 pub data Desk { app: App, terminal: ui.Session, frame: tui.Frame = tui.Frame.new((0, 0)) }
 
 pub fn desk_of(take app: App, lines: [Text]) -> Desk {
