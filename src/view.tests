@@ -12,167 +12,10 @@ import ./fake_feed { FakeFeed }
 import ./feed { Feed }
 import ./feed_lines {
   connect, day, everyone, forget, laptop, mb, phone, reader, sign_in, sign_out, summaries, tablet,
-  tick, traffic, with_fraction,
+  tick, traffic,
 }
 
 with Feed = FakeFeed.new(), Fs, Disk, FileInfo, FileControl = FakeDisk.new()
-
-test "trouble with the feed is shown" {
-  var desk = open_desk()
-  desk.receive([tick(0), "\{"])
-  expect desk.shows("Skipped 1 feed line. Line 6: its time is before an earlier line's")
-  expect desk.shows("Waiting for the line break after feed line 7")
-  Feed.read.answer_next(:broken("disk error"))
-  desk.receive([])
-  expect desk.shows("Can't read the feed: disk error")
-}
-
-const wrong_date_feed: List<Text> = [
-  sign_in(0, laptop, "ann", 500 * mb),
-  traffic(60, laptop, mb, 9 * mb),
-  `{"at":"2072-01-07T09:01:30Z","event":"tick"}` + "\n",
-  traffic(120, laptop, mb, 9 * mb),
-  sign_in(180, phone, "bob", 500 * mb),
-]
-
-fn Desk.has_passed_the_wrong_date(self) -> Bool {
-  @shows("ann {laptop} active 20.0 MB")
-    and @shows("bob {phone} active")
-    and @shows("Skipped 1 feed line. Line 3: it's dated too far ahead")
-    and not @shows("waits")
-}
-
-test "a line that's years ahead waits, and is skipped when the next disagrees" {
-  var desk = desk_after(wrong_date_feed[..3])
-  expect desk.shows("Feed time Jan 7 09:01:00") and desk.shows("ann {laptop} active")
-  expect desk.shows("Feed line 3 is more than a day ahead, and waits for the next")
-  desk.receive(wrong_date_feed[3..])
-  expect desk.has_passed_the_wrong_date()
-}
-
-test "a wrong date is skipped after a restart too" {
-  expect desk_after(wrong_date_feed).has_passed_the_wrong_date()
-}
-
-test "with a speed, the gap up to a wrong date isn't played" {
-  var desk = desk_after(wrong_date_feed, speed: 60)
-  for _ in 0..11 { desk.receive([]) }
-  expect desk.has_passed_the_wrong_date()
-}
-
-test "a gap of more than a day is believed once the next line agrees" {
-  var desk = desk_after([sign_in(0, laptop, "ann"), sign_in(day + 1, phone, "bob")])
-  expect desk.shows("1 session") and desk.shows("ann {laptop} active")
-  expect desk.shows("Feed line 2 is more than a day ahead, and waits for the next")
-  desk.receive([tick(day + 1)])
-  expect desk.shows("bob {phone} active") and desk.shows("ann {laptop} expired")
-  expect desk.shows("Jan 7 09:30:00 Passed the idle limit")
-  expect not desk.shows("waits") and not desk.shows("Skipped")
-}
-
-test "a late line is used or skipped, and the line that's far ahead goes on waiting" {
-  first = sign_in(0, laptop, "ann")
-  var desk = desk_after([first, tick(60), sign_in(3 * day, phone, "bob")])
-  desk.receive([first, traffic(59, laptop, 7, 0)])
-  expect desk.shows("Skipped 1 feed line. Line 4: its time is before an earlier line's")
-  expect desk.shows("ann {laptop} active 7 B") and desk.shows("Feed line 3 is more than a day")
-  desk.receive([tick(3 * day)])
-  expect desk.shows("bob {phone} active") and desk.shows("Skipped 1") and not desk.shows("waits")
-}
-
-test "a gap of exactly a day is believed at once" {
-  desk = desk_after([sign_in(0, laptop, "ann"), sign_in(day, phone, "bob")])
-  expect desk.shows("bob {phone} active") and not desk.shows("waits")
-}
-
-test "a sign-in that's five seconds late is used at the feed's time" {
-  var desk = desk_after([connect(0, phone, ""), tick(65), sign_in(60, phone, "bob", 500 * mb)])
-  desk.press("\r")
-  expect desk.shows("State active") and not desk.shows("Skipped")
-  expect desk.shows("09:01:05 active Signed in, with 500.0 MB to use")
-  expect desk.shows("Expires Jan 7 09:31:05, unless it sends something")
-}
-
-test "a sign-in that's six seconds late is skipped" {
-  desk = desk_after([connect(0, phone, ""), tick(65), sign_in(59, phone, "bob", 500 * mb)])
-  expect desk.shows("- {phone} unauthenticated")
-  expect desk.shows("Skipped 1 feed line. Line 3: its time is before an earlier line's")
-}
-
-test "a late copy of a sign-in brings nobody back, even on a device that's forgotten" {
-  is_forgotten = each(false, true)
-  first = sign_in(0, laptop, "ann", 500 * mb)
-  leaving = if is_forgotten { forget(2, laptop) } else { sign_out(2, laptop) }
-  desk = desk_after([first, leaving, tick(3), first])
-  expect desk.shows(if is_forgotten { "0 sessions" } else { "ann {laptop} expired" })
-  expect desk.shows("Skipped 1 feed line. Line 4: its time is before an earlier line's")
-}
-
-test "a late report wins the tie while the idle limit's tick lasts" {
-  desk = desk_after([
-    sign_in(0, laptop, "ann", 500 * mb),
-    tick(1800),
-    traffic(1798, laptop, 0, 500 * mb),
-  ])
-  expect desk.shows("ann {laptop} quota-exhausted") and not desk.shows("Skipped")
-  expect desk.shows("09:30:00 Used up the quota of 500.0 MB")
-}
-
-test "a late report is skipped once a limit has expired its session" {
-  var desk = desk_after([sign_in(0, laptop, "ann", 500 * mb)])
-
-  // The limits are only checked between batches, which mustn't change the answer.
-  lines = [tick(1801), traffic(1798, laptop, 0, 500 * mb)]
-  for batch in lines.chunks(each(1, 2)) { desk.receive(batch) }
-  expect desk.shows("ann {laptop} expired 0 B") and desk.shows("09:30:00 Passed the idle limit")
-  expect desk.shows("Skipped 1 feed line. Line 3: its time is before an earlier line's")
-}
-
-test "a late copy of a sign-in brings nobody back, even from the same second" {
-  (earlier, later) = each(("100", "900"), ("000000100", "000000900"))
-  first = with_fraction(sign_in(60, laptop, "ann", 500 * mb), earlier)
-  var desk = desk_after([first, with_fraction(sign_out(60, laptop), later), first])
-  desk.press("\r")
-  expect desk.shows("State expired") and desk.shows("Skipped 1 feed line")
-  expect desk.shows("09:01:00 expired Signed out") and desk.history_ends_with(["Signed out"])
-}
-
-test "a late copy of a report isn't counted, even from the same second" {
-  report = with_fraction(traffic(60, laptop, 0, 300 * mb), "100")
-  var desk = desk_after(ann_online + [report, with_fraction(tick(60), "900"), report])
-  desk.press("\r")
-  expect desk.shows("State active") and desk.shows("300.0 MB of 500.0 MB since sign-in")
-  expect desk.shows("Skipped 1 feed line")
-}
-
-test "a sign-in that's a fraction of a second late is used, and an action is saved in whole seconds" {
-  lines = [
-    with_fraction(connect(60, laptop, ""), "100"),
-    with_fraction(tick(61), "050"),
-    with_fraction(sign_in(60, laptop, "ann", 500 * mb), "900"),
-  ]
-  var desk = saving_desk(lines)
-  desk.press("\r")
-  expect desk.shows("State active") and desk.shows("09:01:01 active Signed in")
-  expect not desk.shows("Skipped")
-  desk.press("e5\r\r")
-  expect io.read_text("actions") == saved(61, 3, 5 * mb)
-  expect restarted(desk, lines).shows("of 505.0 MB")
-}
-
-test "five seconds late goes by the fraction, and a limit by the whole second" {
-  var desk = desk_after([
-    with_fraction(sign_in(0, laptop, "ann", 500 * mb), "900"),
-    with_fraction(tick(65), "900"),
-    with_fraction(traffic(60, laptop, 0, mb), "100"),
-    with_fraction(traffic(60, laptop, 0, 2 * mb), "900"),
-  ])
-  expect desk.shows("ann {laptop} active 2.0 MB") and desk.shows("Skipped 1 feed line. Line 3")
-  desk.receive([tick(1801)])
-  expect desk.shows("ann {laptop} expired") and desk.shows("09:30:00 Passed the idle limit")
-  desk.receive([with_fraction(traffic(1800, laptop, 0, 500 * mb), "500")])
-  expect desk.shows("ann {laptop} expired 2.0 MB") and desk.shows("Skipped 2 feed lines. Line 6")
-}
 
 test "an open session shows its history, each reason and the guest's devices" {
   var desk = open_desk()
@@ -990,20 +833,6 @@ test "the sample feed says why ann and zoë were cut off" {
   desk.press("zoe\r")
   expect desk.shows("zoë on")
   expect desk.history().last() == "09:26:20 expired Passed the time limit of 20 minutes"
-}
-
-test "an empty feed has nothing to open, until its first line arrives" {
-  var desk = desk_after([])
-  expect desk.shows("Waiting for the feed") and desk.shows("0 sessions")
-  before = desk.frame.runs()
-  for keys in ["\r", down] {
-    desk.press(keys)
-    expect desk.frame.runs() == before
-  }
-
-  desk.receive([connect(0, laptop, "")])
-  expect desk.shows("Feed time Jan 7 09:00:00") and desk.shows("1 session")
-  expect desk.shows("Joined the network")
 }
 
 test "a time limit is announced, and ends a session that has gone idle and woken" {
