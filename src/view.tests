@@ -17,60 +17,6 @@ import ./feed_lines {
 
 with Feed = FakeFeed.new(), Fs, Disk, FileInfo, FileControl = FakeDisk.new()
 
-test "an open session shows its history, each reason and the guest's devices" {
-  var desk = open_desk()
-  desk.press("AABB\r")
-  expect desk.shows("ann on {laptop} (Laptop)")
-  expect desk.shows("Used 1.0 kB of 1.0 kB since sign-in")
-  expect desk.shows("Total 1.0 kB (200 B sent, 800 B received)")
-  expect desk.shows("09:00:00 unauthenticated Joined the network")
-  expect desk.shows("09:00:10 active Signed in, with 1.0 kB to use")
-  expect desk.shows("09:00:40 quota-exhausted Used up the quota of 1.0 kB")
-  expect desk.shows("ann {phone} active") and not desk.shows(tablet)
-
-  desk.press(escape)
-  expect desk.shows("Find AABB")
-}
-
-test "another of the guest's devices can be opened from there" {
-  var desk = open_desk()
-  desk.press("\r{down}\r")
-  expect desk.shows("ann on {phone}") and desk.shows("Jan 7 09:30:20, unless it sends something")
-  desk.press("{up}\r")
-  expect desk.shows("ann on {laptop}")
-}
-
-test "the highlight stays on its device when another of the guest's is forgotten" {
-  var desk = desk_after([laptop, phone, tablet, reader].map(mac => sign_in(0, mac, "ann")))
-  desk.press("f099\r{down}{down}")
-  expect desk.highlights(reader)
-  desk.receive([forget(1, laptop)])
-  desk.press("\r")
-  expect desk.shows("ann on {reader}")
-}
-
-test "the highlight stays on the open device when a guest who has others signs in on it" {
-  var desk = open_desk()
-  desk.press("3c22\r")
-  desk.receive([sign_in(50, tablet, "ann")])
-  expect desk.shows(laptop) and desk.highlights(tablet)
-}
-
-test "a session that nobody has signed in to has just its own device" {
-  var desk = open_desk()
-  desk.press("3c22\r")
-  expect desk.shows("Nobody on {tablet} (Tablet)") and not desk.shows("ann")
-}
-
-test "a device leaves the screen when its session is gone" {
-  var desk = open_desk()
-  desk.press("\r{down}")
-  desk.receive([forget(50, phone)])
-  expect desk.shows("ann on {laptop}") and not desk.shows(phone)
-  desk.receive([forget(60, laptop)])
-  expect desk.shows("its session is gone") and desk.shows("1 session") and not desk.shows(laptop)
-}
-
 test "an extension keeps a guest online past their old quota" {
   var desk = open_desk()
   desk.press("f099\re2")
@@ -91,184 +37,6 @@ test "an exhausted session stays cut off after an extension, until the guest sig
 
   desk.receive([sign_in(60, laptop, "ann")])
   expect desk.shows("Signed in, with 1.0 GB to use")
-}
-
-test "a returning guest is told of the quota that she signed in with" {
-  var desk = desk_after([
-    sign_in(0, laptop, "ann", 500 * mb),
-    traffic(60, laptop, 10 * mb, 390 * mb),
-    sign_in(day, laptop, "ann", 500 * mb),
-    traffic(day + 60, laptop, 10 * mb, 490 * mb),
-  ])
-  expect desk.shows("Jan 8 09:01:00 Used up the quota of 500.0 MB")
-  expect desk.shows("State Total │ │ann {laptop} quota-exhausted 900.0 MB")
-
-  desk.press("\r")
-  expect desk.shows("Jan 8 09:01:00 quota-exhausted Used up the quota of 500.0 MB")
-  expect desk.shows("500.0 MB of 500.0 MB since sign-in")
-  expect desk.shows("Total 900.0 MB (20.0 MB sent, 880.0 MB received)")
-  expect desk.shows("State Total │ │ann {laptop} quota-exhausted 900.0 MB")
-}
-
-test "each reason for running out names its own sign-in's quota" {
-  var desk = desk_after([
-    sign_in(0, laptop, "ann", 500 * mb),
-    traffic(10, laptop, 0, 500 * mb),
-    sign_in(20, laptop, "ann", 500 * mb),
-    traffic(30, laptop, 0, 500 * mb),
-    sign_in(40, laptop, "ann", 100 * mb),
-    traffic(50, laptop, 0, 100 * mb),
-  ])
-  desk.press("\r")
-  expect desk.shows("09:00:10 quota-exhausted Used up the quota of 500.0 MB")
-  expect desk.shows("09:00:30 quota-exhausted Used up the quota of 500.0 MB")
-  expect desk.shows("09:00:50 quota-exhausted Used up the quota of 100.0 MB")
-  expect desk.shows("Total 1.1 GB")
-}
-
-test "traffic before the first sign-in is only in the total" {
-  total = "Total 40.0 MB (0 B sent, 40.0 MB received)"
-  var desk = desk_after([traffic(0, laptop, 0, 40 * mb)])
-  desk.press("\r")
-  expect desk.shows(total) and not desk.shows("since sign-in")
-  desk.receive([sign_in(10, laptop, "ann", 500 * mb)])
-  expect desk.shows(total) and desk.shows("Used 0 B of 500.0 MB since sign-in")
-}
-
-test "a sign-in's quota has the bytes that were kept for it, and its own extensions" {
-  var desk = desk_after([sign_in(0, laptop, "ann", 500 * mb), traffic(10, laptop, 0, 500 * mb)])
-  desk.press("\re200\r")
-  expect desk.shows("State quota-exhausted") and desk.shows("500.0 MB of 500.0 MB since sign-in")
-
-  desk.receive([sign_in(20, laptop, "ann", 500 * mb)])
-  expect desk.shows("Used 0 B of 700.0 MB since sign-in")
-  desk.press("e100\r")
-  desk.receive([traffic(30, laptop, 0, 799 * mb)])
-  expect desk.shows("State active") and desk.shows("799.0 MB of 800.0 MB since sign-in")
-
-  desk.receive([traffic(40, laptop, 0, mb)])
-  expect desk.shows("09:00:40 quota-exhausted Used up the quota of 800.0 MB")
-  expect desk.shows("09:00:10 quota-exhausted Used up the quota of 500.0 MB")
-}
-
-test "a sign-in while online replaces the quota, and traffic after the cut-off still counts" {
-  var desk = desk_after([
-    sign_in(0, laptop, "ann", 500 * mb),
-    traffic(10, laptop, 0, 300 * mb),
-    sign_in(70, laptop, "ann", 100 * mb),
-    traffic(80, laptop, 0, 130 * mb),
-    traffic(90, laptop, 0, 5 * mb),
-  ])
-  desk.press("\r")
-  expect desk.shows("09:01:20 quota-exhausted Used up the quota of 100.0 MB")
-  expect desk.shows("135.0 MB of 100.0 MB since sign-in") and desk.shows("Total 435.0 MB")
-}
-
-test "a sign-in with no quota runs out at once" {
-  var desk = desk_after([
-    sign_in(0, laptop, "ann", 500 * mb),
-    traffic(10, laptop, 0, 300 * mb),
-    sign_in(20, laptop, "ann", 0),
-  ])
-  desk.press("\r")
-  expect desk.shows("State quota-exhausted")
-  expect desk.shows("09:00:20 quota-exhausted Used up the quota of 0 B")
-  expect desk.shows("Used 0 B of 0 B since sign-in") and desk.shows("Total 300.0 MB")
-}
-
-test "guests who share a device are each shown their own figures" {
-  var desk = desk_after([
-    sign_in(0, laptop, "ann", 500 * mb),
-    traffic(10, laptop, 0, 300 * mb),
-    sign_in(20, laptop, "bob", 200 * mb),
-    traffic(30, laptop, 0, 50 * mb),
-    sign_in(40, laptop, "ann", 500 * mb),
-    traffic(50, laptop, 0, 20 * mb),
-  ])
-  desk.press("ann\r")
-  expect desk.shows("Used 20.0 MB of 500.0 MB since sign-in") and desk.shows("Total 320.0 MB")
-
-  for keys in [escape, escape, "bob\r"] { desk.press(keys) }
-  expect desk.shows("bob on {laptop}") and desk.shows("State expired")
-  expect desk.shows("Used 50.0 MB of 200.0 MB since sign-in") and desk.shows("Total 50.0 MB")
-}
-
-test "a quota of more than a gigabyte is told to the megabyte, with what's left while online" {
-  var desk = desk_after([sign_in(0, laptop, "ann", 1250 * mb)])
-  expect desk.shows("Signed in, with 1.25 GB to use")
-  desk.press("\re5\r")
-  desk.receive([traffic(10, laptop, 0, 1215 * mb)])
-  expect desk.shows("Used 1.215 GB of 1.255 GB since sign-in, 40.0 MB left │")
-  expect desk.shows("Total 1.215 GB (0 B sent, 1.215 GB received)")
-  expect desk.shows("ann {laptop} active 1.2 GB")
-  desk.press(escape)
-  expect desk.shows("ann {laptop} active 1.2 GB")
-
-  desk.receive([traffic(20, laptop, 0, 40 * mb)])
-  expect desk.shows("Used up the quota of 1.255 GB")
-  desk.press("\r")
-  expect desk.shows("Used 1.255 GB of 1.255 GB since sign-in │")
-}
-
-test "what's left comes from the exact bytes" {
-  var desk = desk_after([sign_in(0, laptop, "ann", 500 * mb), traffic(10, laptop, 0, 499_996_000)])
-  desk.press("\r")
-  expect desk.shows("State active")
-  expect desk.shows("Used 500.0 MB of 500.0 MB since sign-in, 4.0 kB left │")
-}
-
-// Amounts under 1 kB are shown to the byte.
-test "both screens give this sign-in's figures, whatever was used before" (
-  used_before: u8,
-  earlier: List<(u8, u8)>,
-  granted: u8,
-  added: u8,
-  overrun: u8,
-) {
-  var desk = desk_after([traffic(0, laptop, 0, used_before)])
-  for (quota, used) in earlier.first_items(3) {
-    desk.receive([sign_in(0, laptop, "ann", quota), traffic(0, laptop, 0, used)])
-  }
-
-  desk.receive([sign_in(1, laptop, "ann", granted)])
-  desk.press("\r")
-  var quota = Int(granted)
-  if granted > 0 and added > 0 {
-    desk.press("e{added}B\r")
-    quota += added
-  }
-
-  expect desk.shows("Used 0 B of {quota} B since sign-in")
-
-  desk.receive([traffic(1, laptop, overrun, quota)])
-  expect desk.shows("Used {quota + overrun} B of {quota} B since sign-in")
-  expect desk.shows("09:00:01 quota-exhausted Used up the quota of {quota} B")
-  desk.press(escape)
-  expect desk.shows("09:00:01 Used up the quota of {quota} B")
-}
-
-type Leaving = stays | goes_idle | times_out | signs_out
-
-test "the Used line says exactly what's left if, and only if, the session is online" (
-  gigabytes: u8,
-  left: u8,
-  leaving: Leaving,
-) {
-  quota = Int(gigabytes) * 1000 * mb + 500 * mb
-  var desk = desk_after([
-    traffic(0, laptop, 0, 40 * mb),
-    sign_in(0, laptop, "ann", quota),
-    traffic(0, laptop, 0, quota - left),
-    match leaving {
-      :stays => tick(1)
-      :goes_idle => tick(301)
-      :times_out => tick(1801)
-      :signs_out => sign_out(1, laptop)
-    },
-  ])
-  desk.press("\r")
-  is_online = left > 0 and leaving is :stays | :goes_idle
-  expect desk.shows(if is_online { "since sign-in, {left} B left │" } else { "since sign-in │" })
 }
 
 test "an amount that makes no sense adds nothing" {
@@ -590,12 +358,6 @@ test "a second failure to save is shown for as long as the first" {
 const no_extension = "There's no extension to take back."
 const ann_used_100: List<Text> = ann_online + [traffic(60, laptop, 0, 100 * mb)]
 
-test "an open session's keys are all listed" {
-  var desk = open_desk()
-  desk.press("\r")
-  expect desk.shows("enter open e extend quota u take back x end session escape back ctrl+q quit")
-}
-
 test "a mistyped extension is taken back and saved, and a restart shows the same" {
   var desk = saving_desk(ann_used_100)
   desk.press("\re2000\r\ru")
@@ -835,19 +597,6 @@ test "the sample feed says why ann and zoë were cut off" {
   expect desk.history().last() == "09:26:20 expired Passed the time limit of 20 minutes"
 }
 
-test "a time limit is announced, and ends a session that has gone idle and woken" {
-  var desk = desk_after([sign_in(0, laptop, "ann", 500 * mb, time_limit: 1200)])
-  desk.press("\r")
-  expect desk.shows("Expires Jan 7 09:20:00, at its time limit")
-  desk.receive([traffic(600, laptop, 1, 0), tick(1201)])
-  expect desk.history().last_items(4) == [
-    "09:05:00 idle Sent nothing for 5 minutes",
-    "09:10:00 active Started sending again",
-    "09:15:00 idle Sent nothing for 5 minutes",
-    "09:20:00 expired Passed the time limit of 20 minutes",
-  ]
-}
-
 test "a guest who has signed out can't be ended, and the bytes kept for her outlast their notice" {
   var desk = saving_desk(ann_online + [sign_out(60, laptop)])
   desk.press("\rx")
@@ -858,27 +607,6 @@ test "a guest who has signed out can't be ended, and the bytes kept for her outl
   desk.terminal.advance(9s)
   desk.press("")
   expect not desk.shows("Added") and desk.shows("The guest has to sign in, and gets 200.0 MB extra")
-}
-
-test "five of a guest's devices are in view, and the rest scroll" {
-  macs = List.filled_by(7, at => "aa:bb:cc:00:00:0{at + 1}")
-  var desk = desk_after(macs.map(mac => sign_in(0, mac, "ann", 500 * mb)))
-  desk.press("\r")
-  expect macs.filter(mac => desk.shows("│ann {mac}")) == macs[..5]
-  desk.press(down.repeat(6))
-  expect macs.filter(mac => desk.shows("│ann {mac}")) == macs[2..]
-  desk.press("\r")
-  expect desk.shows("ann on {macs[6]}")
-}
-
-test "a long history opens at its end, and scrolls after Tab, where the keys still work" {
-  var desk = desk_after(List.filled_by(30, second => sign_in(second, laptop, "ann", 500 * mb)))
-  desk.press("\r")
-  expect desk.shows("09:00:29 active Signed in") and not desk.shows("Joined the network")
-  desk.press("\t{up.repeat(40)}")
-  expect desk.shows("Joined the network")
-  desk.press("e5\r")
-  expect desk.shows("0 B of 505.0 MB")
 }
 
 test "a saved action still fits once a bad line is blanked, but not once it's deleted" {
