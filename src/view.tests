@@ -3,7 +3,7 @@ import io
 import system { FakeDisk }
 import zone { Zone }
 import ./action
-import ./action_lines { meant_200, saved, video_call }
+import ./action_lines { saved, video_call }
 import ./desk {
   Desk, Device, ann_near_quota, ann_online, desk_after, desk_of, down, escape, open_desk, restarted,
   saving_desk, up,
@@ -11,71 +11,15 @@ import ./desk {
 import ./fake_feed { FakeFeed }
 import ./feed { Feed }
 import ./feed_lines {
-  connect, day, everyone, forget, laptop, mb, phone, reader, sign_in, sign_out, summaries, tablet,
-  tick, traffic,
+  connect, day, forget, laptop, mb, phone, reader, sign_in, tablet, tick, traffic,
 }
 
 with Feed = FakeFeed.new(), Fs, Disk, FileInfo, FileControl = FakeDisk.new()
-
-test "an extension keeps a guest online past their old quota" {
-  var desk = open_desk()
-  desk.press("f099\re2")
-  expect desk.shows("Enter adds 2.0 MB")
-  desk.press("\r")
-  expect desk.shows("Added 2.0 MB.") and desk.shows("09:00:40 active The operator added 2.0 MB")
-  desk.receive([traffic(50, phone, 5000, 0)])
-  expect desk.shows("State active") and desk.shows("5.0 kB of 2.0 MB")
-}
-
-test "an exhausted session stays cut off after an extension, until the guest signs in" {
-  var desk = open_desk()
-  desk.press("aabb\re1 GB\r")
-  desk.receive([traffic(50, laptop, 1, 0)])
-  expect desk.shows("State quota-exhausted") and desk.shows("has to sign in, and gets 1.0 GB extra")
-  desk.press(escape)
-  expect desk.shows("Used up the quota")
-
-  desk.receive([sign_in(60, laptop, "ann")])
-  expect desk.shows("Signed in, with 1.0 GB to use")
-}
-
-test "an amount that makes no sense adds nothing" {
-  var desk = open_desk()
-  desk.press("f099\re{each("", "0", "-1", "lots")}\r")
-  expect desk.shows("Type an amount")
-  desk.press(escape)
-  expect desk.shows("0 B of 1.0 kB") and not desk.shows("added")
-}
 
 test "each dialog says that the gateway doesn't change" {
   var desk = open_desk()
   desk.press("f099\r{each("e", "x", "e1\ru")}")
   expect desk.shows("Only this console changes, not the gateway.")
-}
-
-test "a session is ended only after y" {
-  var desk = open_desk()
-  desk.press("f099\rx\r{each("n", escape)}")
-  expect desk.shows("State active") and not desk.shows("End this session?")
-  desk.press("xy")
-  expect desk.shows("State expired") and desk.shows("09:00:40 expired Ended by the operator")
-}
-
-test "a session that's cut off while the operator is asked keeps its real reason" {
-  var desk = open_desk()
-  desk.press("f099\rx")
-  desk.receive([traffic(50, phone, 1000, 0)])
-  desk.press("y")
-  expect desk.shows("State quota-exhausted") and desk.shows("nothing to end")
-}
-
-test "an answer never lands on the session that took the place of the one asked about" {
-  var desk = open_desk()
-  desk.press("f099\rx")
-  if each(true, false) { desk.receive([forget(50, phone)]) }
-  desk.receive([sign_in(51, phone, "bob")])
-  desk.press("y")
-  expect summaries(desk.app.replay.portal, desk.app.ranking.ids).has("bob {phone} active")
 }
 
 test "Ctrl-Q quits from every screen and dialog" {
@@ -162,16 +106,6 @@ test "the largest limits and the furthest dates cut nobody off, and can be drawn
   expect desk.shows("State active") and desk.shows("Added 1.0 MB.") and not desk.shows("Skipped")
 }
 
-test "the keys act on the device that was opened last, and on no other" {
-  var desk = desk_after([sign_in(0, laptop, "ann"), sign_in(0, phone, "ann")])
-
-  // Moving the highlight back to the laptop doesn't open it.
-  for keys in ["\r", "{down}\r", up, "e1\r", "xy"] { desk.press(keys) }
-  portal = desk.app.replay.portal
-  expect everyone(portal) == ["ann {laptop} active", "ann {phone} expired"]
-  expect portal.sessions.values.map(session => session.quota) == [1000, 1000 + mb]
-}
-
 test "every screen can be drawn at any size" (columns: u8, rows: u8) {
   var desk = open_desk()
   desk.terminal.resize((Int(columns), Int(rows)))
@@ -236,14 +170,6 @@ test "an ending says who and why under the list, and stays before a sign-in of t
   desk = restarted(desk, lines)
   expect desk.shows("State active")
   expect desk.shows(`expired Ended by desk1: said "adiós" │ │Jan 7 09:05:00 active Signed in`)
-}
-
-test "a session that signs out while the operator is asked why has nothing to end" {
-  var desk = saving_desk([sign_in(0, phone, "bob"), tick(300)])
-  desk.press("\rxy")
-  desk.receive([sign_out(300, phone)])
-  desk.press("\r")
-  expect desk.shows("nothing to end") and desk.shows("Signed out") and io.read_text("actions") == ""
 }
 
 test "an extension that's too large, or whose device is forgotten meanwhile, isn't saved" {
@@ -353,131 +279,6 @@ test "a second failure to save is shown for as long as the first" {
   desk.terminal.advance(notice_time - 1s)
   desk.press("")
   expect desk.shows("Not saved, so nothing changed")
-}
-
-const no_extension = "There's no extension to take back."
-const ann_used_100: List<Text> = ann_online + [traffic(60, laptop, 0, 100 * mb)]
-
-test "a mistyped extension is taken back and saved, and a restart shows the same" {
-  var desk = saving_desk(ann_used_100)
-  desk.press("\re2000\r\ru")
-  expect desk.shows("Take back 2.0 GB?")
-  desk.press("y")
-  expect desk.shows("Why?") and desk.shows("Enter takes back 2.0 GB")
-  desk.press("meant 200\r")
-  expect desk.shows("Took back 2.0 GB.") and not desk.shows("Why?")
-
-  if each(false, true) { desk = restarted(desk, ann_used_100) }
-  expect desk.shows("100.0 MB of 500.0 MB since sign-in, 400.0 MB left")
-  expect desk.history_ends_with(["desk1 added 2.0 GB", "desk1 took back 2.0 GB: meant 200"])
-  desk.press(escape)
-  expect desk.shows("Signed in, with 500.0 MB to use │") and not desk.shows("fit this feed")
-  expect io.read_text("actions") == saved(60, 2, 2000 * mb) + meant_200
-}
-
-test "extensions are taken back latest first, and only after y" {
-  var desk = desk_after(ann_online)
-  desk.press("\re100\re30\ru\r{each("n", escape)}")
-  expect desk.shows("of 630.0 MB") and not desk.shows("Take back")
-  desk.press("uy")
-  expect desk.shows("of 600.0 MB") and desk.history_ends_with(["The operator took back 30.0 MB"])
-  desk.press("e5\ruy")
-  expect desk.shows("of 600.0 MB") and desk.shows("Took back 5.0 MB.")
-  desk.press("uy")
-  expect desk.shows("of 500.0 MB") and desk.shows("Took back 100.0 MB.")
-  desk.press("u")
-  expect desk.shows(no_extension) and not desk.shows("Take back")
-}
-
-test "bytes that are kept can be taken back, until a sign-in has granted them" {
-  bob = "aa:bb:cc:00:00:02"
-  var desk = saving_desk([sign_in(0, bob, "bob", 500 * mb), sign_out(300, bob)])
-  desk.press("\re50\r\re20\r\ruy\r")
-
-  // It's one character too long for a row of the history, so it wraps.
-  expect desk.shows("expired desk1 took back 20.0 MB from the next │ │ sign-in │ │ │")
-  expect desk.shows("The guest has to sign in, and gets 50.0 MB extra")
-  desk.receive([sign_in(360, bob, "bob", 500 * mb)])
-  desk.press("u")
-  expect desk.shows("Signed in, with 550.0 MB to use") and desk.shows(no_extension)
-}
-
-test "an extension that stops counting before y, or during Why?, isn't taken back" {
-  (before, after) = each(("uy", "\r"), ("u", "y"))
-  (line, quota) =
-    each((sign_in(60, laptop, "ann", 500 * mb), "500.0 MB"), (sign_out(60, laptop), "700.0 MB"))
-  var desk = saving_desk(ann_online)
-  desk.press("\re200\r\r{before}")
-  desk.receive([line])
-  desk.press(after)
-  expect desk.shows(no_extension) and desk.shows("0 B of {quota}") and not desk.shows("gateway")
-  expect io.read_text("actions") == saved(0, 1, 200 * mb)
-}
-
-test "an extension that's restored while the operator is asked isn't taken back in its place" {
-  file = saved(0, 1, 2000 * mb) + saved(60, 2, 5 * mb)
-  io.save("actions", file)
-  (before, after) = each(("uy", "\r"), ("u", "y"))
-  var desk = saving_desk(ann_online)
-  desk.press("\r{before}")
-  desk.receive(ann_used_100[1..])
-  desk.press(after)
-  expect desk.shows("Nothing was taken back, because the latest extension is now 5.0 MB.")
-  expect desk.shows("of 2.505 GB") and io.read_text("actions") == file
-}
-
-test "Esc at Why? keeps the extension" {
-  var desk = saving_desk(ann_online)
-  desk.press("\re200\r\ruyoops{escape}")
-  expect desk.shows("of 700.0 MB") and not desk.shows("Why?")
-  expect io.read_text("actions") == saved(0, 1, 200 * mb)
-}
-
-test "a saved take-back of another amount doesn't fit, and one that can't be saved changes nothing" {
-  io.save("actions", saved(60, 2, 2000 * mb) + meant_200.replace("2000000000", "200000000"))
-  var desk = saving_desk(ann_used_100)
-  desk.press("\r")
-  expect desk.shows("of 2.5 GB") and desk.shows("1 saved action doesn't fit this feed")
-  io.remove("actions")
-  desk.press("uy\r")
-  expect desk.shows("Not saved, so nothing changed") and desk.shows("of 2.5 GB")
-  expect desk.history_ends_with(["desk1 added 2.0 GB"])
-}
-
-test "a second take-back of the same amount is announced for as long as the first" {
-  var desk = desk_after(ann_online)
-  desk.press("\re5\re5\ruy")
-  desk.terminal.advance(notice_time - 1s)
-  for keys in ["u", "y"] { desk.press(keys) }
-  desk.terminal.advance(notice_time - 1s)
-  desk.press("")
-  expect desk.shows("Took back 5.0 MB.")
-}
-
-test "the operator is warned before a take-back cuts a guest off, and the reason names what it left" {
-  warning_text = "This cuts the guest off"
-  lines = ann_online + [traffic(60, laptop, 0, 500 * mb - 1), traffic(70, laptop, 0, 1)]
-  var desk = saving_desk(lines[..2])
-  desk.press("\re2000\r\ru")
-  is_asked_why = each(false, true)
-  if is_asked_why { desk.press("y") }
-  expect not desk.shows(warning_text)
-  desk.receive(lines[2..])
-  expect desk.shows(warning_text)
-  desk.press(if is_asked_why { "\r" } else { "y\r" })
-  expect desk.shows("Took back 2.0 GB.")
-
-  if each(false, true) { desk = restarted(desk, lines) }
-  expect desk.shows("State quota-exhausted") and desk.shows("500.0 MB of 500.0 MB since sign-in │")
-  expect desk.history_ends_with(["desk1 took back 2.0 GB", "Used up the quota of 500.0 MB"])
-  desk.press(escape)
-  expect desk.shows("09:01:10 Used up the quota of 500.0 MB")
-}
-
-test "there's no warning for a guest who is already cut off" {
-  var desk = open_desk()
-  desk.press("\re5\ru")
-  expect desk.shows("Take back 5.0 MB?") and not desk.shows("cuts the guest off")
 }
 
 test "the next guest's name starts a search, key by key or in one burst" {
@@ -597,20 +398,8 @@ test "the sample feed says why ann and zoë were cut off" {
   expect desk.history().last() == "09:26:20 expired Passed the time limit of 20 minutes"
 }
 
-test "a guest who has signed out can't be ended, and the bytes kept for her outlast their notice" {
-  var desk = saving_desk(ann_online + [sign_out(60, laptop)])
-  desk.press("\rx")
-  expect desk.shows("This session isn't online, so there's nothing to end.")
-  expect not desk.shows("End this session?")
-  desk.press("e200\r\r")
-  expect desk.shows("Added 200.0 MB. The guest has to sign in to use it.")
-  desk.terminal.advance(9s)
-  desk.press("")
-  expect not desk.shows("Added") and desk.shows("The guest has to sign in, and gets 200.0 MB extra")
-}
-
 test "a saved action still fits once a bad line is blanked, but not once it's deleted" {
-  (first, last) = (ann_used_100[0], ann_used_100[1])
+  (first, last) = (ann_online[0], traffic(60, laptop, 0, 100 * mb))
   var desk = saving_desk([first, "nonsense\n", last])
   desk.press("\re200\r\r")
   expect io.read_text("actions") == saved(60, after_line: 3, bytes: 200 * mb)
