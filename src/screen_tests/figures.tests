@@ -1,5 +1,5 @@
 // The bytes that the screens show: what's been used, the quota and what's left.
-import ../desk { desk_after, escape, up }
+import ../desk { desk_after, escape }
 import ../fake_feed { FakeFeed }
 import ../feed { Feed }
 import ../feed_lines { day, laptop, mb, sign_in, sign_out, tick, traffic }
