@@ -1,10 +1,8 @@
-// Plays the feed and the saved actions into a portal, and keeps track of what couldn't be read.
-import streams
-import system
+// Plays the feed and the saved actions into a portal.
 import ./action { Action }
 import ./date { Date }
 import ./entry { Entry }
-import ./feed { Feed }
+import ./feed_reader { FeedReader, Line }
 import ./portal { Command, OutOfOrder, Portal, SessionId, max_lateness }
 import ./session { Signature, TooManyBytes }
 
@@ -14,20 +12,11 @@ pub type Speed = Int where it >= 1
 // How far a line can move the clock before the next one has agreed with it.
 const max_jump = 24h
 
-data Line { number: Size, entry: Entry }
-
-pub data Skipped { count: Int, last_line: Size, last_reason: Text }
-
 pub type Replay {
   pub readonly portal: Portal = Portal.new(),
-  pub readonly skipped: Skipped? = none,
-  // Why the feed couldn't be read, the last time that was tried.
-  pub readonly outage: Text? = none,
+  pub readonly reader: FeedReader = FeedReader.new(),
   // The number of the line that was used most recently. A line that waited is used out of order.
   pub readonly last_used: Size = 0,
-  lines: streams.LineReader = streams.LineReader.new(system.no_limit),
-  unread: List<u8> = [],
-  ends_mid_line: Bool = false,
   // With no speed, every line is applied as soon as it arrives.
   speed: Speed?,
   first_line_at: Moment? = none,
@@ -41,7 +30,6 @@ pub type Replay {
   saved: Map<Int, List<Action>> = Map(),
   // How many saved actions haven't been taken, whether or not they've been tried.
   untaken: Int = 0,
-  has_reached_end: Bool = false,
   // Every line that has been parsed, in order.
   parsed: ProofOnly<List<Entry>> = proof_only([]),
   // Those whose dates have been believed.
@@ -122,13 +110,12 @@ pub fn Replay.new(speed: Speed? = none, take actions: List<Action> = []) -> Repl
 
 // Returns how many saved actions don't fit this feed. Until its end, any of them still might.
 pub fn Replay.misfits(self) -> Int {
-  if @has_reached_end { @untaken } else { 0 }
+  if @reader.has_reached_end { @untaken } else { 0 }
 }
 
 // Returns the number of the feed's last line, if that's still waiting for its line break.
 pub fn Replay.unfinished_line(self) -> Int? {
-  // While a line waits for its time, the rest are unread, and a chunk can end anywhere in them.
-  if @ends_mid_line and @waiting is none { @lines.number + 1 } else { none }
+  if @waiting is none { @reader.unfinished_line() } else { none }
 }
 
 // Returns the number of the line that's more than a day ahead, while that waits for the next.
@@ -222,7 +209,7 @@ fn Replay.next_believed(edit self) -> Line? {
         return ahead
       }
 
-      @skip(ahead.number, "it's dated too far ahead")
+      @reader.skip(ahead.number, "it's dated too far ahead")
     }
 
     if @portal.latest is some(latest) and line.entry.at > latest.plus(max_jump) {
@@ -248,48 +235,9 @@ fn Replay.next_readable(edit self) -> Line? {
     @parsed == old @parsed
   }
 
-  while @next_line() {
-    number = @lines.number
-    text = @lines.line()
-    if text.trim().is_empty() { continue }
-    parsed = entry.parse(text) catch e {
-      @skip(number, "{e}")
-      continue
-    }
-
-    @parsed = proof_only(@parsed + [parsed])
-    return Line { number, entry: parsed }
-  }
-
-  none
-}
-
-fn Replay.next_line(edit self) -> Bool {
-  loop {
-    has_line = @lines.next_from_buffer(edit @unread, ended: false) catch _ {
-      panic("a line can be of any length")
-    }
-
-    if has_line { return true }
-    if not @read_feed() { return false }
-  }
-}
-
-// Returns false if there's nothing more to read for now.
-fn Replay.read_feed(edit self) -> Bool {
-  @outage = none
-  match take Feed.read() {
-    :bytes(chunk) | :cut_short(:bytes(chunk)) => {
-      @ends_mid_line = (chunk.last() else return false) != '\n'
-      @unread.append(chunk)
-      return true
-    }
-    :caught_up | :cut_short(:caught_up) => @has_reached_end = true
-    :broken(why) | :cut_short(:broken(why)) => @outage = why
-    :timed_out | :canceled | :malformed => @outage = "it didn't answer"
-  }
-
-  false
+  line = try @reader.next()
+  @parsed = proof_only(@parsed + [line.entry])
+  line
 }
 
 // Uses a line unless it's skipped, and then takes the actions that were saved just after it.
@@ -313,7 +261,7 @@ fn Replay.apply(edit self, line: Line) -> Bool {
   proved require @far_ahead is none or @is_late(line.entry)
 
   @portal.apply(line.entry) catch e {
-    @skip(line.number, match e {
+    @reader.skip(line.number, match e {
       OutOfOrder(_) => "its time is before an earlier line's"
       TooManyBytes(_) => "it has more bytes than a counter can hold"
     })
@@ -356,10 +304,4 @@ fn Replay.take_again(edit self, saved: Action) -> Bool {
   if @portal.now != saved.at.moment { return false }
   id = @portal.find(saved.mac, saved.user) else return false
   @portal.perform(id, saved.command(), saved.signature())
-}
-
-// One bad line mustn't hide all the guests after it, so it's skipped and counted.
-fn Replay.skip(edit self, number: Size, reason: Str) {
-  count = (@skipped?.count else 0) + 1
-  @skipped = Skipped { count, last_line: number, last_reason: reason }
 }

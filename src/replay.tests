@@ -1,8 +1,10 @@
 import ./action_lines { saved, taken_back }
 import ./fake_feed { FakeFeed }
+import ./feed { Feed }
 import ./feed_lines {
   day, everyone, forget, laptop, moment, phone, portal_after, sign_in, sign_out, tick, traffic,
 }
+import ./feed_reader { Skipped }
 import ./wording
 
 with Feed = FakeFeed.new()
@@ -27,7 +29,7 @@ test "half a line waits for the rest" {
   Feed.send([line[cut..]])
   _ = replay.catch_up()
   expect everyone(replay.portal) == ["ann {laptop} active"]
-  expect replay.unfinished_line() is none and replay.skipped is none
+  expect replay.unfinished_line() is none and replay.reader.skipped is none
 }
 
 test "a line that's waiting for its time isn't said to be waiting for a line break" {
@@ -44,7 +46,7 @@ test "bad lines are skipped and counted, and blank ones are ignored" {
   Feed.send([tick(10), "nonsense\n", " \r\n", sign_in(4, phone, "bob"), sign_in(10, laptop, "ann")])
   _ = replay.catch_up()
   expect everyone(replay.portal) == ["ann {laptop} active"]
-  expect replay.skipped
+  expect replay.reader.skipped
     == Skipped { count: 2, last_line: 4, last_reason: "its time is before an earlier line's" }
 }
 
@@ -52,7 +54,7 @@ test "a line that would overflow a counter is skipped" {
   var replay = Replay.new()
   Feed.send([traffic(0, laptop, Size.largest(), 0), traffic(0, laptop, 1, 0)])
   _ = replay.catch_up()
-  expect replay.skipped?.last_reason == "it has more bytes than a counter can hold"
+  expect replay.reader.skipped?.last_reason == "it has more bytes than a counter can hold"
 }
 
 test "with a speed, the gap up to a line that would overflow isn't played" {
@@ -64,7 +66,7 @@ test "with a speed, the gap up to a line that would overflow isn't played" {
     traffic(60, phone, 1, 0),
   ])
   for elapsed in [0s, 1m, 1h] { _ = replay.catch_up(elapsed) }
-  expect replay.portal.now == moment(60) and replay.skipped?.count == 1
+  expect replay.portal.now == moment(60) and replay.reader.skipped?.count == 1
   expect everyone(replay.portal)[1] == "bob {phone} active"
 }
 
@@ -72,8 +74,8 @@ test "an outage is reported until the feed answers again, and no line is lost" {
   var replay = Replay.new()
   Feed.send([sign_in(0, laptop, "ann")])
   Feed.read.answer_next(each(:broken("disk error"), :timed_out, :malformed))
-  expect not replay.catch_up() and replay.outage is not none
-  expect replay.catch_up() and replay.outage is none
+  expect not replay.catch_up() and replay.reader.outage is not none
+  expect replay.catch_up() and replay.reader.outage is none
   expect everyone(replay.portal) == ["ann {laptop} active"]
 }
 
@@ -87,7 +89,7 @@ test "with a speed, lines wait for their time, and limits pass between them" {
 
   // The clock never runs past the feed's last line.
   _ = replay.catch_up(1h)
-  expect replay.portal.now == moment(1801) and replay.skipped is none
+  expect replay.portal.now == moment(1801) and replay.reader.skipped is none
 }
 
 test "with a speed, a gap of more than a day is played once the next line has agreed" {
@@ -124,7 +126,7 @@ test "a replay ends the same at any speed" (speed: Speed, pauses: List<u16>) {
 
   _ = replay.catch_up(elapsed + 1h)
   expect replay.portal.sessions.values == portal_after(lines).sessions.values
-  expect replay.skipped is none
+  expect replay.reader.skipped is none
 }
 
 // Sums of these fall on, just before and just after the times of going idle and of expiring.
@@ -175,7 +177,7 @@ test "each line is applied once and in order, however the feed is cut up and pac
   _ = replay.catch_up(elapsed + lines.size * 1h)
   expected = portal_after(lines)
   expect replay.portal.sessions.values == expected.sessions.values
-  expect replay.portal.now == expected.now and replay.skipped is none
+  expect replay.portal.now == expected.now and replay.reader.skipped is none
 }
 
 test "only a last line that has no line break is reported as unfinished, at any speed" (

@@ -17,8 +17,9 @@ import ./feed_lines {
   connect, day, everyone, forget, laptop, moment, phone, sign_in, sign_out, tick, traffic,
   with_fraction,
 }
+import ./feed_reader { Skipped }
 import ./portal { Command, Portal }
-import ./replay { Replay, Skipped }
+import ./replay { Replay }
 
 with Feed = FakeFeed.new(), Fs, Disk, FileInfo, FileControl = FakeDisk.new()
 
@@ -225,7 +226,7 @@ fn expect_agreement(lines: [Text], batch_size: Int, is_paced: Bool, actions: [Ac
 
   (actual, model) = (replay.portal, model_after(lines, actions))
   expect replay.misfits() == actions.size - model.taken
-  expect replay.skipped == model.skipped
+  expect replay.reader.skipped == model.skipped
   expect replay.far_ahead_line() == model.waiting?.0
   expect actual.now == model.portal.now
   expect everyone(actual) == everyone(model.portal)

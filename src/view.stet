@@ -119,8 +119,8 @@ fn notice(edit app: App) {
 
 // Each of these means that the screen may not be telling the whole story.
 fn feed_warnings(replay: Replay) {
-  if replay.outage is some(why) { ui.text("Can't read the feed: {why}", style: warning) }
-  if replay.skipped is some(skipped) {
+  if replay.reader.outage is some(why) { ui.text("Can't read the feed: {why}", style: warning) }
+  if replay.reader.skipped is some(skipped) {
     count = skipped.count.with_noun("feed line", "feed lines")
     ui.label("Skipped {count}. Line {skipped.last_line}: {skipped.last_reason}", style: warning)
   }
