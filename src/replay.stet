@@ -1,6 +1,7 @@
 // Plays the feed and the saved actions into a portal.
 import ./action { Action }
 import ./date { Date }
+import ./date_judge { DateJudge, is_late }
 import ./entry { Entry }
 import ./feed_reader { FeedReader, Line }
 import ./portal { Command, OutOfOrder, Portal, SessionId, max_lateness }
@@ -9,41 +10,27 @@ import ./session { Signature, TooManyBytes }
 // How many of the feed's seconds pass in each real one.
 pub type Speed = Int where it >= 1
 
-// How far a line can move the clock before the next one has agreed with it.
-const max_jump = 24h
-
 pub type Replay {
   pub readonly portal: Portal = Portal.new(),
   pub readonly reader: FeedReader = FeedReader.new(),
+  judge: DateJudge = DateJudge.new(),
   // The number of the line that was used most recently. A line that waited is used out of order.
   pub readonly last_used: Size = 0,
   // With no speed, every line is applied as soon as it arrives.
   speed: Speed?,
   first_line_at: Moment? = none,
-  // A line that's more than `max_jump` ahead, and has only late lines after it so far.
-  far_ahead: Line? = none,
-  // The line that agreed with such a line. It's judged once that one has had its turn.
-  unjudged: Line? = none,
   // A line whose date is believed, but whose time hasn't come.
-  waiting: Line? = none,
+  not_due: Line? = none,
   // The saved actions whose feed lines haven't been used, by the number of that line.
   saved: Map<Int, List<Action>> = Map(),
   // How many saved actions haven't been taken, whether or not they've been tried.
   untaken: Int = 0,
-  // Every line that has been parsed, in order.
-  parsed: ProofOnly<List<Entry>> = proof_only([]),
-  // Those whose dates have been believed.
-  entries: ProofOnly<List<Entry>> = proof_only([]),
 }
-  claim every line in @entries { @parsed.has(line) }
-  claim if @far_ahead is some(line) {
-    @unjudged is none
-      and @portal.latest is some(latest)
-      and last_on_time(@parsed, latest) == line.entry
+  claim @judge.waits_rightly(@portal.latest)
+  claim if @judge.waiting is not none and @not_due is some(line) {
+    is_late(line.entry, @portal.latest)
   }
-  claim if @far_ahead is not none and @waiting is some(line) { @is_late(line.entry) }
-  claim if @unjudged is some(line) { @parsed.last() == line.entry }
-  claim if @waiting is some(line) { @entries.last() == line.entry }
+  claim if @not_due is some(line) { @judge.believed.last() == line.entry }
 
   claim every number, actions in @saved {
     every saved in actions { saved.after_line == number }
@@ -52,7 +39,7 @@ pub type Replay {
   // The clock never runs ahead of the lines that have been believed, at any speed. So a tick isn't
   // over while any of its lines are still to come, and those can still win a tie with a limit.
   claim if @portal.latest is some(latest) {
-    any line in @entries { latest <= line.at }
+    any line in @judge.believed { latest <= line.at }
   }
 
   // No saved action comes back once it has been tried.
@@ -67,29 +54,19 @@ pub type Replay {
     if (old @portal).is_up_to_date() { @portal.is_up_to_date() }
   }
 
-spec fn Replay.is_late(self, line: Entry) -> Bool {
-  @portal.latest is some(latest) and line.at < latest
-}
-
-// Returns the last of these lines that isn't dated before `latest`.
-spec fn last_on_time(lines: [Entry], latest: Date) -> Entry? {
-  last = try lines.last()
-  if last.at >= latest { last } else { last_on_time(lines[..lines.size - 1], latest) }
-}
-
 // Whether the portal has kept its rules of change since `earlier`, given the lines played since
 // then.
 pub spec fn Replay.follows(self, earlier: Replay) -> Bool {
-  earlier.entries.is_prefix_of(@entries)
+  earlier.judge.believed.is_prefix_of(@judge.believed)
     and earlier.played() <= @played()
     and @portal.follows(
       earlier.portal,
-      @entries[earlier.played()..@played()].map(line => line.event),
+      @judge.believed[earlier.played()..@played()].map(line => line.event),
     )
 }
 
 pub spec fn Replay.is_at_same_line(self, earlier: Replay) -> Bool {
-  @entries == earlier.entries and @played() == earlier.played()
+  @judge.believed == earlier.judge.believed and @played() == earlier.played()
 }
 
 pub proof fn follows_in_turn(first: Replay, second: Replay, third: Replay) {
@@ -100,7 +77,7 @@ pub proof fn follows_in_turn(first: Replay, second: Replay, third: Replay) {
 }
 
 // Returns how many lines have had their turn.
-spec fn Replay.played(self) -> Int { max(@entries.size - Int(@waiting is not none), 0) }
+spec fn Replay.played(self) -> Int { max(@judge.believed.size - Int(@not_due is not none), 0) }
 
 pub fn Replay.new(speed: Speed? = none, take actions: List<Action> = []) -> Replay {
   var replay = Replay { speed, untaken: actions.size }
@@ -113,13 +90,13 @@ pub fn Replay.misfits(self) -> Int {
   if @reader.has_reached_end { @untaken } else { 0 }
 }
 
-// Returns the number of the feed's last line, if that's still waiting for its line break.
+// Returns the number of the feed's last line, if that has no line break yet.
 pub fn Replay.unfinished_line(self) -> Int? {
-  if @waiting is none { @reader.unfinished_line() } else { none }
+  if @not_due is none { @reader.unfinished_line() } else { none }
 }
 
 // Returns the number of the line that's more than a day ahead, while that waits for the next.
-pub fn Replay.far_ahead_line(self) -> Int? { @far_ahead?.number }
+pub fn Replay.waiting_line(self) -> Int? { @judge.waiting?.number }
 
 // Applies every line that's due once the replay has run for `elapsed`. Returns false if nothing
 // was applied.
@@ -127,10 +104,12 @@ pub fn Replay.catch_up(edit self, elapsed: Duration = 0s) -> Bool {
   claim result or identical(@portal, old @portal)
 
   // A line that can't be read, or whose date isn't believed, leaves the portal as it was.
-  claim if old @waiting is none and @entries == old @entries { identical(@portal, old @portal) }
+  claim if old @not_due is none and @judge.believed == old @judge.believed {
+    identical(@portal, old @portal)
+  }
 
   var has_applied = false
-  while (@waiting.take() else @next_believed()) is some(line) {
+  while (@not_due.take() else @next_believed()) is some(line) {
     invariant @follows(old self)
 
     has_applied = true
@@ -139,7 +118,7 @@ pub fn Replay.catch_up(edit self, elapsed: Duration = 0s) -> Bool {
         and not @will_be_skipped(line.entry) {
       // Sessions go idle and expire in the gaps between lines too.
       _ = @apply(Line { ..line, entry: Entry { at: Date.rounded_down(now), event: :tick } })
-      @waiting = line
+      @not_due = line
       break
     }
 
@@ -171,79 +150,18 @@ fn Replay.position(edit self, next: Entry, elapsed: Duration) -> Moment? {
   start + elapsed * speed
 }
 
-// Returns the next line whose date is believed. The clock never goes back, so a wrong date that
-// moved it would shut out every line after it.
 fn Replay.next_believed(edit self) -> Line? {
-  proved require @waiting is none
+  proved require @not_due is none
 
-  claim if result is some(line) {
-    @entries == old @entries + [line.entry]
-  } else {
-    @entries == old @entries
-  }
+  claim before DateJudge.next(_, _, latest) { latest == (old @portal).latest }
 
-  // No line moves the clock by more than a day, unless the next that isn't late agrees with it.
-  claim if result is some(line)
-      and @portal.latest is some(latest)
-      and line.entry.at > latest.plus(24h) {
-    @parsed.size >= 2
-      and last_on_time(@parsed[..@parsed.size - 1], latest) == line.entry
-      and @parsed[@parsed.size - 1].at >= line.entry.at.plus(-5s)
-  }
-
-  // Late lines don't settle one that's far ahead, and they're the only ones that pass it.
-  claim if old @far_ahead is some(ahead) and @far_ahead != ahead {
-    any at in (old @parsed).size..@parsed.size { not @is_late(@parsed[at]) }
-  }
-
-  claim if result is some(line) and @far_ahead is not none { @is_late(line.entry) }
-
-  var held = @far_ahead.take()
-  while (@unjudged.take() else @next_readable()) is some(line) {
-    // A late line is out of order itself, so it can't say whether a gap is real.
-    is_late = @portal.latest is some(latest) and line.entry.at < latest
-    if not is_late and held.take() is some(ahead) {
-      if line.entry.at >= ahead.entry.at.plus(-max_lateness) {
-        @unjudged = line
-        @entries = proof_only(@entries + [ahead.entry])
-        return ahead
-      }
-
-      @reader.skip(ahead.number, "it's dated too far ahead")
-    }
-
-    if @portal.latest is some(latest) and line.entry.at > latest.plus(max_jump) {
-      held = line
-      continue
-    }
-
-    @far_ahead = held
-    @entries = proof_only(@entries + [line.entry])
-    return line
-  }
-
-  @far_ahead = held
-  none
-}
-
-fn Replay.next_readable(edit self) -> Line? {
-  proved require @far_ahead is none and @unjudged is none
-
-  claim if result is some(line) {
-    @parsed == old @parsed + [line.entry] and last entry.parse returned line.entry
-  } else {
-    @parsed == old @parsed
-  }
-
-  line = try @reader.next()
-  @parsed = proof_only(@parsed + [line.entry])
-  line
+  @judge.next(edit @reader, @portal.latest)
 }
 
 // Uses a line unless it's skipped, and then takes the actions that were saved just after it.
 fn Replay.play(edit self, line: Line) {
-  proved require @entries.last() == line.entry
-  proved require @far_ahead is none or @is_late(line.entry)
+  proved require @judge.believed.last() == line.entry
+  proved require @judge.waiting is none or is_late(line.entry, @portal.latest)
 
   claim @portal.follows(old @portal, [line.entry.event])
   claim before Replay.restore(replay) {
@@ -257,8 +175,8 @@ fn Replay.play(edit self, line: Line) {
 
 // Returns false if the line was skipped.
 fn Replay.apply(edit self, line: Line) -> Bool {
-  proved require @entries.last() is some(latest) and line.entry.at <= latest.at
-  proved require @far_ahead is none or @is_late(line.entry)
+  proved require @judge.believed.last() is some(latest) and line.entry.at <= latest.at
+  proved require @judge.waiting is none or is_late(line.entry, @portal.latest)
 
   @portal.apply(line.entry) catch e {
     @reader.skip(line.number, match e {

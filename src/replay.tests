@@ -96,18 +96,18 @@ test "with a speed, a gap of more than a day is played once the next line has ag
   var replay = Replay.new(speed: 3600)
   Feed.send([tick(0), tick(2 * day)])
   _ = replay.catch_up(1s)
-  expect replay.portal.now == moment(0) and replay.far_ahead_line() == 2
+  expect replay.portal.now == moment(0) and replay.waiting_line() == 2
 
   Feed.send([tick(2 * day)])
   _ = replay.catch_up(2s)
-  expect replay.portal.now == moment(2 * 3600) and replay.far_ahead_line() is none
+  expect replay.portal.now == moment(2 * 3600) and replay.waiting_line() is none
 }
 
 test "half a line doesn't settle a line that's far ahead" {
   var replay = Replay.new(each(none, some(60)))
   Feed.send([tick(0), tick(2 * day), tick(1).trim()])
   _ = replay.catch_up(1h)
-  expect replay.far_ahead_line() == 2 and replay.unfinished_line() == 3
+  expect replay.waiting_line() == 2 and replay.unfinished_line() == 3
 }
 
 test "a replay ends the same at any speed" (speed: Speed, pauses: List<u16>) {

@@ -227,7 +227,7 @@ fn expect_agreement(lines: [Text], batch_size: Int, is_paced: Bool, actions: [Ac
   (actual, model) = (replay.portal, model_after(lines, actions))
   expect replay.misfits() == actions.size - model.taken
   expect replay.reader.skipped == model.skipped
-  expect replay.far_ahead_line() == model.waiting?.0
+  expect replay.waiting_line() == model.waiting?.0
   expect actual.now == model.portal.now
   expect everyone(actual) == everyone(model.portal)
   expect actual.sessions.values == model.portal.sessions.values

@@ -130,7 +130,7 @@ fn feed_warnings(replay: Replay) {
     ui.label("{count} fit this feed", style: warning)
   }
 
-  if replay.far_ahead_line() is some(number) {
+  if replay.waiting_line() is some(number) {
     ui.label("Feed line {number} is more than a day ahead, and waits for the next", style: warning)
   }
 
