@@ -7,7 +7,8 @@ import ./app { App }
 import ./fake_feed { FakeFeed }
 import ./feed { Feed }
 import ./feed_lines { connect, laptop, mb, phone, sign_in, tablet, traffic }
-import ./replay { Replay, Speed }
+import ./pace { Speed }
+import ./replay { Replay }
 import ./view { feed_interval }
 
 with Feed = FakeFeed.new()

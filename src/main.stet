@@ -13,7 +13,8 @@ import ./action { Action, Operator }
 import ./action_file { ActionFile }
 import ./app { App, Saving }
 import ./feed { Feed, FeedFile }
-import ./replay { Replay, Speed }
+import ./pace { Speed }
+import ./replay { Replay }
 import ./view
 
 // Shows the guest Wi-Fi sessions in FEED, and follows it as it grows.

@@ -4,11 +4,10 @@ import ./date { Date }
 import ./date_judge { DateJudge, is_late }
 import ./entry { Entry }
 import ./feed_reader { FeedReader, Line }
-import ./portal { Command, OutOfOrder, Portal, SessionId, max_lateness }
+import ./pace { Pace, Speed }
+import ./portal { Command, OutOfOrder, Portal, SessionId }
+import ./saved_actions { SavedActions }
 import ./session { Signature, TooManyBytes }
-
-// How many of the feed's seconds pass in each real one.
-pub type Speed = Int where it >= 1
 
 pub type Replay {
   pub readonly portal: Portal = Portal.new(),
@@ -16,25 +15,17 @@ pub type Replay {
   judge: DateJudge = DateJudge.new(),
   // The number of the line that was used most recently. A line that waited is used out of order.
   pub readonly last_used: Size = 0,
-  // With no speed, every line is applied as soon as it arrives.
-  speed: Speed?,
-  first_line_at: Moment? = none,
+  // With none, every line is applied as soon as it arrives.
+  pace: Pace?,
   // A line whose date is believed, but whose time hasn't come.
   not_due: Line? = none,
-  // The saved actions whose feed lines haven't been used, by the number of that line.
-  saved: Map<Int, List<Action>> = Map(),
-  // How many saved actions haven't been taken, whether or not they've been tried.
-  untaken: Int = 0,
+  saved: SavedActions,
 }
   claim @judge.waits_rightly(@portal.latest)
   claim if @judge.waiting is not none and @not_due is some(line) {
     is_late(line.entry, @portal.latest)
   }
   claim if @not_due is some(line) { @judge.believed.last() == line.entry }
-
-  claim every number, actions in @saved {
-    every saved in actions { saved.after_line == number }
-  }
 
   // The clock never runs ahead of the lines that have been believed, at any speed. So a tick isn't
   // over while any of its lines are still to come, and those can still win a tie with a limit.
@@ -45,7 +36,8 @@ pub type Replay {
   // No saved action comes back once it has been tried.
   claim every method {
     every number: Int {
-      not @saved.has(number) or @saved.get(number) == (old @saved).get(number)
+      not @saved.untried.has(number)
+        or @saved.untried.get(number) == (old @saved).untried.get(number)
     }
   }
 
@@ -80,14 +72,12 @@ pub proof fn follows_in_turn(first: Replay, second: Replay, third: Replay) {
 spec fn Replay.played(self) -> Int { max(@judge.believed.size - Int(@not_due is not none), 0) }
 
 pub fn Replay.new(speed: Speed? = none, take actions: List<Action> = []) -> Replay {
-  var replay = Replay { speed, untaken: actions.size }
-  for saved in take actions { replay.saved.get_or_insert(saved.after_line, []).push(saved) }
-  replay
+  Replay { pace: speed.map(Pace.new), saved: SavedActions.new(actions) }
 }
 
 // Returns how many saved actions don't fit this feed. Until its end, any of them still might.
 pub fn Replay.misfits(self) -> Int {
-  if @reader.has_reached_end { @untaken } else { 0 }
+  if @reader.has_reached_end { @saved.untaken } else { 0 }
 }
 
 // Returns the number of the feed's last line, if that has no line break yet.
@@ -144,10 +134,8 @@ fn Replay.will_be_skipped(self, line: Entry) -> Bool {
 
 // Returns how far into the feed a replay that has a speed has got.
 fn Replay.position(edit self, next: Entry, elapsed: Duration) -> Moment? {
-  speed = try @speed
-  start = @first_line_at else next.at.tick
-  @first_line_at = start
-  start + elapsed * speed
+  edit pace = @pace else return none
+  pace.position(next.at.tick, elapsed)
 }
 
 fn Replay.next_believed(edit self) -> Line? {
@@ -164,13 +152,15 @@ fn Replay.play(edit self, line: Line) {
   proved require @judge.waiting is none or is_late(line.entry, @portal.latest)
 
   claim @portal.follows(old @portal, [line.entry.event])
-  claim before Replay.restore(replay) {
-    last Replay.apply(_, line) returned true and replay.last_used == line.number
+  claim before SavedActions.restore(_, _, number) {
+    last Replay.apply(_, line) returned true and number == line.number
   }
+
+  claim if Replay.apply returned true { @last_used == line.number }
 
   if not @apply(line) { return }
   @last_used = line.number
-  @restore()
+  @saved.restore(edit @portal, line.number)
 }
 
 // Returns false if the line was skipped.
@@ -188,38 +178,4 @@ fn Replay.apply(edit self, line: Line) -> Bool {
   }
 
   true
-}
-
-fn Replay.restore(edit self) {
-  claim @portal.follows(old @portal, []) and @portal.now == old @portal.now
-
-  // Each is tried just after its own line, and is then gone, so it can't be taken again.
-  claim before Replay.take_again(_, saved) { saved.after_line == old @last_used }
-  claim Replay.take_again.calls.size == ((old @saved).get(@last_used)?.size else 0)
-  claim every number: Int {
-    @saved.get(number) == if number == @last_used { none } else { (old @saved).get(number) }
-  }
-
-  for saved in @saved.swap_remove(@last_used) else return {
-    if @take_again(saved) { @untaken -= 1 }
-  }
-}
-
-// Returns false if the action doesn't fit, as when it was saved with another feed.
-fn Replay.take_again(edit self, saved: Action) -> Bool {
-  claim @portal.follows(old @portal, []) and @portal.now == old @portal.now
-
-  // It changes only the session that it names, and only at the time that it gives.
-  claim every id: SessionId {
-    if (old @portal).sessions.has(id)
-        and @portal.sessions.get(id) != (old @portal).sessions.get(id) {
-      @portal.now == saved.at.moment
-        and @portal.mac(id) == saved.mac
-        and @portal.username(id) == saved.user
-    }
-  }
-
-  if @portal.now != saved.at.moment { return false }
-  id = @portal.find(saved.mac, saved.user) else return false
-  @portal.perform(id, saved.command(), saved.signature())
 }

@@ -32,7 +32,7 @@ test "half a line waits for the rest" {
   expect replay.unfinished_line() is none and replay.reader.skipped is none
 }
 
-test "a line that's waiting for its time isn't said to be waiting for a line break" {
+test "a line that isn't due yet isn't said to be waiting for a line break" {
   // A long file is read in chunks, which end wherever they happen to.
   last = tick(30)
   Feed.send([tick(0) + tick(10) + tick(20) + last[..9], last[9..]])
@@ -79,7 +79,7 @@ test "an outage is reported until the feed answers again, and no line is lost" {
   expect everyone(replay.portal) == ["ann {laptop} active"]
 }
 
-test "with a speed, lines wait for their time, and limits pass between them" {
+test "with a speed, lines are played when they're due, and limits pass between them" {
   var replay = Replay.new(speed: 60)
   Feed.send([sign_in(0, laptop, "ann"), traffic(1800, laptop, 0, 1000), tick(1801)])
   for (elapsed, state) in [(0s, "active"), (6s, "idle"), (29999ms, "idle"), (30s, "exhausted")] {
