@@ -201,7 +201,7 @@ fn App.save(edit self, id: SessionId, command: Command) -> Signature? {
   claim before ActionFile.save(_, action) {
     action.mac == (old @replay).portal.mac(id)
       and action.user == (old @replay).portal.username(id)
-      and action.at.moment == (old @replay).portal.now
+      and action.at.moment == (old @replay).portal.latest?.tick
       and action.after_line == (old @replay).last_used
       and action.is_for(command)
   }
@@ -212,7 +212,7 @@ fn App.save(edit self, id: SessionId, command: Command) -> Signature? {
   note = unicode.trim(@typed_note)
   (kind, bytes) = kind_and_bytes(command)
   action = Action {
-    at: FeedTime { moment: @replay.portal.time() },
+    at: FeedTime { moment: @replay.portal.now() },
     after_line: @replay.last_used,
     action: kind,
     mac: @replay.portal.mac(id),

@@ -23,10 +23,9 @@ pub const max_lateness = 5s
 pub data OutOfOrder {}
 
 pub type Portal {
-  // The latest date of any line that was used, or none before the first. Any earlier line is late.
+  // The clock: the latest date of any line that was used, or none before the first. Any earlier
+  // line is late. Sessions go by its tick, which is the feed's time.
   pub readonly latest: Date? = none,
-  // That date's tick, which is the time that sessions go by.
-  pub readonly now: Moment? = none,
   pub readonly sessions: IdMap<Session> = IdMap.new(),
   guests: NamedIdMap<Text, Guest> = NamedIdMap.new(),
   devices: NamedIdMap<Mac, Device> = NamedIdMap.new(),
@@ -40,8 +39,6 @@ pub type Portal {
   // Every line that has been used, with the date that was written on it.
   used: ProofOnly<List<Entry>> = proof_only([]),
 }
-  claim @now == @latest?.tick
-
   // No link leads to a guest, a device or a session that's gone.
   claim @by_guest.joins(@guests.by_id, @sessions)
   claim @by_device.joins(@devices.by_id, @sessions)
@@ -87,20 +84,24 @@ pub type Portal {
 
   // No history runs ahead of the feed, so whatever happens next belongs at its end.
   claim every id: SessionId {
-    if @sessions.get(id) is some(session) { @now is some(now) and session.last_change().at <= now }
+    if @sessions.get(id) is some(session) {
+      @latest is some(latest) and session.last_change().at <= latest.tick
+    }
   }
 
   // No limit expires a session until the feed has moved past that limit's tick.
   claim every id: SessionId {
-    if @sessions.get(id) is some(session) and @now is some(now) { not expired_early(session, now) }
+    if @sessions.get(id) is some(session) and @latest is some(latest) {
+      not expired_early(session, latest.tick)
+    }
   }
 
   // So a guest whose quota is used up by the end of that tick is exhausted, whatever lines and
   // checks came in between, unless something else had ended their session first.
   claim every id: SessionId {
     if @sessions.get(id) is some(session)
-        and @now is some(now)
-        and has_time_left(session, now)
+        and @latest is some(latest)
+        and has_time_left(session, latest.tick)
         and session.used_since_sign_in() >= session.quota {
       session.state() is :exhausted or was_ended(session)
     }
@@ -154,8 +155,10 @@ spec fn has_sign_in(events: [Event], mac: Mac, username: Str) -> Bool {
 // Whether every session that's online has time left, at the feed's time.
 pub spec fn Portal.is_up_to_date(self) -> Bool {
   every id: SessionId {
-    if @sessions.get(id) is some(session) and session.state().is_online and @now is some(now) {
-      has_time_left(session, now)
+    if @sessions.get(id) is some(session)
+        and session.state().is_online
+        and @latest is some(latest) {
+      has_time_left(session, latest.tick)
     }
   }
 }
@@ -181,7 +184,7 @@ spec fn Portal.has_counted(self, earlier: Portal, report: Traffic) -> Bool {
         and session.received == was.received + report.received
         and session.used_since_sign_in() == was.used_since_sign_in() + report.sent + report.received
         and session.quota == was.quota
-        and if @now is some(now) and has_time_left(was, now) {
+        and if @latest is some(latest) and has_time_left(was, latest.tick) {
           if session.used_since_sign_in() < session.quota {
             session.state().is_online
           } else {
@@ -231,7 +234,7 @@ pub fn Portal.would_overflow(self, report: Traffic) -> Bool {
 
 // The session that gets the device's traffic is the guest's, and has all that they were granted.
 spec fn Portal.has_just_signed_in(self, request: SignIn) -> Bool {
-  now = @now else return false
+  now = @latest?.tick else return false
   id = @present_session(request.mac) else return false
   session = @sessions.get(id) else return false
   @mac(id) == request.mac
@@ -334,12 +337,12 @@ pub fn Portal.apply(edit self, line: Entry) {
 
   earlier = @latest
   latest = max(earlier else line.at, line.at)
-  (@latest, @now) = (latest, latest.tick)
+  @latest = latest
   match line.event {
     :connect(device) => @connect(device.mac, device.name)
     :sign_in(request) => @sign_in(request)
     :traffic(report) => @count_traffic(report) catch e {
-      (@latest, @now) = (earlier, earlier?.tick)
+      @latest = earlier
       fail e
     }
     :sign_out(device) => @sign_out(device.mac)
@@ -363,12 +366,14 @@ pub fn Portal.check_limits(edit self) {
 
   // Nobody who has time left is cut off.
   claim every id: SessionId {
-    if (old @sessions).get(id) is some(was) and @now is some(now) and is_within_limits(was, now) {
+    if (old @sessions).get(id) is some(was)
+        and @latest is some(latest)
+        and is_within_limits(was, latest.tick) {
       @sessions.at(id).state().is_online
     }
   }
 
-  now = @now else return
+  now = @latest?.tick else return
   @sessions.each((_, edit session) => session.advance(now))
 }
 
@@ -387,7 +392,7 @@ pub fn Portal.perform(
     other == id or @sessions.get(other) == (old @sessions).get(other)
   }
 
-  now = @time()
+  now = @now()
   match command {
     :extend(bytes) => {
       @sessions.at(id).extend(now, bytes, signature) catch TooManyBytes(_) { return false }
@@ -399,7 +404,9 @@ pub fn Portal.perform(
 }
 
 // Every change is made at the feed's time, even the operator's, so a history is always in order.
-pub fn Portal.time(self) -> Moment { @now else panic("a session comes from a line of the feed") }
+pub fn Portal.now(self) -> Moment {
+  @latest?.tick else panic("a session comes from a line of the feed")
+}
 
 // Returns a device and its present session. A feed can begin partway through a visit, so any line
 // may be the first to mention a device.
@@ -422,7 +429,7 @@ fn Portal.start_session(edit self, device: Id<Device>, guest: Id<Guest>? = none)
 
   claim @by_device.members_of(device).last() == result
 
-  id = @sessions.add(Session.new(@time()))
+  id = @sessions.add(Session.new(@now()))
   @by_device.put(device, id)
   if guest is some(new) { @by_guest.put(new, id) }
   id
@@ -441,7 +448,7 @@ fn Portal.sign_in(edit self, request: SignIn) {
   (device, present) = @find_or_start(request.mac)
   guest = @find_or_add_guest(request.user)
   id = @hand_over(device, present, guest)
-  now = @time()
+  now = @now()
   @sessions.at(id).sign_in(now, request.terms())
 }
 
@@ -466,7 +473,7 @@ fn Portal.hand_over(
 
   var id = present
   if @by_guest.owner_of(present) is some(holder) and holder != guest {
-    now = @time()
+    now = @now()
     _ = @sessions.at(present).end(now, :other_guest)
     earlier = @by_device.members_of(device).first_where(other => @by_guest.owner_of(other) == guest)
     id = earlier else @start_session(device, guest)
@@ -501,16 +508,15 @@ fn Portal.count_traffic(edit self, report: Traffic) {
   claim @changed_only(old self, report.mac)
 
   (_, id) = @find_or_start(report.mac)
-  now = @time()
+  now = @now()
   @sessions.at(id).count_traffic(now, report.sent, report.received)
 }
 
 fn Portal.sign_out(edit self, mac: Mac) {
   claim @changed_only(old self, mac)
 
-  now = @time()
-  device = @devices.find(mac) else return
-  id = @by_device.members_of(device).last() else return
+  id = @present_session(mac) else return
+  now = @now()
   _ = @sessions.at(id).end(now, :signed_out)
 }
 

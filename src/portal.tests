@@ -123,7 +123,7 @@ test "a late report is counted for a session that the operator ended before its 
 
 test "a line that's refused doesn't move the clock" {
   var portal = portal_after([traffic(0, laptop, Size.largest(), 0)])
-  before = portal.now
+  before = portal.latest
   expect portal.apply(entry.parse(traffic(9, laptop, 1, 0))) fails TooManyBytes {}
-  expect portal.now == before
+  expect portal.latest == before
 }

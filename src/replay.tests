@@ -38,7 +38,7 @@ test "a line that isn't due yet isn't said to be waiting for a line break" {
   Feed.send([tick(0) + tick(10) + tick(20) + last[..9], last[9..]])
   var replay = Replay.new(speed: 1)
   _ = replay.catch_up()
-  expect replay.portal.now == moment(0) and replay.unfinished_line() is none
+  expect replay.portal.now() == moment(0) and replay.unfinished_line() is none
 }
 
 test "bad lines are skipped and counted, and blank ones are ignored" {
@@ -66,7 +66,7 @@ test "with a speed, the gap up to a line that would overflow isn't played" {
     traffic(60, phone, 1, 0),
   ])
   for elapsed in [0s, 1m, 1h] { _ = replay.catch_up(elapsed) }
-  expect replay.portal.now == moment(60) and replay.reader.skipped?.count == 1
+  expect replay.portal.now() == moment(60) and replay.reader.skipped?.count == 1
   expect everyone(replay.portal)[1] == "bob {phone} active"
 }
 
@@ -89,18 +89,18 @@ test "with a speed, lines are played when they're due, and limits pass between t
 
   // The clock never runs past the feed's last line.
   _ = replay.catch_up(1h)
-  expect replay.portal.now == moment(1801) and replay.reader.skipped is none
+  expect replay.portal.now() == moment(1801) and replay.reader.skipped is none
 }
 
 test "with a speed, a gap of more than a day is played once the next line has agreed" {
   var replay = Replay.new(speed: 3600)
   Feed.send([tick(0), tick(2 * day)])
   _ = replay.catch_up(1s)
-  expect replay.portal.now == moment(0) and replay.waiting_line() == 2
+  expect replay.portal.now() == moment(0) and replay.waiting_line() == 2
 
   Feed.send([tick(2 * day)])
   _ = replay.catch_up(2s)
-  expect replay.portal.now == moment(2 * 3600) and replay.waiting_line() is none
+  expect replay.portal.now() == moment(2 * 3600) and replay.waiting_line() is none
 }
 
 test "half a line doesn't settle a line that's far ahead" {
@@ -177,7 +177,7 @@ test "each line is applied once and in order, however the feed is cut up and pac
   _ = replay.catch_up(elapsed + lines.size * 1h)
   expected = portal_after(lines)
   expect replay.portal.sessions.values == expected.sessions.values
-  expect replay.portal.now == expected.now and replay.reader.skipped is none
+  expect replay.portal.latest == expected.latest and replay.reader.skipped is none
 }
 
 test "only a last line that has no line break is reported as unfinished, at any speed" (

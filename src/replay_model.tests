@@ -169,7 +169,7 @@ fn Model.take_again(edit self, action: Action) {
     @portal.mac(id) == action.mac and @portal.username(id) == action.user
   }) else return
 
-  if action.at.moment != @portal.now { return }
+  if action.at.moment != @portal.now() { return }
   command: Command = match (action.action, action.bytes) {
     (:extend, some(bytes)) => :extend(bytes)
     (:take_back, some(bytes)) => :take_back(bytes)
@@ -228,7 +228,7 @@ fn expect_agreement(lines: [Text], batch_size: Int, is_paced: Bool, actions: [Ac
   expect replay.misfits() == actions.size - model.taken
   expect replay.reader.skipped == model.skipped
   expect replay.waiting_line() == model.waiting?.0
-  expect actual.now == model.portal.now
+  expect actual.now() == model.portal.now()
   expect everyone(actual) == everyone(model.portal)
   expect actual.sessions.values == model.portal.sessions.values
 }

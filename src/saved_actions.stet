@@ -41,13 +41,13 @@ fn take_again(edit portal: Portal, saved: Action) -> Bool {
   // It changes only the session that it names, and only at the time that it gives.
   claim every id: SessionId {
     if (old portal).sessions.has(id) and portal.sessions.get(id) != (old portal).sessions.get(id) {
-      portal.now == saved.at.moment
+      portal.latest?.tick == saved.at.moment
         and portal.mac(id) == saved.mac
         and portal.username(id) == saved.user
     }
   }
 
-  if portal.now != saved.at.moment { return false }
+  if portal.latest?.tick != saved.at.moment { return false }
   id = portal.find(saved.mac, saved.user) else return false
   portal.perform(id, saved.command(), saved.signature())
 }

@@ -50,8 +50,8 @@ fn title_bar(app: App) {
   ui.row(gap: 2, padding: (1, 0), () => {
     ui.label("Guest Wi-Fi", style: bold)
     ui.spacer()
-    ui.label(match app.replay.portal.now {
-      some(now) => "Feed time {wording.time(now, app.zone)}"
+    ui.label(match app.replay.portal.latest {
+      some(latest) => "Feed time {wording.time(latest.tick, app.zone)}"
       none => "Waiting for the feed"
     })
   })
