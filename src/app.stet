@@ -269,9 +269,9 @@ pub fn App.perform(edit self, command: Command) {
   claim if old @details is some(details) {
     was = (old @replay).portal.sessions.at(details.id)
     session = @replay.portal.sessions.at(details.id)
-    gain = session.quota + session.credit - was.quota - was.credit
+    gain = session.quota + session.kept_bytes - was.quota - was.kept_bytes
     ActionFile.save failed or match command {
-      :extend(bytes) => gain == bytes or max(was.quota, was.credit) + bytes > Size.largest()
+      :extend(bytes) => gain == bytes or max(was.quota, was.kept_bytes) + bytes > Size.largest()
       :take_back(bytes) => gain == -bytes or was.latest_extension() != bytes
       :end => not session.state().is_online
     }

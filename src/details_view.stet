@@ -79,8 +79,9 @@ fn summary(session: Session, local: Zone) {
     escape = if limit is :idle_limit(_) { "unless it sends something" } else { "at its time limit" }
     field("Expires", "{wording.time(cutoff, local)}, {escape}")
   } else {
-    credit = if session.credit > 0 { ", and gets {wording.size(session.credit)} extra" } else { "" }
-    field("Next", "The guest has to sign in{credit}")
+    kept = session.kept_bytes
+    extra = if kept > 0 { ", and gets {wording.size(kept)} extra" } else { "" }
+    field("Next", "The guest has to sign in{extra}")
   }
 }
 

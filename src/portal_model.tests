@@ -250,7 +250,7 @@ fn report(take portal: Portal) -> List<Text> {
       if change.reason is :quota_used(quota) { some(quota) } else { none }
     })
 
-    extra = (session.credit, session.latest_extension() else 0)
+    extra = (session.kept_bytes, session.latest_extension() else 0)
     bytes = (session.used(), session.used_since_sign_in(), session.quota, quotas_used_up, extra)
     "{portal.username(id) else "-"} {portal.mac(id)} {bytes} {states} {linked.sorted()}"
   })

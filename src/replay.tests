@@ -280,7 +280,7 @@ test "a saved extension that would overflow doesn't fit" {
   Feed.send([traffic(0, laptop, 0, 0)])
   var replay = restoring([Size.largest(), 1].map(bytes => saved(0, 1, bytes, user: none)))
   _ = replay.catch_up()
-  expect replay.misfits() == 1 and replay.portal.sessions.values[0].credit == Size.largest()
+  expect replay.misfits() == 1 and replay.portal.sessions.values[0].kept_bytes == Size.largest()
 }
 
 test "a saved action is taken when its line arrives, and stops being counted" {

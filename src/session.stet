@@ -36,9 +36,9 @@ pub type Reason =
   | quota_used(quota: Int)
   | ended(Ending)
   | extended(bytes: Extension)
-  | credited(bytes: Extension)
+  | kept(bytes: Extension)
   | took_back(bytes: Extension)
-  | took_back_credit(bytes: Extension)
+  | took_back_kept(bytes: Extension)
 
 // `state` is what the session was after this change.
 pub data Change { at: Moment, state: State, reason: Reason }
@@ -61,11 +61,11 @@ pub type Session {
   used_before_sign_in: Int = 0,
   // The latest sign-in's quota. The session is cut off when `used_since_sign_in()` reaches this.
   pub readonly quota: Int = 0,
-  // Extensions that were given while the session was offline. The next sign-in gets them.
-  pub readonly credit: Size = 0,
-  // The extensions in `quota` since the latest sign-in, and those in `credit`, oldest first.
-  added: List<Extension> = [],
-  kept: List<Extension> = [],
+  // What's kept for the next sign-in, from extensions that were given while it was offline.
+  pub readonly kept_bytes: Size = 0,
+  // The extensions in `quota` since the latest sign-in, and those in `kept_bytes`, oldest first.
+  added_extensions: List<Extension> = [],
+  kept_extensions: List<Extension> = [],
   pub readonly timers: Timers? = none,
 } where history.size > 0
   // Nobody stays online past their quota.
@@ -82,17 +82,18 @@ pub type Session {
   }
 
   // Each take-back is of the latest extension that still counted, and of just its amount.
-  claim @added == still_counting(@history, is_online: true)
-  claim @kept == still_counting(@history, is_online: false)
+  claim @added_extensions == still_counting(@history, is_online: true)
+  claim @kept_extensions == still_counting(@history, is_online: false)
   claim every at, change in @history {
-    if change.reason is :took_back(bytes) | :took_back_credit(bytes) {
+    if change.reason is :took_back(bytes) | :took_back_kept(bytes) {
       still_counting(@history[..at], change.state.is_online).last() == bytes
     }
   }
 
   // A guest never has less than their sign-in granted, and loses no extension that still counts.
   claim @quota >= last_grant(@history)
-  claim @quota == last_grant(@history) + @added.sum() and @credit == @kept.sum()
+  claim @quota == last_grant(@history) + @added_extensions.sum()
+    and @kept_bytes == @kept_extensions.sum()
 
   // A history begins when the device connects, and each later reason fits its change of state.
   claim @history[0].reason is :connected and @history[0].state is :unauthenticated
@@ -115,7 +116,7 @@ pub type Session {
 
   // Only a sign-in, an extension or a take-back changes the quota, or the bytes that are kept.
   claim every method except [sign_in, extend, take_back] {
-    @quota == old @quota and @credit == old @credit
+    @quota == old @quota and @kept_bytes == old @kept_bytes
   }
 
   // Byte counters only grow, and nothing changes a reason once it has been given.
@@ -150,13 +151,13 @@ spec fn reason_fits(reason: Reason, from: State, to: State) -> Bool {
     :idle_limit(_) | :time_limit(_) | :ended(_) => from is :active | :idle and to is :expired
     :quota_used(_) => from is :active | :idle and to is :exhausted
     :extended(_) | :took_back(_) => from is :active | :idle and to == from
-    :credited(_) | :took_back_credit(_) => from is not :active | :idle and to == from
+    :kept(_) | :took_back_kept(_) => from is not :active | :idle and to == from
   }
 }
 
 // Whether a reason is an extension or a take-back.
 spec fn is_adjustment(reason: Reason) -> Bool {
-  reason is :extended(_) | :credited(_) | :took_back(_) | :took_back_credit(_)
+  reason is :extended(_) | :kept(_) | :took_back(_) | :took_back_kept(_)
 }
 
 // The last reason in a history that isn't an adjustment.
@@ -192,8 +193,8 @@ spec fn still_counting(history: [Change], is_online: Bool) -> [Extension] {
   earlier = still_counting(history[..history.size - 1], is_online)
   match (last.reason, is_online) {
     (:signed_in(_), _) => []
-    (:extended(bytes), true) | (:credited(bytes), false) => earlier + [bytes]
-    (:took_back(_), true) | (:took_back_credit(_), false) => earlier[..max(earlier.size - 1, 0)]
+    (:extended(bytes), true) | (:kept(bytes), false) => earlier + [bytes]
+    (:took_back(_), true) | (:took_back_kept(_), false) => earlier[..max(earlier.size - 1, 0)]
     else => earlier
   }
 }
@@ -280,7 +281,7 @@ pub fn Session.cause(self) -> Change {
 
 pub fn Session.place_of_cause(self) -> Size {
   @history.find_last_where(change => {
-    change.reason is not :extended(_) | :credited(_) | :took_back(_) | :took_back_credit(_)
+    change.reason is not :extended(_) | :kept(_) | :took_back(_) | :took_back_kept(_)
   }) else panic("a history begins when the device connects")
 }
 
@@ -356,16 +357,16 @@ pub fn Session.sign_in(edit self, now: Moment, terms: Terms) {
   proved require @last_change().at <= now
 
   claim @last_change().at == now
-  claim @quota == terms.quota + old @credit and @credit == 0
+  claim @quota == terms.quota + old @kept_bytes and @kept_bytes == 0
   claim @used_since_sign_in() == 0
   claim @state() == if @quota > 0 { State.active } else { State.exhausted }
   claim @timers == some(Timers { terms, signed_in_at: now, last_sent_at: now })
 
   @advance(now)
   @used_before_sign_in = @used()
-  @quota = terms.quota + replace(edit @credit, 0)
-  @added.clear()
-  @kept.clear()
+  @quota = terms.quota + replace(edit @kept_bytes, 0)
+  @added_extensions.clear()
+  @kept_extensions.clear()
   @timers = Timers { terms, signed_in_at: now, last_sent_at: now }
   @history.push(Change { at: now, state: :active, reason: :signed_in(@quota) })
   if @quota == 0 {
@@ -422,7 +423,7 @@ pub fn Session.has_room_for(self, bytes: Extension) -> Bool {
   if @state().is_online {
     @quota <= Int.max_value() - bytes
   } else {
-    @credit + bytes <= Size.largest()
+    @kept_bytes + bytes <= Size.largest()
   }
 }
 
@@ -432,11 +433,11 @@ pub fn Session.extend(edit self, now: Moment, bytes: Extension, signature: Signa
 
   claim @last_change().at <= now
   claim if succeeds and is_within_limits(old self, now) {
-    @state().is_online and @quota == old @quota + bytes and @credit == old @credit
+    @state().is_online and @quota == old @quota + bytes and @kept_bytes == old @kept_bytes
   }
 
   claim if succeeds and not is_within_limits(old self, now) {
-    @quota == old @quota and @credit == old @credit + bytes
+    @quota == old @quota and @kept_bytes == old @kept_bytes + bytes
   }
 
   claim if succeeds { @signatures.get(@history.size - 1) == signature }
@@ -444,19 +445,19 @@ pub fn Session.extend(edit self, now: Moment, bytes: Extension, signature: Signa
     succeeds == (old self).has_room_for(bytes)
   }
 
-  claim if fails { @quota == old @quota and @credit == old @credit }
-  claim if fails { max(old @quota, old @credit) + bytes > Size.largest() }
+  claim if fails { @quota == old @quota and @kept_bytes == old @kept_bytes }
+  claim if fails { max(old @quota, old @kept_bytes) + bytes > Size.largest() }
 
   @advance(now)
   state = @state()
   if state.is_online {
     @quota = @quota.checked_add(bytes) else fail TooManyBytes {}
-    @added.push(bytes)
+    @added_extensions.push(bytes)
     @history.push(Change { at: now, state, reason: :extended(bytes) })
   } else {
-    @credit = Size.of(@credit + bytes) else fail TooManyBytes {}
-    @kept.push(bytes)
-    @history.push(Change { at: now, state, reason: :credited(bytes) })
+    @kept_bytes = Size.of(@kept_bytes + bytes) else fail TooManyBytes {}
+    @kept_extensions.push(bytes)
+    @history.push(Change { at: now, state, reason: :kept(bytes) })
   }
 
   if signature is some(given) { @signatures[@history.size - 1] = given }
@@ -466,7 +467,7 @@ pub fn Session.extend(edit self, now: Moment, bytes: Extension, signature: Signa
 pub fn Session.latest_extension(self) -> Extension? {
   claim result == still_counting(@history, @state().is_online).last()
 
-  if @state().is_online { @added.last() } else { @kept.last() }
+  if @state().is_online { @added_extensions.last() } else { @kept_extensions.last() }
 }
 
 // Whether taking back that amount would cut the guest off. Call `advance` first.
@@ -486,15 +487,15 @@ pub fn Session.take_back(
 
   claim @last_change().at <= now
   claim result == (still_counting(old @history, is_within_limits(old self, now)).last() == bytes)
-  claim if not result { @quota == old @quota and @credit == old @credit }
+  claim if not result { @quota == old @quota and @kept_bytes == old @kept_bytes }
   claim if result and not is_within_limits(old self, now) {
-    @quota == old @quota and @credit == old @credit - bytes
+    @quota == old @quota and @kept_bytes == old @kept_bytes - bytes
   }
 
   // It cuts a guest off only if they've used up what's left, which is when the operator is warned.
   claim if result and is_within_limits(old self, now) {
     @quota == old @quota - bytes
-      and @credit == old @credit
+      and @kept_bytes == old @kept_bytes
       and if @used_since_sign_in() < @quota { @state().is_online } else { @state() is :exhausted }
   }
 
@@ -506,12 +507,12 @@ pub fn Session.take_back(
   state = @state()
   if state.is_online {
     @quota -= bytes
-    _ = @added.pop()
+    _ = @added_extensions.pop()
     @history.push(Change { at: now, state, reason: :took_back(bytes) })
   } else {
-    @credit -= bytes
-    _ = @kept.pop()
-    @history.push(Change { at: now, state, reason: :took_back_credit(bytes) })
+    @kept_bytes -= bytes
+    _ = @kept_extensions.pop()
+    @history.push(Change { at: now, state, reason: :took_back_kept(bytes) })
   }
 
   if signature is some(given) { @signatures[@history.size - 1] = given }

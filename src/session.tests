@@ -145,12 +145,12 @@ test "the cause is the latest change that isn't an extension" {
 
 test "extensions are taken back latest first, once each, and only by their own amounts" {
   var session = if each(true, false) { signed_in() } else { Session.new(second(0)) }
-  before = (session.quota, session.credit)
+  before = (session.quota, session.kept_bytes)
   for bytes in [100, 30] { session.extend(second(1), bytes) }
   expect not session.take_back(second(2), each(29, 100, 130))
   expect session.take_back(second(2), 30) and not session.take_back(second(2), 30)
   expect session.take_back(second(2), 100) and session.latest_extension() is none
-  expect (session.quota, session.credit) == before
+  expect (session.quota, session.kept_bytes) == before
 }
 
 test "an extension no longer counts once its session has signed in or gone offline" {

@@ -65,9 +65,9 @@ fn reason(why: Reason, operator: Str? = none) -> Text {
     :quota_used(quota) => "Used up the quota of {size(quota)}"
     :ended(cause) => ending(cause, operator)
     :extended(bytes) => "{who} added {size(bytes)}"
-    :credited(bytes) => "{who} added {size(bytes)} for the next sign-in"
+    :kept(bytes) => "{who} added {size(bytes)} for the next sign-in"
     :took_back(bytes) => "{who} took back {size(bytes)}"
-    :took_back_credit(bytes) => "{who} took back {size(bytes)} from the next sign-in"
+    :took_back_kept(bytes) => "{who} took back {size(bytes)} from the next sign-in"
   }
 }
 
