@@ -353,6 +353,15 @@ pub fn Session.advance(edit self, now: Moment) {
   }
 }
 
+// Cuts off a guest who is online, and returns true, if they've used up their quota. It can't be a
+// method, since a Session's claims don't hold until it has run. For the same reason, callers ask
+// for `used_since_sign_in()` before they change anything.
+fn cut_off_if_used_up(edit history: List<Change>, now: Moment, used: Int, quota: Int) -> Bool {
+  if used < quota { return false }
+  history.push(Change { at: now, state: :exhausted, reason: :quota_used(quota) })
+  true
+}
+
 pub fn Session.sign_in(edit self, now: Moment, terms: Terms) {
   proved require @last_change().at <= now
 
@@ -369,9 +378,7 @@ pub fn Session.sign_in(edit self, now: Moment, terms: Terms) {
   @kept_extensions.clear()
   @timers = Timers { terms, signed_in_at: now, last_sent_at: now }
   @history.push(Change { at: now, state: :active, reason: :signed_in(@quota) })
-  if @quota == 0 {
-    @history.push(Change { at: now, state: :exhausted, reason: :quota_used(@quota) })
-  }
+  _ = cut_off_if_used_up(edit @history, now, used: 0, quota: @quota)
 }
 
 // Traffic is counted in every state, but it changes the state only of a session that's online.
@@ -404,13 +411,12 @@ pub fn Session.count_traffic(edit self, now: Moment, sent: Size, received: Size)
   total_received = Size.of(@received + received) else fail TooManyBytes {}
   @advance(now)
 
-  state = @state()
+  (state, used) = (@state(), @used_since_sign_in() + sent + received)
   (@sent, @received) = (total_sent, total_received)
   if not state.is_online { return }
+  if cut_off_if_used_up(edit @history, now, used, @quota) { return }
 
-  if total_sent + total_received - @used_before_sign_in >= @quota {
-    @history.push(Change { at: now, state: :exhausted, reason: :quota_used(@quota) })
-  } else if sent > 0 {
+  if sent > 0 {
     if edit @timers is some(timers) { timers.last_sent_at = now }
     if state is :idle {
       @history.push(Change { at: now, state: :active, reason: :sent_again })
@@ -504,7 +510,7 @@ pub fn Session.take_back(
   @advance(now)
   if @latest_extension() != bytes { return false }
 
-  state = @state()
+  (state, used) = (@state(), @used_since_sign_in())
   if state.is_online {
     @quota -= bytes
     _ = @added_extensions.pop()
@@ -516,10 +522,7 @@ pub fn Session.take_back(
   }
 
   if signature is some(given) { @signatures[@history.size - 1] = given }
-  if state.is_online and @sent + @received - @used_before_sign_in >= @quota {
-    @history.push(Change { at: now, state: :exhausted, reason: :quota_used(@quota) })
-  }
-
+  if state.is_online { _ = cut_off_if_used_up(edit @history, now, used, @quota) }
   true
 }
 
