@@ -257,32 +257,29 @@ pub fn Session.new(now: Moment) -> Session {
 
 pub fn Session.last_change(self) -> Change { @history[@history.size - 1] }
 
-// Returns the change that explains the present state, which an extension or a take-back doesn't.
-pub fn Session.cause(self) -> Change {
+// Returns the place in the history of the change that explains the present state, which an
+// extension or a take-back doesn't.
+pub fn Session.place_of_cause(self) -> Size {
   claim never panics
 
   // It put the session in its present state, and there have only been adjustments since.
-  claim result.state == @state() and not is_adjustment(result.reason)
-  claim result.reason == latest_cause(@history)
-  claim any at in 0..@history.size {
-    @history[at] == result
-      and every later in at + 1..@history.size { is_adjustment(@history[later].reason) }
-  }
+  claim result < @history.size
+  claim @history[result].state == @state() and not is_adjustment(@history[result].reason)
+  claim @history[result].reason == latest_cause(@history)
+  claim every later in result + 1..@history.size { is_adjustment(@history[later].reason) }
 
   // A guest is told that they used up their quota if, and only if, that's what cut them off.
-  claim (result.reason == :quota_used(@quota)) == (@state() is :exhausted)
-  claim (result.reason is :idle_limit(_) | :time_limit(_) | :ended(_)) == (@state() is :expired)
+  claim (@history[result].reason == :quota_used(@quota)) == (@state() is :exhausted)
+  claim (@history[result].reason is :idle_limit(_) | :time_limit(_) | :ended(_))
+    == (@state() is :expired)
 
-  at = @place_of_cause()
-  prove every end in at + 1..=@history.size { latest_cause(@history[..end]) == @history[at].reason }
-  proof if @state() is :exhausted { quota_stays(@history, at) }
-  @history[at]
-}
-
-pub fn Session.place_of_cause(self) -> Size {
-  @history.find_last_where(change => {
+  at = @history.find_last_where(change => {
     change.reason is not :extended(_) | :kept(_) | :took_back(_) | :took_back_kept(_)
   }) else panic("a history begins when the device connects")
+
+  prove every end in at + 1..=@history.size { latest_cause(@history[..end]) == @history[at].reason }
+  proof if @state() is :exhausted { quota_stays(@history, at) }
+  at
 }
 
 // Whether a limit has expired the session at or after `since`. The answer is the same whether or
@@ -292,7 +289,7 @@ pub fn Session.has_timed_out(self, since: Moment, now: Moment) -> Bool {
 
   timers = @timers else return false
   (cutoff, _) = timers.cutoff()
-  since <= cutoff < now and @cause().reason is not :quota_used(_) | :ended(_)
+  since <= cutoff < now and @history[@place_of_cause()].reason is not :quota_used(_) | :ended(_)
 }
 
 pub fn Session.state(self) -> State { @last_change().state }

@@ -8,6 +8,8 @@ fn signed_in(granted: Terms = terms) -> Session {
   session
 }
 
+fn Session.cause(self) -> Change { @history[@place_of_cause()] }
+
 fn Session.states(self) -> List<(Int, State)> {
   @history.map(change => (change.at.seconds(), change.state))
 }

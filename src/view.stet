@@ -96,9 +96,10 @@ fn search_screen(edit app: App) {
 
     if app.selected_session() is some(id) {
       session = app.replay.portal.sessions.at(id)
-      why = wording.explanation(session, session.place_of_cause())
+      place = session.place_of_cause()
+      why = wording.explanation(session, place)
       ui.separator()
-      ui.label("{wording.time(session.cause().at, app.zone)}  {why}")
+      ui.label("{wording.time(session.history[place].at, app.zone)}  {why}")
     }
   })
 }
