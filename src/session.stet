@@ -4,12 +4,12 @@
 // has moved past that tick, while traffic takes effect at once. So all of a tick's traffic is
 // counted before its limits are, and running out of quota wins a tie.
 
-pub table State   | label: Str        | is_online: Bool | has_ended: Bool {
-  unauthenticated | "unauthenticated" | false           | false
-  active          | "active"          | true            | false
-  idle            | "idle"            | true            | false
-  expired         | "expired"         | false           | true
-  exhausted       | "quota-exhausted" | false           | true
+pub table State   | label: Str        | is_online: Bool {
+  unauthenticated | "unauthenticated" | false
+  active          | "active"          | true
+  idle            | "idle"            | true
+  expired         | "expired"         | false
+  exhausted       | "quota-exhausted" | false
 }
 
 // What the gateway grants at a sign-in.

@@ -78,7 +78,7 @@ test "only a sign-in brings a session back, and its counters carry on" {
   if each(true, false) { session.count_traffic(second(1), 0, 1000) }
   session.count_traffic(second(400), 7, 0)
   expect not session.end(second(400), :operator)
-  expect session.state().has_ended
+  expect session.state() is :expired | :exhausted
 
   used = session.used()
   session.sign_in(second(500), terms)
