@@ -519,6 +519,7 @@ pub fn Session.take_back(
   }
 
   if signature is some(given) { @signatures[@history.size - 1] = given }
+  prove @quota >= last_grant(@history)
   if state.is_online { _ = cut_off_if_used_up(edit @history, now, used, @quota) }
   true
 }
