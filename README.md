@@ -1,65 +1,101 @@
 # Captive portal operator console
 
-A full-screen console for staff who run guest Wi-Fi. It replays the gateway's session feed, so that
-you can find a guest's session and tell them why it was cut off.
+This is a full-screen console for staff who run guest Wi-Fi. When a guest asks "why did my laptop get
+cut off?", you find their session, read why, and can extend its quota or end it. The console learns
+about sessions from the gateway's feed, which is a file that it follows as it grows.
+
+A session is one guest on one device. It's always in one of five states.
+
+| State | Meaning |
+|-|-|
+| unauthenticated | The device has joined, but nobody has signed in on it. |
+| active | The guest is signed in and online. |
+| idle | The guest is still online, but the device has sent nothing for a while. |
+| expired | The session passed its idle limit or time limit, the guest signed out, another guest signed in on the device, or the operator ended it. |
+| quota-exhausted | The guest has used up their quota. |
+
+Only a fresh sign-in brings an expired or quota-exhausted session back.
+
+## Helping a guest
+Start the console on the sample feed. It shows times in your own time zone, so `TZ=UTC` makes them match
+the ones below.
 
     stet build
-    tmp/main sample.jsonl              # catches up at once, and follows the file as it grows
-    tmp/main sample.jsonl --speed 60   # plays it from the start, a minute each second
-    tmp/main sample.jsonl --actions actions.jsonl --operator desk1   # saves what the operator does
+    TZ=UTC tmp/main sample.jsonl
 
-Type part of a MAC address or a username, such as `AABB`, `aa:bb` or `ann`. The matches rise to the
-top, and the rest are dimmed. If nothing matches, the line under the list says so, no row is
-highlighted, and Enter, Up and Down do nothing. Times are shown in your own time zone.
+**Find the guest.** Type part of a username or a MAC address, in any case and with or without colons.
+Here, type `ann`. The screen says "2 matches in 8 sessions", and her laptop is highlighted at the top.
 
-An address matches only if it has the typed text in a row, while a username may have it scattered, as
-`room306` has `rm306`. Whole matches come first, then usernames that have it in a row, then such
-addresses, and then scattered usernames.
+**Read why they were cut off.** Press Enter to open the session. Among other things, the screen says:
 
+    ann.lee on aa:bb:cc:10:20:30 (Ann's laptop)
+    State    quota-exhausted
+    Used     500.0 MB of 500.0 MB since sign-in
+
+    Jan  7 09:00:00  unauthenticated  Joined the network
+    Jan  7 09:00:40  active           Signed in, with 500.0 MB to use
+    Jan  7 09:10:00  idle             Sent nothing for 5 minutes
+    Jan  7 09:35:00  quota-exhausted  Used up the quota of 500.0 MB
+
+**Extend the quota.** Press `e`, type `200` for 200 MB, and press Enter. The screen says "Added 200.0 MB.
+The guest has to sign in to use it." She's offline, so the bytes are kept for her next sign-in. A guest
+who is online gets them at once.
+
+**End a session.** Type `room305` and press Enter to open that guest. Press `x`, and then `y`. The screen
+says "Ended the session.", and the history ends with "Ended by the operator". Ctrl-Q quits.
+
+**The gateway isn't told of anything that you do.** Nothing is saved either, unless you use `--actions`.
+
+## Reference
+### Options
+- `--actions FILE --operator NAME` saves the operator's actions in FILE.
+- `--speed N` plays the feed from its start, N times as fast as it happened. N is a whole number from 1 up.
+
+### Keys
 | Screen | Keys |
 |-|-|
-| Search | Up and Down select, Enter opens, and Esc clears the search |
-| A session | `e` extends the quota, `u` takes an extension back, `x` ends the session, and Esc goes back. Up, Down and Enter open another of the guest's devices, and Tab moves to the history to scroll it |
-| Both | Ctrl-Q quits |
+| The search | Up and Down select, Enter opens, and Esc clears the search. |
+| A session | `e` extends the quota, `u` takes an extension back, `x` ends the session, and Esc goes back. Up, Down and Enter open another of the guest's devices. Tab moves to the history, to scroll it. |
 
-To find the next guest while a session is open, just type. Any character but `e`, `u`, `x` or a space
-goes back to the search, with that character as its text. In a y-or-n dialog, any but `y`, `n` or a space
-cancels the action and does the same. **Press Esc first if the name or address begins with `e`, `u` or
-`x`,** since that's read as the key.
+On a session, any character but `e`, `u`, `x` or a space starts a new search. In a y-or-n dialog, any but
+`y`, `n` or a space cancels the action and does the same. **Press Esc first if the next name or address
+begins with `e`, `u` or `x`.**
 
-An open session's "Used" line has the bytes used since its latest sign-in, against that sign-in's
-quota, and ends with what's left while the session is online. "Total", there and in the lists, is all
-that the session has ever used. Sizes from 1 GB up have as many as three decimals, except in the lists'
-"Total" column.
+### Searching
+An address matches only if it has the typed text in a row, while a username may have it scattered, as
+`room306` has `rm306`. Whole matches come first, then usernames that have it in a row, then such
+addresses, and then scattered usernames. The other sessions are dimmed. The line under the list explains
+the highlighted session's state. If nothing matches, it says so, no row is highlighted, and Enter, Up and
+Down do nothing.
+
+### Quotas
+"Used" has the bytes used since the latest sign-in, against that sign-in's quota, and what's left while
+the session is online. "Total" is all that the session has ever used. Sizes from 1 GB up have as many as
+three decimals, except in the lists.
 
 `u` offers the latest extension that still counts, whoever gave it, and `y` takes all of it back. While
 the session is online, those that count were given since its latest sign-in. Otherwise they're the ones
-kept for its next. Press `u` again for the one before. **A guest who has already used what would be left
-is cut off at once,** and has to sign in again. The dialog warns of that.
+kept for its next. **A guest who has already used what would be left is cut off at once,** and the dialog
+warns of that.
 
-**The gateway isn't told of an extension, a take-back or an ending.** Without `--actions`, nothing is
-saved either.
-
-## Saved actions
-With `--actions FILE --operator NAME`, the console asks "Why?" after an amount or a `y`. The note is
-optional. Enter takes the action, on the session as it is by then, and Esc cancels it. The history says
-who took it and why, and so does the line under the list for an ending.
+### Saved actions
+With `--actions`, the console asks "Why?" after an amount or a `y`, and the note is optional. Enter takes
+the action, on the session as it is by then, and Esc cancels it. The history says who took it and why,
+and so does the line under the list for an ending.
 
 Each action adds a line to FILE, which is created if it's missing, so a script can pass it on:
 
     {"at":"2027-01-07T09:01:00Z","after_line":2,"action":"extend","mac":"aa:bb:cc:00:00:01","user":"ann","bytes":200000000,"by":"desk1","note":"video call"}
 
-`at` is the feed's time, and `after_line` is the feed line that was used most recently. An ending has
-`"action":"end"` and no `bytes`, and a take-back has `"action":"take_back"` and the extension's `bytes`.
-`user` is left out if the session has no guest, and `note` if it's empty. The line is on the disk before
-the screen shows the change. If it can't be saved, nothing changes, and the screen says why. A last line
-with no line break was never confirmed, so a script has to ignore it, as the console does. The next
-action replaces it.
+`at` is the feed's time, and `after_line` is the feed line that was used most recently. `action` is
+`extend`, `take_back` or `end`, and an ending has no `bytes`. `user` is left out if the session has no
+guest, and `note` if it's empty. If the line can't be saved, nothing changes, and the screen says why. A
+last line with no line break was never confirmed, so a script has to ignore it, as the console does. The
+next action replaces it.
 
 **Restarting.** Each saved action is taken again just after its feed line is used, in FILE's order. It
-isn't taken if the feed's time then differs from `at`, the session doesn't exist, or it would be
-refused, as a take-back is unless the latest extension that counts has its amount. Once the feed is
-caught up, a warning counts those that haven't been taken. They stay in FILE.
+isn't taken if the feed's time then differs from `at`, the session doesn't exist, or it would be refused.
+Such actions stay in FILE, and a warning counts them.
 
 **Replaying.** With `--speed`, FILE has to exist and is only read, once, so no `--operator` is needed.
 Actions appear as their lines are played, and no new ones can be taken.
@@ -68,39 +104,34 @@ Actions appear as their lines are played, and no new ones can be taken.
 is the feed itself, has a line that isn't an action, or is being saved to by another console. A replay
 may read it meanwhile.
 
-A FILE that has no line break is bad too, also for a replay, unless it's empty, begins with `{"at":"` or
-is a first part of that. A zero byte, as a power cut can leave, stands for any character. That rule has a
-limit: it looks only at the first seven bytes. So **another file that has no line break is still
-overwritten if it begins that way,** as one line of a feed does, or a file that begins with seven zero bytes.
+A FILE that has no line break is bad too, unless it's empty, begins with `{"at":"` or is a first part of
+that. A zero byte stands for any character. Only those seven bytes are looked at, so **another file that
+has no line break is overwritten if it begins that way,** as one line of a feed does.
 
 A power cut during a file's first action can leave older bytes, other than zeros, among those seven. The
 console then refuses the file. No action in it was shown as done, so it's safe to empty.
 
-## The feed
-The feed is a file with a JSON object on each line, in order of time:
+### The feed
+The feed has a JSON object on each line, in order of time:
 
     {"at":"2027-01-07T09:00:40Z","event":"sign_in","mac":"aa:bb:cc:10:20:30","user":"ann","quota":500000000,"idle_limit":1800}
 
 | `event` | Fields besides `at` | Meaning |
 |-|-|-|
-| `connect` | `mac`, and optionally `name` | A device joined. A new one is unauthenticated, and a known one keeps its state |
-| `sign_in` | `mac`, `user`, `quota`, `idle_limit`, and optionally `idle_after` and `time_limit` | The session is active, with `quota` bytes to use |
-| `traffic` | `mac`, `sent`, `received` | The device's bytes since its last report |
-| `sign_out` | `mac` | The session expires |
-| `forget` | `mac` | The device and its sessions are removed |
-| `tick` | | Only the time has changed |
+| `connect` | `mac`, and optionally `name` | A device joined. A known one keeps its state. |
+| `sign_in` | `mac`, `user`, `quota`, `idle_limit`, and optionally `idle_after` and `time_limit` | The session is active, with `quota` bytes to use. |
+| `traffic` | `mac`, `sent`, `received` | The device has used these bytes since its last report. |
+| `sign_out` | `mac` | The session expires. |
+| `forget` | `mac` | The device and its sessions are removed. |
+| `tick` | | Only the time has changed. |
 
-A session whose device sends nothing goes idle after `idle_after` seconds (300 by default), and
-expires after `idle_limit`. It also expires `time_limit` seconds after its sign-in. A tick is one
-second, and its traffic is counted before its limits are. A line that can't be read is skipped, and
-the screen says so.
+A session whose device sends nothing goes idle after `idle_after` seconds (300 by default), and expires
+after `idle_limit`. It also expires `time_limit` seconds after its sign-in. A tick is one second, and its
+traffic is counted before its limits are. A device's traffic between guests goes on the last guest's
+figures, even after a `connect`.
 
-**To get rid of a bad line, blank it, and don't delete it.** Saved actions name feed lines by their
-numbers, so after a deletion they don't fit, or are taken after the wrong line. Start the console again
-afterward.
-
-**Shared devices.** A device's traffic between guests goes on the last guest's figures, even after a
-`connect`, since the feed can't say who is using it.
+A line that can't be read is skipped, with a warning. **To get rid of it, blank it, and don't delete it,**
+since saved actions name feed lines by their numbers. Then start the console again.
 
 **Late lines.** A line dated up to five seconds before the feed's time is used as if it were dated at
 the feed's time. It's skipped, with a warning, if it's older than that, or if its date is at or before
@@ -108,19 +139,17 @@ either of these:
 - the date written on a line that was already used for its device, even a `forget`
 - the last instant of the second in which a limit expired that device's session
 
-**Fractions of a second.** Whether a line is late, by how much, and whether it's after its device's other
-lines go by the dates as written, to the nanosecond. So do the rules below. Limits, the times shown and
-a saved `at` are in whole seconds, rounded down.
-
 **Wrong dates.** A line dated more than 24 hours after the latest line used waits for the next line
 that can be read and isn't late. Meanwhile the clock stays, the screen says so, and late lines are used
 or skipped as usual. If that next line is dated more than five seconds before it, the waiting line is
-skipped. Otherwise the gap is real, and it's used. With `--speed`, the gap up to a line that's skipped
-or still waiting isn't played.
+skipped. Otherwise it's used. With `--speed`, the gap up to a line that's skipped or still waiting isn't
+played.
 
-That's a guess, and it has limits. A wrong first line, a jump of 24 hours or less, and a wrong line
-that the next agrees with are all believed. The clock never goes back, so the lines that follow are
-then skipped until their dates catch up.
+A wrong first line, a jump of 24 hours or less, and a wrong line that the next agrees with are all
+believed. The clock never goes back, so the lines that follow are then skipped until their dates catch up.
+
+The rules on late lines and wrong dates go by the dates as written, to the nanosecond. Limits, the times
+shown and a saved `at` are in whole seconds, rounded down.
 
 ## What's proved
 The proofs begin once a line has been parsed, and end before anything is put into words. They don't

@@ -26,6 +26,26 @@ test "the sample feed says why ann and zoë were cut off" {
   expect desk.history().last() == "09:26:20 expired Passed the time limit of 20 minutes"
 }
 
+test "the example in README.md runs as it's shown" {
+  var desk = desk_after([sample])
+  desk.press("ann")
+  expect desk.shows("2 matches in 8 sessions") and desk.highlights("Ann's laptop")
+  desk.press("\r")
+  expect desk.shows("ann.lee on aa:bb:cc:10:20:30 (Ann's laptop)")
+  expect desk.shows("State quota-exhausted │ │Used 500.0 MB of 500.0 MB since sign-in │")
+  expect desk.history() == [
+    "09:00:00 unauthenticated Joined the network",
+    "09:00:40 active Signed in, with 500.0 MB to use",
+    "09:10:00 idle Sent nothing for 5 minutes",
+    "09:35:00 quota-exhausted Used up the quota of 500.0 MB",
+  ]
+
+  desk.press("e200\r")
+  expect desk.shows("Added 200.0 MB. The guest has to sign in to use it.")
+  desk.press("room305\rxy")
+  expect desk.shows("Ended the session.") and desk.history_ends_with(["Ended by the operator"])
+}
+
 test "each dialog says that the gateway doesn't change" {
   var desk = open_desk()
   desk.press("f099\r{each("e", "x", "e1\ru")}")
