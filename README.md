@@ -151,6 +151,18 @@ believed. The clock never goes back, so the lines that follow are then skipped u
 The rules on late lines and wrong dates go by the dates as written, to the nanosecond. Limits, the times
 shown and a saved `at` are in whole seconds, rounded down.
 
+### Limits
+- Once the feed has been emptied, as by log rotation, the console asks to be started again but still
+  saves actions, and those won't fit the feed after the restart.
+- A search for a shared device can highlight a guest who has left it, as `5e71` does in the sample.
+- `e`, `u` and `x` act on the open device, and not on the one that's highlighted under "Devices".
+- A failure to save is easy to miss, since one more Enter clears its notice and no warning remains.
+- A line that's in the actions file twice is taken twice, with no warning.
+- A misspelled optional field in the feed is ignored with no warning, while a null `idle_after` or `name`
+  has its whole line skipped, though a null `time_limit` is accepted.
+- Times are shown with no year and no zone, so a wrong year looks right, and a history can seem out of
+  order when the clocks go back.
+
 ## What's proved
 The proofs begin once a line has been parsed, and end before anything is put into words. They don't
 rule out a crash. They count only the lines that are used, so a report that's skipped as too late uses up
