@@ -56,12 +56,15 @@ says "Ended the session.", and the history ends with "Ended by the operator". Ct
 |-|-|
 | The search | Up and Down select, Enter opens, and Esc clears the search. |
 | A session | `e` extends the quota, `u` takes an extension back, `x` ends the session, and Esc goes back. Up, Down and Enter open another of the guest's devices. Tab moves to the history, to scroll it. |
+| Everywhere | Ctrl-Q quits. |
 
 On a session, any character but `e`, `u`, `x` or a space starts a new search. In a y-or-n dialog, any but
 `y`, `n` or a space cancels the action and does the same. **Press Esc first if the next name or address
 begins with `e`, `u` or `x`.**
 
 ### Searching
+A search ignores case, accents, colons, dashes, dots and spaces.
+
 An address matches only if it has the typed text in a row, while a username may have it scattered, as
 `room306` has `rm306`. Whole matches come first, then usernames that have it in a row, then such
 addresses, and then scattered usernames. The other sessions are dimmed. The line under the list explains
@@ -72,6 +75,8 @@ Down do nothing.
 "Used" has the bytes used since the latest sign-in, against that sign-in's quota, and what's left while
 the session is online. "Total" is all that the session has ever used. Sizes from 1 GB up have as many as
 three decimals, except in the lists.
+
+An amount is in megabytes, unless it has a unit, as in `2 GB`.
 
 `u` offers the latest extension that still counts, whoever gave it, and `y` takes all of it back. While
 the session is online, those that count were given since its latest sign-in. Otherwise they're the ones
@@ -104,9 +109,9 @@ Actions appear as their lines are played, and no new ones can be taken.
 is the feed itself, has a line that isn't an action, or is being saved to by another console. A replay
 may read it meanwhile.
 
-A FILE that has no line break is bad too, unless it's empty, begins with `{"at":"` or is a first part of
-that. A zero byte stands for any character. Only those seven bytes are looked at, so **another file that
-has no line break is overwritten if it begins that way,** as one line of a feed does.
+A FILE that has no line break is bad too, also for a replay, unless it's empty, begins with `{"at":"` or is
+a first part of that. A zero byte stands for any character. Only those seven bytes are looked at, so **another
+file that has no line break is overwritten if it begins that way,** as one line of a feed does.
 
 A power cut during a file's first action can leave older bytes, other than zeros, among those seven. The
 console then refuses the file. No action in it was shown as done, so it's safe to empty.
@@ -164,110 +169,72 @@ shown and a saved `at` are in whole seconds, rounded down.
   order when the clocks go back.
 
 ## What's proved
-The proofs begin once a line has been parsed, and end before anything is put into words. They don't
-rule out a crash. They count only the lines that are used, so a report that's skipped as too late uses up
-no quota.
+The proofs begin once a line has been parsed, and end before anything is put into words. They count only
+the lines that are used, and they don't rule out a crash.
 
 **Being cut off**
-- A session whose quota is used up by the end of its idle limit's tick is quota-exhausted, unless its
-  time limit, a sign-out, another guest or the operator ended it first. That holds however many reports
-  it takes, of bytes sent or received.
-- No session is online once its quota is used up, or is listed as online once one of its limits has
-  passed. Sending restarts the idle limit, and receiving doesn't. That the operator's actions don't
-  restart it is only tested.
-- Traffic or a take-back cuts a guest off only if it leaves their quota used up. Time cuts them off only
-  after a limit.
-- An expired or exhausted session stays that way until the feed has a sign-in by its own guest on its
-  own device. No other line and no key brings it back.
+- A session whose quota is used up by the end of its idle limit's tick is quota-exhausted, unless
+  something other than that limit ended it first.
+- Nobody is online past their quota, or listed as online past a limit. Traffic or a take-back cuts a guest
+  off only if their quota is used up, and time only after a limit. Sending restarts the idle limit, and
+  receiving doesn't.
+- Only its own guest's sign-in on its own device brings an expired or exhausted session back.
 
-**Bytes**
-- Byte counters only grow, across sign-ins too, whatever lines arrive and whatever keys are pressed.
-- A sign-in's quota is what it granted, including bytes that were kept for it, plus extensions given
-  while it was online and not taken back, whatever the guest used before. A reason for running out
-  names that quota.
-- A take-back removes the latest extension that still counts, and just its amount, so none is taken
-  back twice. A quota is never less than its sign-in granted, and the bytes that are kept are the sum of
-  the extensions that still count for the next.
-- The bytes used since a sign-in start at 0, and count all of the session's traffic until the next.
+**Bytes and histories**
+- Counters only grow, and the bytes used since a sign-in count all of the session's traffic since then.
+- A quota, and the reason that names it, is what the sign-in granted, kept bytes included, plus the
+  extensions given while online and not taken back. A take-back removes just the latest one that counts.
+- A history is only added to, is in order and never passes the feed's time. Each reason can cause its change
+  of state, and an expiry by a limit has the name and time of the one that fell first. The change that's
+  picked for the line under the list explains the present state.
 
 **Lines**
-- A sign-in makes its guest active on its device, unless their quota is 0. A report is counted in full
-  against the session that's online there, and a sign-out leaves none online. No line is applied to
-  another device's sessions.
-- A line that's more than a day ahead is believed only if the next readable line that isn't late
-  agrees with it. Until then, it changes no session, and doesn't move the clock. At any speed, the clock
-  never runs ahead of the lines that have been believed.
-- A line whose date is believed is skipped if, and only if, it's too late by the rules above or would
-  overflow a counter. Skipping it changes no session, and doesn't move the clock.
-- A late line never moves the clock, and a late copy of a line that was already used changes no session.
-  A copy that's dated exactly at the feed's time, fraction and all, isn't late, so it's used again.
-- A session keeps its device and its guest, and is removed only by a `forget` line for that device.
-
-**The history**
-- It's in order of time, nothing in it is dated after the feed's time, and it's only ever added to.
-- Each reason is one that can cause its change of state. An expiry by a limit names the one that fell
-  first, and is dated at that limit. That any other expiry names the right cause (a sign-out, another
-  guest or the operator) is only tested.
-- The reason that's picked for the line under the list is the latest that isn't an extension or a
-  take-back, and it explains the present state.
+- A sign-in makes its guest active unless their quota is 0, a report is counted in full against the
+  session that's online, and a sign-out leaves none online. No line is applied to another device's
+  sessions. A session keeps its device and guest, and only a `forget` removes it.
+- A line that's more than a day ahead is believed only if the next readable line that isn't late agrees
+  with it. Until then it changes no session, and the clock never runs ahead of the believed lines.
+- A believed line is skipped if, and only if, it's too late or would overflow a counter. Skipping it
+  changes no session and doesn't move the clock, and the same goes for a late copy of a used line.
 
 **The search and the operator**
-- The list has every session once. If a session's address or username has the typed text in a row,
-  ignoring case, colons, dashes, dots and spaces, it's among the matches at the top. That's proved
-  where the typed text and that name are ASCII, and it stays true as the feed changes.
-- Two searches that differ only in colons or in the case of A to Z list the same sessions in the
-  same order.
-- The search list, the open session and the list of a guest's devices hold only sessions that still
-  exist.
-- While a search has no matches, its screen opens no session.
-- Extending, taking back or ending acts on the session that's open, unless it's refused or can't be
-  saved, and leaves every other as it was.
-- A take-back is refused if no extension counts, or if the latest that does has another amount. It then
-  changes no session, and saves nothing. Otherwise it goes through, unless it can't be saved.
+- The list has every session once, and no screen holds one that's gone. A search with no matches opens none.
+- A session whose address or username has the typed text in a row is a match, if both are ASCII. That
+  ignores case, colons, dashes, dots and spaces. Colons and the case of A to Z never change the list.
+- An action changes no session but the open one. Unless it can't be saved, an extension that fits is added,
+  an ending leaves the session offline, and a take-back goes through if, and only if, the latest extension
+  that counts has its amount.
+- With an actions file, an action changes nothing unless its whole line has been synced first. It's saved
+  only if it can be taken, with its own device, guest, time, kind and amount. A save cuts the file only at
+  the end of the last confirmed line.
+- A saved action is tried only just after its own feed line. It takes effect only at its saved time, and
+  only on the session with its device and guest. A replay of saved actions opens no dialog.
 
-**Saved actions**
-- With an actions file, the operator's action changes nothing unless it has been saved first. It's
-  saved only if it can be taken, and with the open session's device and guest, the feed's time, the
-  kind of action and the amount.
-- A save succeeds only once its whole line has been synced. It cuts the file only at the end of the
-  last confirmed line. Finding that place at the start is only tested.
-- On a restart or a replay, a saved action is tried only just after its own feed line has been used,
-  and only takes effect if the feed's time is the one that was saved. It can change only the one session
-  that has its device and guest. That it's taken just once, as the same action with the same amount, is
-  only tested.
-- A name and a note in a history belong to an extension, a take-back or the operator's ending, and
-  never change.
-- A replay of saved actions opens no dialog.
-
-## What's checked as it runs
-A sign-in's limits are longer than zero, and a session that's looked up by its id exists. The parser
-refuses a line with such a limit, so only a bug could fail either check.
+Two things are checked as the program runs instead: a sign-in's limits are longer than zero, and a session
+that's looked up by its id exists. Only a bug could fail either check.
 
 ## What's only tested
-- Reading the file, noticing that it has been cut or replaced, and the warnings about it.
-- Parsing its lines, that a date keeps its fraction and is rounded down to its tick, and that a sign-in's
-  quota and limits are just the ones on its line.
-- That the replay applies every line that it should, in order, and no others, that `--speed` plays no
-  gap up to a report that would overflow, and that a feed ends the same at any speed and however it
-  arrives. These are tested against a slow model, on feeds with late lines, copies, wrong dates and
-  fractions of a second.
-- That a restart or a replay shows what the last console did, that every saved action that fits is
-  taken, in order, and the count of those that don't. These are tested against that model too, with
-  generated actions, restarts and full disks.
-- Writing and parsing the actions file's lines, the line number, name and note that they're given, the
-  lock, the options, the refusal of a bad file, and which changes by other programs stop saving.
-- That a kill, a power cut or a failing disk loses no action that was shown as done. A power cut that
-  leaves line breaks of the disk's own in the file isn't tried, since that makes it a bad file. Nor is one
-  that leaves the disk's own bytes, other than zeros, at the start of the file's first action.
-- Which session gets a device's traffic while none is online there, that a guest who comes back to a
-  shared device gets their old session, and when an idle session wakes. These are tested against a
-  slow model.
-- Searches that aren't in ASCII, usernames whose characters are scattered, that nothing else matches,
-  and which matches come first. These have a slow model too.
-- The words and figures that the screens draw, which row is highlighted, the amount that's typed for
-  an extension or offered for a take-back, the warning that it cuts a guest off, and which action each
-  key asks for. That typing a name changes no session is tested with generated names.
+These are tested against slow models, on generated feeds, actions and searches.
+- Every line that should be used is used, in order, and a feed ends the same at any speed.
+- A restart or a replay shows what the last console did. It takes each action that fits once, as it was
+  saved, and counts the rest.
+- An idle session wakes when it sends, and the operator's actions don't restart its idle limit. Traffic
+  and returning guests go to the right session on a shared device.
+- Scattered and non-ASCII searches match, nothing else does, and the matches are in the right order.
 
-A script runs the built program on a million lines for 20,000 devices. On a feed of that size it
-starts in under a second, uses about 70 MB, and takes about 10 ms for each key of a search. The
-script also saves, replays and restarts with 100,000 saved actions, which add about 20 MB.
+These have other tests.
+- Both files are read and parsed correctly, bad ones are refused, and other programs' changes are noticed.
+- The options and the lock work, a saved line has the right line number, name and note, and the end of the
+  last confirmed line is found at the start.
+- A kill, a power cut or a failing disk loses no action that was shown as done. The power cuts that are
+  tried leave only zeros in place of lost bytes.
+- An expiry by a sign-out, another guest or the operator names the right one of those.
+- The screens have the right words, figures, warnings and highlight. Each key asks for the right action and
+  amount, and typing a name changes no session.
+
+## Speed
+test/run.stet runs the built program on a feed of 20,000 devices with consecutive addresses, which sign in
+once each and then send a million reports in turn. On that feed, the console starts in 1 to 1.5 s, uses
+about 75 MB, and takes under 20 ms for each key of a search. Its 100,000 saved actions add about 20 MB.
+Other feeds can cost more: a million lines with random addresses and repeated sign-ins took 1.7 to 2.0 s
+and 85 MB.
