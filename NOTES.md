@@ -12,7 +12,7 @@
 6. Every device shown belongs to a session that still exists.
 7. Extending, ending or taking back changes the session that the operator opened, and no other.
 8. The quota that a guest is told of is the one that their sign-in had, with the extensions that
-   weren't taken back, whatever they used before it.
+   weren't taken back, whatever they used before it. Nothing later changes an earlier reason.
 9. A history is in order of time, each reason fits its state, and the reason under the list explains
    the present state.
 10. A late copy of a line that was already used changes nothing, with or without fractions of a second.
@@ -34,65 +34,57 @@
     shown as done, so it's safe to empty.
 
 ## Other rules
-- A session is one guest on one device. When another guest signs in there, the first one's session
-  expires and stays listed, and it's used again if they come back.
-- A quota belongs to a session, and isn't shared among a guest's devices.
-- A sign-in's quota is what it granted, including bytes that were kept for it, plus extensions given
-  while it was online and not taken back. It replaces whatever was left of the last sign-in's.
-- The reason for running out names that quota. Later sign-ins, extensions and take-backs don't change
-  an earlier reason.
-- The open session shows the bytes used since its latest sign-in against that quota. Traffic after a
-  cut-off counts too, so the first figure can pass the second. The running counters are on a line of
-  their own, "Total", which is the only one of the two for a session that has never signed in.
-- The lists' "Total" column is the running total, across sign-ins.
+**Sessions and quotas**
+- When another guest signs in on a device, the first one's session stays listed, and is used again if they
+  come back. Usernames that are spelled differently, even just in case, are different guests.
+- A quota belongs to a session, and isn't shared among a guest's devices. A sign-in replaces whatever was
+  left of the last one's.
+- Traffic is counted in every state, and in both directions against the quota. So "Used" can pass the
+  quota after a cut-off.
+- If the time limit and the idle limit fall on one tick, the time limit is given as the reason.
+- A session that has never signed in has no "Used" line.
 - A size from 1 GB up that's halfway between two thousandths is rounded up.
-- An extension that's typed with no unit is in megabytes.
-- An extension never puts a cut-off guest back online. The bytes are kept for that session's next
-  sign-in.
-- A take-back removes the latest extension that still counts, whoever gave it. While the session is
-  online, those were given since its latest sign-in. Otherwise they're the ones kept for its next.
-- A take-back that leaves no more than the guest has used makes the session quota-exhausted, after a
-  warning. Its history has the take-back, and then the reason for running out, with the smaller quota.
-- A take-back is refused if the latest extension that counts no longer has the amount that was offered.
-  That's checked at `y`, and again after "Why?". A saved one that has another amount doesn't fit.
+
+**The operator's actions**
+- A session that isn't online can't be ended.
+- A take-back is refused if the latest extension that counts doesn't have the amount that was offered or
+  saved. That's checked at `y`, again after "Why?", and at a restart.
+- A take-back that cuts a guest off is followed in the history by the reason for running out, with the
+  smaller quota.
 - Extensions and take-backs show in the history, and not on the line under the list.
-- Traffic is counted in every state, and in both directions against the quota. Only bytes that the
-  device sends are activity, and an extension or a take-back isn't.
-- Without `--actions`, the operator's actions change only this console, and are gone when it quits.
-  Each dialog says that the gateway doesn't change.
+- Each dialog says that the gateway doesn't change.
+
+**The actions file**
 - `--operator` needs `--actions` even with `--speed`, where the name isn't used.
-- A line of the actions file isn't an action if it's blank, has a field that actions don't have, is an
-  ending with `bytes`, or is an extension or a take-back without them.
-- Nothing is saved while another program has added to the actions file, cut it or put another in its
-  place, since a restart would show something else. Saving goes on if the file is moved back, and
-  `touch` doesn't stop it. An edit in place that keeps its size is looked for only at a console's first
-  action.
+- A line isn't an action if it's blank, has a field that actions don't have, is an ending with `bytes`, or
+  is an extension or a take-back without them.
+- Nothing is saved while another program has added to the file, cut it or put another in its place, since
+  a restart would show something else. Saving goes on if the file is moved back, and `touch` doesn't stop
+  it. An edit in place that keeps its size is looked for only at a console's first action.
 - If the disk fails just as a line is confirmed, the line is taken back and the action isn't taken.
   If the disk refuses that too, a restart before the next action can find the line, and take it.
 - The warning about saved actions that don't fit begins when the feed has first been read to its end,
   or played to it with `--speed`. Its count falls if their lines arrive later.
-- The feed's format is the one in README.md.
-- A session that signs out or that the operator ends is "expired", and its history says why. One that
-  isn't online can't be ended.
-- If the time limit and the idle limit fall on one tick, the time limit is given as the reason.
-- Any `connect`, `sign_in` or `traffic` line can be the first to mention a device. A `sign_out` or a
-  `forget` for an unknown device only moves the clock.
-- Usernames that are spelled differently, even just in case, are different guests.
-- A search also ignores dashes, dots, spaces and accents.
+
+**The search**
 - In both lists, the highlight stays on its session as the feed moves the rows. If that's forgotten,
   it goes to the top of the search list, or to the open session among a guest's devices. A search
   that had no matches highlights the first one to arrive.
-- While a search matches nothing, no session is highlighted, explained or opened. Page Up and Page
-  Down still scroll the dimmed rows.
+- While a search matches nothing, Page Up and Page Down still scroll the dimmed rows.
 - On an open session or in a y-or-n dialog, a capital `E`, `U`, `X`, `Y` or `N` starts a search like any
   other character. A paste, or a letter with Ctrl or Alt, doesn't.
-- The clock is the feed's, so it stops when the feed does, and it never goes back.
-- With `--speed`, a gap of more than a day is played like any other, once the next line has agreed.
+
+**The feed**
+- The clock is the feed's, so it stops when the feed does.
+- Any `connect`, `sign_in` or `traffic` line can be the first to mention a device. A `sign_out` or a
+  `forget` for an unknown device only moves the clock.
+- With `--speed`, a line is played at the start of its second, whatever its fraction. A gap of more than a
+  day is played like any other, once the next line has agreed. The gap up to a report that would overflow
+  a counter isn't played.
 - A line that's dated exactly at the feed's time, fraction and all, isn't late. So it's used even if it
   repeats another, and it settles a line that's waiting.
-- With `--speed`, a line is played at the start of its second, whatever its fraction.
 - A late sign-in that's used is a fresh one, even if the operator ended that session after its date.
 - A last line isn't used until its line break arrives.
-- If the feed's file is cut short, overwritten, moved or replaced, the console keeps what it has, and
-  asks to be started again. An edit in place isn't noticed if it leaves the last 4 KB that were read
-  just where they were.
+- If the file is cut short, overwritten, moved or replaced, the console keeps what it has, and asks to be
+  started again. An edit in place isn't noticed if it leaves the last 4 KB that were read just where they
+  were.
